@@ -1,0 +1,27 @@
+# Notes
+
+## Open questions about the spec
+
+- **Is a size added or dropped for one style, or for its table?** For the table, and so for every
+  style that shares it. To rework one style alone, move it to a table of its own first. The base
+  size and the tolerances belong to each style.
+- **May a size be dropped while it's a style's base?** Yes. That style's base becomes the next size
+  up, or the next size down if there's none above.
+- **What does a move to another table keep?** The base measurements and the tolerances. The other
+  sizes follow the new table's steps, so approvals can lapse.
+- **Does an approval lapse when its size is removed?** No, since the sample is outside no tolerance.
+  The order is shown as unlinked, and is checked again if the size comes back.
+- **Does a lapsed approval return if the specification changes back?** Not by itself. The order
+  stays lapsed, with no deviations, until the buyer approves or rejects it.
+- **Who approves a sample?** Each style has one buyer, who sees no other buyer's styles or samples.
+
+## Rules that must always hold
+
+1. Choosing a new base size changes no measurement, of this style or of any other.
+2. Dropping a size leaves every remaining measurement identical to the millimeter, in every style
+   that shares the table.
+3. Adding a size disturbs no measurement of the sizes that were already there.
+4. A size with an open sample order is never removed, whether by a drop or by a move.
+5. An approval lapses only when the measured sample falls outside the new tolerance.
+6. No sample is shown as approved while it's outside the tolerance of its specification.
+7. Only technicians change a specification, and only a style's own buyer decides on its samples.
