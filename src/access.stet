@@ -19,6 +19,7 @@ pub Role is Row
 const admin_rank = 2
 claim admin_rank == Int(Role.admin)
 
+pub type Technician = http.Staff<Text>  // An admin counts as one.
 pub type Admin = verbs.HasRole<Text, admin_rank>
 
 // The first migration adds this account.
@@ -52,3 +53,7 @@ Accounts is tables.Shared {
 }
 
 pub fn accounts(_: Admin) -> sql.Writable<Accounts, sql.Everyone> { Accounts.rows() }
+
+pub fn buyers(_: Technician) -> sql.Rows<Accounts> {
+  Accounts.rows().where("role = 'buyer'").read_only()
+}

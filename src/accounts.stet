@@ -1,14 +1,22 @@
 // Admins add accounts, and hand out their tokens.
 import json { Json }
+import sql { Row }
 import server/auth
-import server/db { Tx }
+import server/db { Page, Tx }
 import server/http
+import server/owned
 import server/row
 import server/verbs { Verbs }
-import ./access { Admin, Role }
+import ./access { Admin, Role, Technician }
 import ./names { Name }
 
-pub fn add_routes(edit router: http.Router<Text>) { router.change("POST /accounts", add_account) }
+pub fn add_routes(edit router: http.Router<Text>) {
+  router.change("POST /accounts", add_account)
+  router.read("GET /buyers", list_buyers)
+
+  // A token is never stored, so a retry can't be sent the same one. It gets a new one.
+  router.change("POST /accounts/:id/token", replace_token, key: :ignored)
+}
 
 data NewAccount is Json { name: Name, role: Role }
 
@@ -19,4 +27,17 @@ fn add_account(admin: Admin, edit tx: Tx, new: NewAccount) -> http.Response {
     values ({new.name}, {new.role}, {token.hash}) returning id
     """))
   http.json(201, json.object().put("id", id).finish()).with_token("token", token)
+}
+
+// The account's last token stops working.
+fn replace_token(admin: Admin, edit tx: Tx, id: Int) -> http.Response {
+  token = auth.new_token()
+  tx.must_change("update {access.accounts(admin)} set token_hash = {token.hash} where id = {id}")
+  http.json_with_token(201, "token", token)
+}
+
+data ListedBuyer is Json, Row { id: Int, name: Text }
+
+fn list_buyers(technician: Technician, paging: owned.Wanted<100>) -> Page<ListedBuyer> {
+  db.page<ListedBuyer>(access.buyers(technician), "id", paging.page())
 }

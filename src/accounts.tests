@@ -13,3 +13,22 @@ test "only an admin adds accounts" {
     }
   })
 }
+
+test "technicians can list the buyers, and buyers can't" {
+  with_server(() => {
+    (_, buyer) = room.add_account("bo", "buyer")
+    (_, technician) = room.add_account("tess", "technician")
+    expect technician.get("/buyers").json_at("items") == `[{"id":2,"name":"bo"}]`
+    expect buyer.get("/buyers").status() == 403
+  })
+}
+
+test "only an admin replaces a token, and that ends the last one" {
+  with_server(() => {
+    (id, tess) = room.add_account("tess", "technician")
+    expect tess.post("/accounts/{id}/token", "").status() == 403
+    token = room.admin().post("/accounts/{id}/token", "").text_at("token")
+    expect tess.get("/buyers").status() == 401
+    expect room.with_token("tess", token).get("/buyers").status() == 200
+  })
+}
