@@ -1,0 +1,41 @@
+// The steps of one point of measure, such as the chest, along a range of sizes. Sizes are numbered
+// from the smallest, and `steps[i]` is how many millimeters the point grows from size i to the
+// next. That doesn't depend on a base, so styles with different bases can share the steps.
+
+// How much the point grows from the smallest size to size `at`.
+pub spec fn growth(steps: [Int], at: Int) -> Int { steps[..at].sum() }
+
+// What to add to size `from`'s measurement to get that of size `to`.
+pub fn difference(steps: [Int], from: Size, to: Size) -> Int {
+  require from <= steps.size, to <= steps.size
+  claim result == growth(steps, to) - growth(steps, from)
+
+  if from <= to { steps[from..to].sum() } else { -steps[to..from].sum() }
+}
+
+// `fewer` grades the sizes of `more` just as it does, apart from size `at`, which it lacks.
+pub spec fn is_without(fewer: [Int], more: [Int], at: Int) -> Bool {
+  smallest = if at == 0 { 1 } else { 0 }
+  fewer.size == more.size - 1 and every i in 0..more.size {
+    growth(fewer, i) == growth(more, if i < at { i } else { i + 1 }) - growth(more, smallest)
+  }
+}
+
+// The steps once size `at` is gone. Between two sizes, the steps on either side of it become one.
+pub fn without(steps: [Int], at: Size) -> List<Int> {
+  require 1 <= steps.size, at <= steps.size
+  claim is_without(result, steps, at)
+
+  if at == 0 { return copy steps[1..] }
+  if at == steps.size { return copy steps[..at - 1] }
+  steps[..at - 1] + [steps[at - 1] + steps[at]] + steps[at + 1..]
+}
+
+expect difference([40, 50, 60], 1, 3) == 110
+expect difference([40, 50, 60], 2, 0) == -90
+expect difference([], 0, 0) == 0
+
+expect without([40, 50, 60], 0) == [50, 60]
+expect without([40, 50, 60], 1) == [90, 60]
+expect without([40, 50, 60], 3) == [40, 50]
+expect without([40], 1) == []
