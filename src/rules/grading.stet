@@ -1,5 +1,6 @@
 // A table of steps, which several styles can share: a range of sizes, and for each point of measure
 // the steps between neighbors.
+import json { Json }
 import ./refusals { Refusal }
 import ./steps
 
@@ -79,4 +80,62 @@ proof fn positions_without(sizes: [Text], at: Int) {
       sizes.without(at).find(name) == sizes.find(name).map(i => if i < at { i } else { i - 1 })
     }
   }
+}
+
+pub type Side = below | above
+pub Side is Json
+
+// A size to add next to `neighbor`. Each step is added to the neighbor's measurement of that point,
+// so it's usually negative for a size below.
+pub data NewSize { name: Text, side: Side, neighbor: Text, steps: Map<Text, Int> }
+
+// Adds a size, and rewrites the steps so that any two of the old sizes differ as they did.
+pub fn GradeTable.with_size(self, new: NewSize) -> GradeTable {
+  claim if succeeds {
+    @sizes.find(new.neighbor) is some(neighbor)
+      and result.sizes
+        == inserted(@sizes, neighbor + if new.side == :above { 1 } else { 0 }, new.name)
+  }
+
+  claim every point: Text, from: Text, to: Text {
+    if succeeds and from != new.name and to != new.name {
+      result.exact_difference(point, from, to) == @exact_difference(point, from, to)
+    }
+  }
+
+  claim every point: Text {
+    if succeeds {
+      result.exact_difference(point, new.neighbor, new.name) == new.steps.get(point)
+    }
+  }
+
+  neighbor = @sizes.find(new.neighbor) else fail Refusal.unknown_size(new.neighbor)
+  if @sizes.has(new.name) { fail Refusal.duplicate_size(new.name) }
+  refusals.check_same_points(new.steps, @steps)
+
+  at = if new.side == :above { neighbor + 1 } else { neighbor }
+  var rows = Map<Text, List<Int>>()
+  for point, row in @steps {
+    rows[point] = steps.with_size(row, at, neighbor, new.steps[point])
+  }
+
+  prove every point: Text { rows.has(point) == @steps.has(point) }
+  prove every point, row in @steps { steps.is_without(row, rows[point], at) }
+
+  var sizes = copy @sizes
+  sizes.insert(at, new.name)
+  spec beside = if neighbor < at { at - 1 } else { at + 1 }
+  prove every point, row in rows {
+    steps.growth(row, at) - steps.growth(row, beside) == new.steps[point]
+  }
+
+  prove sizes.find(new.neighbor) == beside
+  prove sizes.without(at) == @sizes
+  prove sizes.find(new.name) == at
+  proof positions_without(sizes, at)
+  GradeTable { sizes, steps: rows }
+}
+
+spec fn inserted(sizes: [Text], at: Int, name: Text) -> [Text] {
+  sizes[..at] + [name] + sizes[at..]
 }

@@ -19,3 +19,29 @@ test "dropping a middle size joins the steps on either side of it" {
 
 expect tops().without("XS") fails :unknown_size("XS")
 expect GradeTable(["One size"], Map()).without("One size") fails :no_sizes
+
+pub fn new_size(name: Str, side: Side, neighbor: Str, chest: Int) -> NewSize {
+  NewSize { name, side, neighbor, steps: Map.of_pairs([("sleeve", 1), ("chest", chest)]) }
+}
+
+test "a size between two others splits their step" {
+  added = tops().with_size(new_size("M/L", :below, "L", -20))
+  expect added.sizes == ["S", "M", "M/L", "L", "XL"]
+  expect added.steps["chest"] == [40, 30, 20, 60] and added.steps["sleeve"] == [7, 1, -1, -3]
+}
+
+test "dropping a size undoes adding it" (side: Side, chest: i16) {
+  new = new_size("new", side, each("S", "M", "L", "XL"), chest)
+  expect tops().with_size(new).without("new") == tops()
+}
+
+expect tops().with_size(new_size("S", :above, "XL", 60)) fails :duplicate_size("S")
+expect tops().with_size(new_size("3XL", :above, "XXL", 60)) fails :unknown_size("XXL")
+
+test "a new size needs a step for each of the table's points, and no other" {
+  var new = new_size("XXL", :above, "XL", 60)
+  new.steps.swap_remove("sleeve")
+  expect tops().with_size(new) fails :missing_point("sleeve")
+  new.steps["hem"] = 5
+  expect tops().with_size(new) fails :unknown_point("hem")
+}

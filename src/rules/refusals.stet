@@ -1,2 +1,21 @@
 // Why a rule refuses a change. A case's text is the size or the point of measure that's at fault.
-pub type Refusal = no_sizes | duplicate_size(Text) | unknown_size(Text) | wrong_step_count(Text)
+pub type Refusal =
+  | no_sizes
+  | duplicate_size(Text)
+  | unknown_size(Text)
+  | wrong_step_count(Text)
+  | unknown_point(Text)
+  | missing_point(Text)
+
+// Refuses `given` unless it has exactly the points of measure that `needed` has.
+pub fn check_same_points<A, B>(given: Map<Text, A>, needed: Map<Text, B>) {
+  claim succeeds == every point: Text { given.has(point) == needed.has(point) }
+
+  for point, _ in given {
+    if not needed.has(point) { fail Refusal.unknown_point(point) }
+  }
+
+  for point, _ in needed {
+    if not given.has(point) { fail Refusal.missing_point(point) }
+  }
+}

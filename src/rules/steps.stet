@@ -31,6 +31,21 @@ pub fn without(steps: [Int], at: Size) -> List<Int> {
   steps[..at - 1] + [steps[at - 1] + steps[at]] + steps[at + 1..]
 }
 
+// The steps once there's a new size at position `at`, which measures `step` more than the old size
+// `neighbor` beside it. Between two sizes, their step is split in two.
+pub fn with_size(steps: [Int], at: Size, neighbor: Size, step: Int) -> List<Int> {
+  require neighbor <= steps.size, at == neighbor or at == neighbor + 1
+  claim is_without(steps, result, at)
+  claim growth(result, at) == growth(result, if neighbor < at { at - 1 } else { at + 1 }) + step
+
+  if at == 0 { return [-step] + steps }
+  if at > steps.size { return steps + [step] }
+
+  whole = steps[at - 1]
+  lower = if neighbor < at { step } else { whole + step }
+  steps[..at - 1] + [lower, whole - lower] + steps[at..]
+}
+
 expect difference([40, 50, 60], 1, 3) == 110
 expect difference([40, 50, 60], 2, 0) == -90
 expect difference([], 0, 0) == 0
@@ -39,3 +54,8 @@ expect without([40, 50, 60], 0) == [50, 60]
 expect without([40, 50, 60], 1) == [90, 60]
 expect without([40, 50, 60], 3) == [40, 50]
 expect without([40], 1) == []
+
+expect with_size([40, 50], 0, 0, -30) == [30, 40, 50]
+expect with_size([40, 50], 1, 0, 15) == [15, 25, 50]
+expect with_size([40, 50], 1, 1, -15) == [25, 15, 50]
+expect with_size([40, 50], 3, 2, 60) == [40, 50, 60]
