@@ -6,6 +6,7 @@ import keys
 import sql { Row }
 import server/auth
 import server/http
+import server/row_ids
 import server/tables
 import server/verbs
 
@@ -57,3 +58,18 @@ pub fn accounts(_: Admin) -> sql.Writable<Accounts, sql.Everyone> { Accounts.row
 pub fn buyers(_: Technician) -> sql.Rows<Accounts> {
   Accounts.rows().where("role = 'buyer'").read_only()
 }
+
+pub type GradeTables {}
+GradeTables is tables.Shared { name = "grade_table" }
+
+pub GradeTables is row_ids.Table {
+  Key = Int
+  fn column() -> row_ids.Column { GradeTables.whole().ids_in("id") }
+}
+
+pub fn grade_tables(_: Technician) -> sql.Writable<GradeTables, sql.Everyone> { GradeTables.rows() }
+
+pub type TableSizes {}
+TableSizes is tables.Shared { name = "table_size" }
+
+pub fn table_sizes(_: Technician) -> sql.Writable<TableSizes, sql.Everyone> { TableSizes.rows() }

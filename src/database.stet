@@ -21,5 +21,19 @@ pub Migrations is db.Schema {
         insert into account (name, role) values ('admin', 'admin')
         """,
     ),
+    db.step(
+      "create_grade_table",
+      // What's only read and written whole is json, which unlike jsonb keeps the points in order.
+      // The sizes are rows, so that foreign keys can refer to them.
+      """
+        create table grade_table (id bigserial primary key, name text not null, steps json not null);
+        create table table_size (
+          table_id bigint not null references grade_table,
+          name text not null,
+          position int not null,
+          primary key (table_id, name),
+          unique (table_id, position))
+        """,
+    ),
   ]
 }

@@ -1,5 +1,6 @@
 // The names that people give to things.
 import unicode
+import ./limits { max_points }
 
 // Sizes and points are matched by name, so a stray space mustn't make a second one.
 fn is_tidy(name: Str) -> Bool {
@@ -8,6 +9,15 @@ fn is_tidy(name: Str) -> Bool {
 
 pub type Name = Text
   where 1 <= it.size <= 80 and is_tidy(it), "must be 1 to 80 printable bytes, with no outer spaces"
+
+// A value for each of some points of measure.
+pub type ByPoint<T> = Map<Text, T>
+  where 1 <= it.size <= max_points and it.all((point, _) => Name.of(point) is not none),
+    "must have 1 to 100 points, each with a valid name"
+
+pub fn map_values<A, B>(points: Map<Text, A>, convert: fn(A) -> B) -> Map<Text, B> {
+  Map.of_pairs(points.map((point, value) => (copy point, convert(value))))
+}
 
 expect ["M", "S/M", "32 tall", "Größe 38½"].all(name => Name.of(name) is not none)
 expect ["", " M", "M ", "a\nb", "a\u{0}b"].all(name => Name.of(name) is none)

@@ -1,7 +1,7 @@
 // What the scenes share: a server beside an empty database, and the people of a sampling room.
 import json
 import server/db { Schema }
-import server/scenarios { TestClient, as_user }
+import server/scenarios { Reply, TestClient, as_user }
 import server/test_db
 import ./database
 import ./main
@@ -22,4 +22,12 @@ pub fn admin() -> TestClient { with_token("admin", admin_token) }
 pub fn add_account(name: Str, role: Str) -> (Int, TestClient) {
   added = admin().post("/accounts", json.object().put("name", name).put("role", role).finish())
   (added.int_at("id"), with_token(name, added.text_at("token")))
+}
+
+pub const tops: Str =
+  `{"name":"Tops","sizes":["S","M","L","XL"],"steps_mm":{"chest":[40,50,60],"sleeve":[7,0,-3]}}`
+
+// A refusal's status and code, and the size or the point that it names.
+pub fn refusal(reply: Reply) -> Text {
+  "{reply.status()} {reply.text_at("code")} {reply.text_at("field")}"
 }

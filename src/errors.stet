@@ -1,0 +1,20 @@
+// How a rule's refusal is told to the client.
+import error
+import ./rules/refusals { Refusal }
+
+// The reply's "code" is the refusal's name, and its "field" is the size or the point at fault.
+pub fn of(refusal: Refusal) -> error.Error {
+  match refusal {
+    :no_sizes => error.conflict("a table needs at least one size", code: "no_sizes")
+    :duplicate_size(size) => about(size, 409, "is already a size", "duplicate_size")
+    :unknown_size(size) => about(size, 422, "isn't one of the table's sizes", "unknown_size")
+    :wrong_step_count(point) =>
+      about(point, 422, "needs one step between each two sizes", "wrong_step_count")
+    :unknown_point(point) => about(point, 422, "isn't a point of measure here", "unknown_point")
+    :missing_point(point) => about(point, 422, "needs a value too", "missing_point")
+  }
+}
+
+fn about(name: Str, status: u16, reason: error.Sentence, code: error.Sentence) -> error.Error {
+  error.with_field(error.new(status, reason, code), name)
+}

@@ -1,0 +1,16 @@
+// Quotas that keep any one rework small enough for one transaction. Each is far more than a real
+// size range needs.
+import error
+
+pub const max_sizes = 100
+pub const max_points = 100
+
+// No measurement, step or tolerance that comes in may be longer than 10 meters.
+pub const max_mm = 10_000
+
+// Refuses one more of something if there's no room for it.
+pub fn check_room(count: Int, limit: Int) {
+  if count >= limit {
+    fail error.conflict("the limit of {limit} is reached", code: "limit_reached")
+  }
+}
