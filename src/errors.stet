@@ -1,6 +1,7 @@
 // How a rule's refusal is told to the client.
 import error
 import ./rules/refusals { Refusal }
+import ./rules/specs { max_mm }
 
 // The reply's "code" is the refusal's name, and its "field" is the size or the point at fault.
 pub fn of(refusal: Refusal) -> error.Error {
@@ -12,6 +13,8 @@ pub fn of(refusal: Refusal) -> error.Error {
       about(point, 422, "needs one step between each two sizes", "wrong_step_count")
     :unknown_point(point) => about(point, 422, "isn't a point of measure here", "unknown_point")
     :missing_point(point) => about(point, 422, "needs a value too", "missing_point")
+    :impossible_measurement(size, point) =>
+      about("{size}.{point}", 422, "wouldn't be 1 to {max_mm} mm", "impossible_measurement")
   }
 }
 

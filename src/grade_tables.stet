@@ -10,9 +10,10 @@ import server/row_ids { Id }
 import server/verbs { Verbs }
 import ./access { GradeTables, Technician }
 import ./errors
-import ./limits { max_mm, max_sizes }
+import ./limits { max_sizes }
 import ./names { ByPoint, Name }
 import ./rules/grading { GradeTable }
+import ./rules/specs { max_mm }
 
 pub fn add_routes(edit router: http.Router<Text>) {
   router.change("POST /tables", add_table)

@@ -5,9 +5,6 @@ import error
 pub const max_sizes = 100
 pub const max_points = 100
 
-// No measurement, step or tolerance that comes in may be longer than 10 meters.
-pub const max_mm = 10_000
-
 // Refuses one more of something if there's no room for it.
 pub fn check_room(count: Int, limit: Int) {
   if count >= limit {

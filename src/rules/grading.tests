@@ -1,6 +1,4 @@
-pub fn tops() -> GradeTable {
-  GradeTable(["S", "M", "L", "XL"], Map.of_pairs([("chest", [40, 50, 60]), ("sleeve", [7, 0, -3])]))
-}
+import ./fixtures { new_size, tops }
 
 expect GradeTable([], Map()) fails :no_sizes
 expect GradeTable(["S", "M", "S"], Map()) fails :duplicate_size("S")
@@ -19,10 +17,6 @@ test "dropping a middle size joins the steps on either side of it" {
 
 expect tops().without("XS") fails :unknown_size("XS")
 expect GradeTable(["One size"], Map()).without("One size") fails :no_sizes
-
-pub fn new_size(name: Str, side: Side, neighbor: Str, chest: Int) -> NewSize {
-  NewSize { name, side, neighbor, steps: Map.of_pairs([("sleeve", 1), ("chest", chest)]) }
-}
 
 test "a size between two others splits their step" {
   added = tops().with_size(new_size("M/L", :below, "L", -20))

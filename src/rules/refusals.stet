@@ -6,6 +6,7 @@ pub type Refusal =
   | wrong_step_count(Text)
   | unknown_point(Text)
   | missing_point(Text)
+  | impossible_measurement(size: Text, point: Text)
 
 // Refuses `given` unless it has exactly the points of measure that `needed` has.
 pub fn check_same_points<A, B>(given: Map<Text, A>, needed: Map<Text, B>) {

@@ -1,0 +1,96 @@
+// A style's specification: its measurements in one base size, graded by a table's steps.
+import ./grading { GradeTable }
+import ./refusals { Refusal }
+
+// A real measurement, which is at most 10 meters.
+pub const max_mm = 10_000
+pub type Length = Int where 1 <= it <= max_mm
+
+pub data Point { base_mm: Int, tolerance_mm: Int }
+
+// Its methods take `grades`, which is the table that `table_id` names.
+pub data Spec { table_id: Int, base_size: Text, points: Map<Text, Point> }
+
+// It's none unless the style has both the size and the point.
+pub fn Spec.measurement(self, grades: GradeTable, size: Str, point: Str) -> Int? {
+  claim result == @exact_measurement(grades, size, point)
+
+  (try @points.get(point)).base_mm + try grades.difference(point, @base_size, size)
+}
+
+pub spec fn Spec.exact_measurement(self, grades: GradeTable, size: Str, point: Str) -> Int? {
+  (try @points.get(point)).base_mm + try grades.exact_difference(point, @base_size, size)
+}
+
+pub spec fn Spec.tolerance(self, point: Str) -> Int? { @points.get(point)?.tolerance_mm }
+
+// This ties `exact_measurement` to SPEC.md: a style is measured in its base size, and every other
+// size is a step from its neighbor.
+pub proof fn follows_steps(style: Spec, grades: GradeTable, point: Str, at: Int) {
+  require style.is_graded_by(grades), style.points.has(point)
+  claim style.exact_measurement(grades, style.base_size, point) == style.points[point].base_mm
+  claim if 0 <= at < grades.sizes.size - 1 {
+    style.exact_measurement(grades, grades.sizes[at], point) is some(lower)
+      and style.exact_measurement(grades, grades.sizes[at + 1], point) is some(upper)
+      and upper == lower + grades.steps[point][at]
+  }
+}
+
+pub fn Spec.is_graded_by(self, grades: GradeTable) -> Bool {
+  grades.sizes.has(@base_size) and @points.all((point, _) => grades.steps.has(point))
+}
+
+// Refuses a style that the table can't grade, or that would have an impossible measurement.
+pub fn Spec.check(self, grades: GradeTable) {
+  claim if succeeds { @is_graded_by(grades) }
+  claim if succeeds {
+    every size in grades.sizes { @can_be_made(grades, size) }
+  }
+
+  if not grades.sizes.has(@base_size) { fail Refusal.unknown_size(@base_size) }
+  for size in grades.sizes { @check_size(grades, size) }
+}
+
+pub spec fn Spec.can_be_made(self, grades: GradeTable, size: Str) -> Bool {
+  every point, _ in @points {
+    @exact_measurement(grades, size, point) is some(mm) and 1 <= mm <= max_mm
+  }
+}
+
+pub fn Spec.check_size(self, grades: GradeTable, size: Str) {
+  claim succeeds == @can_be_made(grades, size)
+
+  for point, _ in @points {
+    mm = @measurement(grades, size, point) else fail Refusal.unknown_point(point)
+    if Length.of(mm) is none { fail Refusal.impossible_measurement(size, point) }
+  }
+}
+
+// Makes `size` the base. The table is left alone, so the other styles that share it are too.
+pub fn Spec.rebased(self, grades: GradeTable, size: Str) -> Spec {
+  require @is_graded_by(grades)
+  claim succeeds == grades.sizes.has(size)
+  claim if succeeds {
+    result.base_size == size and result.table_id == @table_id and result.is_graded_by(grades)
+  }
+
+  claim every other: Text, point: Text {
+    if succeeds {
+      result.exact_measurement(grades, other, point) == @exact_measurement(grades, other, point)
+    }
+  }
+
+  claim every point: Text {
+    if succeeds { result.tolerance(point) == @tolerance(point) }
+  }
+
+  if not grades.sizes.has(size) { fail Refusal.unknown_size(size) }
+
+  var points = Map<Text, Point>()
+  for name, point in @points {
+    base_mm = @measurement(grades, size, name) else panic("the table grades every point")
+    points[name] = Point { ..point, base_mm }
+  }
+
+  Spec { table_id: @table_id, base_size: size, points }
+}
