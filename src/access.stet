@@ -23,6 +23,22 @@ claim admin_rank == Int(Role.admin)
 pub type Technician = http.Staff<Text>  // An admin counts as one.
 pub type Admin = verbs.HasRole<Text, admin_rank>
 
+// Anyone who's signed in. Technicians see everything, and a buyer only their own styles.
+pub check Viewer { only_buyer_id: Int? }
+
+pub Viewer is verbs.Caller<Text> {
+  checks = []
+  fn admit(take by: http.SignedIn<Text>, _: (), edit _: verbs.NoDatabase) -> Viewer {
+    Viewer { only_buyer_id: if by.role >= Int(Role.technician) { none } else { account_id(by) } }
+  }
+}
+
+pub fn Viewer.new(_: Technician) -> Viewer { Viewer { only_buyer_id: none } }
+
+fn account_id(caller: http.SignedIn<Text>) -> Int {
+  caller.id.to_int() else panic("sign_in names a caller by their account's id")
+}
+
 // The first migration adds this account.
 const admin_id: Str = "1"
 
@@ -73,3 +89,35 @@ pub type TableSizes {}
 TableSizes is tables.Shared { name = "table_size" }
 
 pub fn table_sizes(_: Technician) -> sql.Writable<TableSizes, sql.Everyone> { TableSizes.rows() }
+
+pub type Styles {}
+
+Styles is tables.Shared {
+  name = "style"
+  fixed = ["buyer_id"]
+}
+
+pub Styles is row_ids.Table {
+  Key = Int
+  fn column() -> row_ids.Column { Styles.whole().ids_in("id") }
+}
+
+pub fn styles(_: Technician) -> sql.Writable<Styles, sql.Everyone> { Styles.rows() }
+
+// ## What a viewer may read
+
+pub fn Viewer.styles(self) -> sql.Rows<Styles> {
+  buyer_id = @only_buyer_id else return Styles.rows().read_only()
+  Styles.rows().where("buyer_id = {buyer_id}").read_only()
+}
+
+// A buyer's styles are graded from these, though no route shows a buyer a whole table.
+pub fn Viewer.grade_tables(self) -> sql.Rows<GradeTables> {
+  if @only_buyer_id is none { return GradeTables.rows().read_only() }
+  GradeTables.rows().where("id in (select style.table_id from {@styles()})").read_only()
+}
+
+pub fn Viewer.table_sizes(self) -> sql.Rows<TableSizes> {
+  if @only_buyer_id is none { return TableSizes.rows().read_only() }
+  TableSizes.rows().where("table_id in (select style.table_id from {@styles()})").read_only()
+}

@@ -35,5 +35,22 @@ pub Migrations is db.Schema {
           unique (table_id, position))
         """,
     ),
+    db.step(
+      "create_style",
+      // The base's key waits for the commit, since a rework rewrites a table's sizes.
+      """
+        create table style (
+          id bigserial primary key,
+          name text not null,
+          buyer_id bigint not null references account,
+          table_id bigint not null references grade_table,
+          base_size text not null,
+          points json not null,
+          unique (table_id, id),
+          constraint base_is_a_size foreign key (table_id, base_size)
+            references table_size (table_id, name) deferrable initially deferred);
+        create index style_by_buyer on style (buyer_id, id)
+        """,
+    ),
   ]
 }

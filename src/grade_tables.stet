@@ -8,7 +8,7 @@ import server/owned
 import server/row
 import server/row_ids { Id }
 import server/verbs { Verbs }
-import ./access { GradeTables, Technician }
+import ./access { GradeTables, Technician, Viewer }
 import ./errors
 import ./limits { max_sizes }
 import ./names { ByPoint, Name }
@@ -50,7 +50,7 @@ fn list_tables(technician: Technician, paging: owned.Wanted<100>) -> Page<Listed
 }
 
 fn show_table(technician: Technician, edit tx: Tx, id: Int) -> TableView {
-  load(edit tx, technician, id).view()
+  load(edit tx, Viewer(technician), id).view()
 }
 
 // ## Rows
@@ -65,13 +65,14 @@ pub fn StoredTable.view(self) -> TableView {
 }
 
 // Fails with 404 if there's no such table.
-pub fn load(edit tx: Tx, technician: Technician, id: Int) -> StoredTable {
-  found = error.found(tx.one<TableRow>("""
+pub fn load(edit tx: Tx, viewer: Viewer, id: Int) -> StoredTable {
+  found = tx.one<TableRow>("""
     select name, steps, array(
-      select name from {access.table_sizes(technician)} where table_id = {id} order by position
+      select name from {viewer.table_sizes()} where table_id = {id} order by position
     ) as sizes
-    from {access.grade_tables(technician)} where id = {id}
-    """))
+    from {viewer.grade_tables()} where id = {id}
+    """)
+    else fail error.not_found("there's no such table")
   grades = GradeTable(found.sizes, found.steps.value) catch _ { panic("a saved table is valid") }
   StoredTable { id, name: found.name, grades }
 }

@@ -4,6 +4,7 @@ import error
 
 pub const max_sizes = 100
 pub const max_points = 100
+pub const max_styles_per_table = 500
 
 // Refuses one more of something if there's no room for it.
 pub fn check_room(count: Int, limit: Int) {

@@ -31,3 +31,32 @@ pub const tops: Str =
 pub fn refusal(reply: Reply) -> Text {
   "{reply.status()} {reply.text_at("code")} {reply.text_at("field")}"
 }
+
+pub const shirt: Str = `{"name":"Shirt","buyer_id":3,"table_id":1,"base_size":"M","points":`
+  + `{"chest":{"base_mm":520,"tolerance_mm":10},"sleeve":{"base_mm":600,"tolerance_mm":5}}}`
+
+const vest: Str = `{"name":"Vest","buyer_id":4,"table_id":1,"base_size":"L","points":`
+  + `{"chest":{"base_mm":650,"tolerance_mm":15}}}`
+
+// Tess is a technician. Bo buys the shirt, which is style 1, and Cy buys the vest, style 2.
+pub data People { tess: TestClient, bo: TestClient, cy: TestClient }
+
+// Runs a scene in a room where the shirt and the vest share table 1, the tops.
+pub fn with_room(scene: fn(People)) {
+  with_server(() => {
+    tess = add_account("tess", "technician").1
+    people = People { tess, bo: add_account("bo", "buyer").1, cy: add_account("cy", "buyer").1 }
+    expect people.tess.post("/tables", tops).status() == 201
+    for style in [shirt, vest] { expect people.tess.post("/styles", style).status() == 201 }
+    scene(people)
+  })
+}
+
+// The chest of each size in a reply that shows a style, as in "S=480 M=520".
+pub fn chests(style: Reply) -> Text {
+  List
+    .filled_by(style.int_at("sizes.size"), at => {
+      "{style.text_at("sizes.{at}.size")}={style.int_at("sizes.{at}.measurements_mm.chest")}"
+    })
+    .join(" ")
+}

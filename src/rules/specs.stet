@@ -94,3 +94,31 @@ pub fn Spec.rebased(self, grades: GradeTable, size: Str) -> Spec {
 
   Spec { table_id: @table_id, base_size: size, points }
 }
+
+// One size as it's shown on a size chart. Each size but the base is defined by steps from its
+// neighbor, which is the next size toward the base.
+pub data ChartRow {
+  size: Text,
+  neighbor: Text? = none,
+  steps_mm: Map<Text, Int>? = none,
+  measurements_mm: Map<Text, Int>,
+}
+
+pub fn Spec.chart(self, grades: GradeTable) -> List<ChartRow> {
+  base = grades.sizes.find(@base_size) else panic("the base is one of the table's sizes")
+  columns = grades.sizes.map(size => Map.of(@points.keys(), point => {
+    (copy point, @measurement(grades, size, point) else panic("the table grades every point"))
+  }))
+
+  List.filled_by(columns.size, at => {
+    var row = ChartRow { size: grades.sizes[at], measurements_mm: columns[at] }
+    if at != base {
+      neighbor = if at < base { at + 1 } else { at - 1 }
+      row.neighbor = grades.sizes[neighbor]
+      row.steps_mm =
+        Map.of_pairs(columns[at].map((point, mm) => (copy point, mm - columns[neighbor][point])))
+    }
+
+    row
+  })
+}
