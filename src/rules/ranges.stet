@@ -1,0 +1,66 @@
+// Adding and dropping a size, for a table and all the styles that share it.
+import ./grading { GradeTable, NewSize }
+import ./specs { Spec }
+
+// Apart from size `changed`, a style measures the same after a rework as before it.
+spec fn is_undisturbed(
+  before: Spec,
+  old_grades: GradeTable,
+  after: Spec,
+  new_grades: GradeTable,
+  changed: Str,
+) -> Bool {
+  after.table_id == before.table_id
+    and every point: Text { after.tolerance(point) == before.tolerance(point) }
+    and every size: Text, point: Text {
+      if size != changed {
+        after.exact_measurement(new_grades, size, point)
+          == before.exact_measurement(old_grades, size, point)
+      }
+    }
+}
+
+// Returns the table with the new size, unless one of its styles couldn't be made in that size.
+pub fn add_size(grades: GradeTable, styles: [Spec], new: NewSize) -> GradeTable {
+  require styles.all(style => style.is_graded_by(grades))
+  claim if succeeds {
+    every style in styles { is_undisturbed(style, grades, style, result, new.name) }
+  }
+
+  claim if succeeds {
+    every style in styles { style.can_be_made(result, new.name) }
+  }
+
+  wider = grades.with_size(new)
+  for style in styles { style.check_size(wider, new.name) }
+  wider
+}
+
+// Returns the table without the size, and the styles in the order that they were given.
+pub fn drop_size(grades: GradeTable, styles: [Spec], size: Str) -> (GradeTable, List<Spec>) {
+  require styles.all(style => style.is_graded_by(grades))
+  claim succeeds == (grades.sizes.has(size) and grades.sizes.size > 1)
+  claim if succeeds {
+    not result.0.sizes.has(size) and result.1.size == styles.size
+  }
+
+  claim if succeeds {
+    every at in 0..styles.size {
+      is_undisturbed(styles[at], grades, result.1[at], result.0, size)
+    }
+  }
+
+  narrower = grades.without(size)
+  (narrower, styles.map(style => based_elsewhere(style, grades, size)))
+}
+
+// A style whose base is being dropped takes the next size up, or else the next size down.
+fn based_elsewhere(style: Spec, grades: GradeTable, dropped: Str) -> Spec {
+  require style.is_graded_by(grades), grades.sizes.size > 1
+  claim result.base_size != dropped and is_undisturbed(style, grades, result, grades, dropped)
+
+  if style.base_size != dropped { return style }
+  at = grades.sizes.find(dropped) else panic("the base is one of the table's sizes")
+  neighbor = grades.sizes.get(at + 1) else grades.sizes[at - 1]
+  style.rebased(grades, neighbor) catch _ { panic("any of the table's sizes can be the base") }
+}
