@@ -77,6 +77,15 @@ pub fn load(edit tx: Tx, viewer: Viewer, id: Int) -> StoredTable {
   StoredTable { id, name: found.name, grades }
 }
 
+pub fn save(edit tx: Tx, technician: Technician, stored: StoredTable) {
+  tx.must_change("""
+    update {access.grade_tables(technician)} set steps = {json.AsText(stored.grades.steps)}
+    where id = {stored.id}
+    """)
+  tx.execute("delete from {access.table_sizes(technician)} where table_id = {stored.id}")
+  insert_sizes(edit tx, technician, stored.id, stored.grades.sizes)
+}
+
 fn insert_sizes(edit tx: Tx, technician: Technician, table_id: Int, sizes: [Text]) {
   rows = List.filled_by(sizes.size, at => SizeRow { table_id, position: at, name: sizes[at] })
   _ = tx.insert_all(access.table_sizes(technician), rows)

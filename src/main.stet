@@ -12,12 +12,14 @@ import ./access { Role }
 import ./accounts
 import ./database
 import ./grade_tables
+import ./reworks
 import ./styles
 
 fn add_routes(edit router: http.Router<Text>) {
   accounts.add_routes(edit router)
   grade_tables.add_routes(edit router)
   styles.add_routes(edit router)
+  reworks.add_routes(edit router)
   router.health("/healthz", () => true)
 }
 

@@ -55,7 +55,7 @@ fn add_style(technician: Technician, edit tx: Tx, new: NewStyle) -> Created<Styl
     values ({new.name}, {new.buyer_id}, {spec.table_id}, {spec.base_size}, {json.AsText(spec.points)})
     returning *
     """))
-  Created(added.into_style().view(grades))
+  Created(added.style().view(grades))
 }
 
 pub fn check_room_in_table(edit tx: Tx, technician: Technician, table_id: Int) {
@@ -108,8 +108,8 @@ pub data Style { id: Int, name: Text, buyer_id: Int, spec: Spec }
 
 data StyleRow is Row { listed: ListedStyle, points: json.AsText<Map<Text, Point>> }
 
-fn StyleRow.into_style(take self) -> Style {
-  ListedStyle { id, name, buyer_id, table_id, base_size } = take @listed
+fn StyleRow.style(self) -> Style {
+  ListedStyle { id, name, buyer_id, table_id, base_size } = @listed
   Style { id, name, buyer_id, spec: Spec { table_id, base_size, points: @points.value } }
 }
 
@@ -117,5 +117,20 @@ fn StyleRow.into_style(take self) -> Style {
 pub fn load(edit tx: Tx, viewer: Viewer, id: Int) -> (Style, GradeTable) {
   found = tx.find<StyleRow>(viewer.styles(), id) else fail error.not_found("there's no such style")
   grades = grade_tables.load(edit tx, viewer, found.listed.table_id).grades
-  (found.into_style(), grades)
+  (found.style(), grades)
+}
+
+pub fn sharing_table(edit tx: Tx, technician: Technician, table_id: Int) -> List<Style> {
+  rows = tx.all<StyleRow>(
+    "select * from {access.styles(technician)} where table_id = {table_id} order by id"
+  )
+  rows.map(found => found.style())
+}
+
+pub fn save(edit tx: Tx, technician: Technician, id: Int, spec: Spec) {
+  tx.must_change("""
+    update {access.styles(technician)}
+    set table_id = {spec.table_id}, base_size = {spec.base_size}, points = {json.AsText(spec.points)}
+    where id = {id}
+    """)
 }

@@ -1,0 +1,68 @@
+// The routes that rework a size range. Each is one transaction, so nobody sees it half done.
+import error
+import json { Json }
+import server/db { Tx }
+import server/http { Created }
+import server/verbs { Verbs }
+import ./access { Technician, Viewer }
+import ./errors
+import ./grade_tables { Step, TableView }
+import ./limits
+import ./names { ByPoint, Name }
+import ./rules/grading { NewSize, Side }
+import ./rules/ranges
+import ./styles { StyleView }
+
+pub fn add_routes(edit router: http.Router<Text>) {
+  router.change("POST /tables/:id/sizes", add_size)
+  router.change("DELETE /tables/:id/sizes/:size*", drop_size)
+  router.change("PUT /styles/:id/base", change_base)
+}
+
+data SizeToAdd is Json { name: Name, side: Side, neighbor: Name, steps_mm: ByPoint<Step> }
+
+fn add_size(technician: Technician, edit tx: Tx, id: Int, given: SizeToAdd) -> Created<TableView> {
+  var stored = grade_tables.load(edit tx, Viewer(technician), id)
+  limits.check_room(stored.grades.sizes.size, limits.max_sizes)
+
+  steps = names.map_values(given.steps_mm, step => Int(step))
+  new = NewSize { name: given.name, side: given.side, neighbor: given.neighbor, steps }
+  sharing = styles.sharing_table(edit tx, technician, id)
+  stored.grades = ranges.add_size(stored.grades, sharing.map(style => style.spec), new) catch e {
+    fail errors.of(e)
+  }
+
+  grade_tables.save(edit tx, technician, stored)
+  Created(stored.view())
+}
+
+fn drop_size(technician: Technician, edit tx: Tx, id: Int, size: http.WithSlashes) -> TableView {
+  var stored = grade_tables.load(edit tx, Viewer(technician), id)
+  if not stored.grades.sizes.has(size.text) { fail error.not_found("there's no such size") }
+
+  sharing = styles.sharing_table(edit tx, technician, id)
+  (grades, specs) = ranges.drop_size(
+    stored.grades,
+    sharing.map(style => style.spec),
+    size.text,
+  ) catch e {
+    fail errors.of(e)
+  }
+
+  stored.grades = grades
+  grade_tables.save(edit tx, technician, stored)
+  for at, style in sharing {
+    if specs[at] != style.spec { styles.save(edit tx, technician, style.id, specs[at]) }
+  }
+
+  stored.view()
+}
+
+data NewBase is Json { size: Name }
+
+fn change_base(technician: Technician, edit tx: Tx, id: Int, new: NewBase) -> StyleView {
+  var (style, grades) = styles.load(edit tx, Viewer(technician), id)
+  style.spec = style.spec.rebased(grades, new.size) catch e { fail errors.of(e) }
+  styles.save(edit tx, technician, id, style.spec)
+  style.view(grades)
+}

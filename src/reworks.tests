@@ -1,0 +1,58 @@
+import server/scenarios
+import ./room { chests, refusal, with_room }
+
+with scenarios
+
+test "a new base turns the steps around, and changes no measurement" {
+  with_room(people => {
+    vest = people.tess.get("/styles/2").body
+    shirt = people.tess.put("/styles/1/base", `{"size":"XL"}`)
+    expect shirt.body == people.bo.get("/styles/1").body
+    expect chests(shirt) == "S=480 M=520 L=570 XL=630"
+    expect shirt.json_at("points.chest") == `{"base_mm":630,"tolerance_mm":10}`
+    expect shirt.text_at("sizes.2.neighbor") == "XL"
+    expect shirt.json_at("sizes.2.steps_mm") == `{"chest":-60,"sleeve":3}`
+    expect people.tess.get("/styles/2").body == vest
+    expect refusal(people.tess.put("/styles/1/base", `{"size":"XS"}`)) == "422 unknown_size XS"
+  })
+}
+
+const between: Str =
+  `{"name":"M/L","side":"above","neighbor":"M","steps_mm":{"chest":21,"sleeve":0}}`
+
+test "a size is added to every style that shares the table, and can be dropped again" {
+  with_room(people => {
+    before = people.tess.get("/tables/1").body
+    expect people.tess.post("/tables/1/sizes", between).json_at("steps_mm.chest") == "[40,21,29,60]"
+    expect chests(people.bo.get("/styles/1")) == "S=480 M=520 M/L=541 L=570 XL=630"
+    expect chests(people.cy.get("/styles/2")) == "S=560 M=600 M/L=621 L=650 XL=710"
+    expect refusal(people.tess.post("/tables/1/sizes", between)) == "409 duplicate_size M/L"
+    expect people.tess.delete("/tables/1/sizes/M%2FL").body == before
+  })
+}
+
+test "a size that one style couldn't be made in is added to none" {
+  with_room(people => {
+    refused = people.tess.post("/tables/1/sizes", between.replace("21", "-520"))
+    expect refusal(refused) == "422 impossible_measurement M/L.chest"
+    expect people.tess.get("/tables/1").int_at("sizes.size") == 4
+  })
+}
+
+test "any size but the last can be dropped, even a base" {
+  with_room(people => {
+    for (size, shirt, vest, base) in [
+      ("M", "S=480 L=570 XL=630", "S=560 L=650 XL=710", "L"),
+      ("L", "S=480 XL=630", "S=560 XL=710", "XL"),
+      ("XL", "S=480", "S=560", "S"),
+    ] {
+      expect people.tess.delete("/tables/1/sizes/{size}").status() == 200
+      expect chests(people.bo.get("/styles/1")) == shirt
+      expect chests(people.cy.get("/styles/2")) == vest
+      expect people.bo.get("/styles/1").text_at("base_size") == base
+    }
+
+    expect people.tess.delete("/tables/1/sizes/M").status() == 404
+    expect people.tess.delete("/tables/1/sizes/S").text_at("code") == "no_sizes"
+  })
+}
