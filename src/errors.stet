@@ -15,6 +15,12 @@ pub fn of(refusal: Refusal) -> error.Error {
     :missing_point(point) => about(point, 422, "needs a value too", "missing_point")
     :impossible_measurement(size, point) =>
       about("{size}.{point}", 422, "wouldn't be 1 to {max_mm} mm", "impossible_measurement")
+    :not_open => error.conflict("the order is no longer open", code: "not_open")
+    :nothing_to_decide => error.conflict(
+      "only a measured or lapsed sample awaits a decision",
+      code: "nothing_to_decide",
+    )
+    :outside_tolerance(point) => about(point, 409, "is outside tolerance", "outside_tolerance")
   }
 }
 

@@ -1,5 +1,6 @@
-// The table and the style that the rules' tests share.
+// The table, the style and the samples that the rules' tests share.
 import ./grading { GradeTable, NewSize, Side }
+import ./samples { Sample, Status }
 import ./specs { Point, Spec }
 
 pub fn tops() -> GradeTable {
@@ -16,4 +17,9 @@ pub fn shirt() -> Spec {
     ("sleeve", Point { base_mm: 600, tolerance_mm: 5 }),
   ])
   Spec { table_id: 1, base_size: "M", points }
+}
+
+// A sample of the shirt, whose sleeve is within tolerance in each of the tops' sizes.
+pub fn sample(status: Status, size: Str, chest: Int) -> Sample {
+  Sample { table_id: 1, size, status, measured: Map.of_pairs([("chest", chest), ("sleeve", 597)]) }
 }

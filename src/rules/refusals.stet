@@ -7,6 +7,9 @@ pub type Refusal =
   | unknown_point(Text)
   | missing_point(Text)
   | impossible_measurement(size: Text, point: Text)
+  | not_open
+  | nothing_to_decide
+  | outside_tolerance(Text)
 
 // Refuses `given` unless it has exactly the points of measure that `needed` has.
 pub fn check_same_points<A, B>(given: Map<Text, A>, needed: Map<Text, B>) {

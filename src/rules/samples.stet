@@ -1,0 +1,112 @@
+// A sample order's life: it's ordered, measured and decided on, and its approval may lapse.
+import json { Json }
+import sql { Row }
+import ./grading { GradeTable }
+import ./refusals { Refusal }
+import ./specs { Spec }
+
+pub type Status = ordered | measured | approved | lapsed | rejected | canceled
+pub Status is Json
+pub Status is Row
+
+// `size` is a name in the table `table_id`, since two tables may mean different sizes by one name.
+pub data Sample { table_id: Int, size: Text, status: Status, measured: Map<Text, Int> }
+
+pub fn Sample.is_open(self) -> Bool { @status is :ordered | :measured }
+
+// Whether the sample's size is still one of its style's.
+pub fn Sample.is_linked(self, style: Spec, grades: GradeTable) -> Bool {
+  @table_id == style.table_id and grades.sizes.has(@size)
+}
+
+// ## Tolerance
+
+// A sample that's exactly on the limit is within tolerance.
+pub spec fn Sample.is_outside_at(self, style: Spec, grades: GradeTable, point: Str) -> Bool {
+  @table_id == style.table_id
+    and @measured.get(point) is some(mm)
+    and style.exact_measurement(grades, @size, point) is some(specified)
+    and style.tolerance(point) is some(tolerance)
+    and (mm < specified - tolerance or mm > specified + tolerance)
+}
+
+pub spec fn Sample.is_outside(self, style: Spec, grades: GradeTable) -> Bool {
+  any point, _ in @measured { @is_outside_at(style, grades, point) }
+}
+
+pub data Deviation { point: Text, measured_mm: Int, specified_mm: Int, tolerance_mm: Int }
+
+fn Sample.deviation(self, style: Spec, grades: GradeTable, point: Str) -> Deviation? {
+  claim (result is not none) == @is_outside_at(style, grades, point)
+
+  if @table_id != style.table_id { return none }
+  measured_mm = try @measured.get(point)
+  specified_mm = try style.measurement(grades, @size, point)
+  tolerance_mm = style.points[point].tolerance_mm
+  if (measured_mm - specified_mm).abs() <= tolerance_mm { return none }
+  Deviation { point, measured_mm, specified_mm, tolerance_mm }
+}
+
+// The points at which the sample is outside tolerance. An unlinked sample has none.
+pub fn Sample.deviations(self, style: Spec, grades: GradeTable) -> List<Deviation> {
+  claim result.is_empty() == not @is_outside(style, grades)
+
+  var found = List<Deviation>()
+  for point, _ in @measured {
+    if @deviation(style, grades, point) is some(deviation) { found.push(deviation) }
+  }
+
+  found
+}
+
+// Call this whenever the style's measurements or tolerances have changed.
+pub fn Sample.recheck(edit self, style: Spec, grades: GradeTable) {
+  claim is_rechecked(old self, self, style, grades)
+  claim if @status == :approved { not @is_outside(style, grades) }
+
+  if @status == :approved and not @deviations(style, grades).is_empty() { @status = :lapsed }
+}
+
+// An approval lapses if and only if the sample is outside tolerance, and nothing else changes.
+pub spec fn is_rechecked(before: Sample, after: Sample, style: Spec, grades: GradeTable) -> Bool {
+  lapses = before.status == :approved and before.is_outside(style, grades)
+  identical(after, Sample { ..before, status: if lapses { :lapsed } else { before.status } })
+}
+
+// ## What people do to an order
+
+// A sample can be measured again for as long as its order is open.
+pub fn Sample.measure(edit self, style: Spec, take measured: Map<Text, Int>) {
+  if not @is_open() { fail Refusal.not_open }
+  refusals.check_same_points(measured, style.points)
+  @measured = measured
+  @status = :measured
+}
+
+pub fn Sample.cancel(edit self) {
+  if not @is_open() { fail Refusal.not_open }
+  @status = :canceled
+}
+
+fn Sample.awaits_decision(self) -> Bool { @status is :measured | :lapsed }
+
+pub fn Sample.approve(edit self, style: Spec, grades: GradeTable) {
+  claim if succeeds { @status == :approved and not @is_outside(style, grades) }
+  claim succeeds
+    == ((old self).awaits_decision()
+      and (old self).is_linked(style, grades)
+      and not (old self).is_outside(style, grades))
+
+  if not @awaits_decision() { fail Refusal.nothing_to_decide }
+  if not @is_linked(style, grades) { fail Refusal.unknown_size(@size) }
+  if @deviations(style, grades).first() is some(deviation) {
+    fail Refusal.outside_tolerance(deviation.point)
+  }
+
+  @status = :approved
+}
+
+pub fn Sample.reject(edit self) {
+  if not @awaits_decision() { fail Refusal.nothing_to_decide }
+  @status = :rejected
+}
