@@ -104,6 +104,25 @@ pub Styles is row_ids.Table {
 
 pub fn styles(_: Technician) -> sql.Writable<Styles, sql.Everyone> { Styles.rows() }
 
+pub type Orders {}
+
+Orders is tables.Shared {
+  name = "sample_order"
+  fixed = ["style_id"]
+}
+
+pub Orders is row_ids.Table {
+  Key = Int
+  fn column() -> row_ids.Column { Orders.whole().ids_in("id") }
+}
+
+pub fn orders(_: Technician) -> sql.Writable<Orders, sql.Everyone> { Orders.rows() }
+
+fn orders_of(buyer_id: Int) -> sql.Writable<Orders, sql.Everyone> {
+  Orders.rows()
+    .where("style_id in (select style.id from {Styles.rows()} where style.buyer_id = {buyer_id})")
+}
+
 // ## What a viewer may read
 
 pub fn Viewer.styles(self) -> sql.Rows<Styles> {
@@ -120,4 +139,9 @@ pub fn Viewer.grade_tables(self) -> sql.Rows<GradeTables> {
 pub fn Viewer.table_sizes(self) -> sql.Rows<TableSizes> {
   if @only_buyer_id is none { return TableSizes.rows().read_only() }
   TableSizes.rows().where("table_id in (select style.table_id from {@styles()})").read_only()
+}
+
+pub fn Viewer.orders(self) -> sql.Rows<Orders> {
+  buyer_id = @only_buyer_id else return Orders.rows().read_only()
+  orders_of(buyer_id).read_only()
 }

@@ -52,5 +52,29 @@ pub Migrations is db.Schema {
         create index style_by_buyer on style (buyer_id, id)
         """,
     ),
+    db.step(
+      "create_sample_order",
+      // `open_table_id` is null once an order is closed, which turns off the two keys that use it.
+      // So an open order is always in a size of its style's table, and a closed one may outlive it.
+      """
+        create table sample_order (
+          id bigserial primary key,
+          style_id bigint not null references style,
+          table_id bigint not null references grade_table,
+          size text not null,
+          status text not null default 'ordered' check (
+            status in ('ordered', 'measured', 'approved', 'lapsed', 'rejected', 'canceled')),
+          measured json not null default '\{}',
+          open_table_id bigint generated always as (
+            case when status in ('ordered', 'measured') then table_id end) stored,
+          constraint open_order_has_size foreign key (open_table_id, size)
+            references table_size (table_id, name) deferrable initially deferred,
+          constraint open_order_follows_style foreign key (open_table_id, style_id)
+            references style (table_id, id) deferrable initially deferred);
+        create index order_by_style on sample_order (style_id, id);
+        create index order_by_status on sample_order (status, id);
+        create index open_order_by_size on sample_order (open_table_id, size)
+        """,
+    ),
   ]
 }

@@ -15,6 +15,7 @@ pub fn of(refusal: Refusal) -> error.Error {
     :missing_point(point) => about(point, 422, "needs a value too", "missing_point")
     :impossible_measurement(size, point) =>
       about("{size}.{point}", 422, "wouldn't be 1 to {max_mm} mm", "impossible_measurement")
+    :open_order(size) => about(size, 409, "has an open sample order", "open_order")
     :not_open => error.conflict("the order is no longer open", code: "not_open")
     :nothing_to_decide => error.conflict(
       "only a measured or lapsed sample awaits a decision",

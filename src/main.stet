@@ -12,6 +12,7 @@ import ./access { Role }
 import ./accounts
 import ./database
 import ./grade_tables
+import ./orders
 import ./reworks
 import ./styles
 
@@ -19,6 +20,7 @@ fn add_routes(edit router: http.Router<Text>) {
   accounts.add_routes(edit router)
   grade_tables.add_routes(edit router)
   styles.add_routes(edit router)
+  orders.add_routes(edit router)
   reworks.add_routes(edit router)
   router.health("/healthz", () => true)
 }

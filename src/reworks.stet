@@ -9,6 +9,7 @@ import ./errors
 import ./grade_tables { Step, TableView }
 import ./limits
 import ./names { ByPoint, Name }
+import ./orders
 import ./rules/grading { NewSize, Side }
 import ./rules/ranges
 import ./styles { StyleView }
@@ -39,6 +40,7 @@ fn add_size(technician: Technician, edit tx: Tx, id: Int, given: SizeToAdd) -> C
 fn drop_size(technician: Technician, edit tx: Tx, id: Int, size: http.WithSlashes) -> TableView {
   var stored = grade_tables.load(edit tx, Viewer(technician), id)
   if not stored.grades.sizes.has(size.text) { fail error.not_found("there's no such size") }
+  if orders.has_open(edit tx, technician, id, size.text) { fail errors.of(:open_order(size.text)) }
 
   sharing = styles.sharing_table(edit tx, technician, id)
   (grades, specs) = ranges.drop_size(

@@ -60,3 +60,16 @@ pub fn chests(style: Reply) -> Text {
     })
     .join(" ")
 }
+
+pub fn People.order(self, style_id: Int, size: Str) -> Reply {
+  @tess.post("/orders", json.object().put("style_id", style_id).put("size", size).finish())
+}
+
+// The sleeve is within tolerance in each of the tops' sizes.
+pub fn People.measure_shirt(self, order_id: Int, chest: Int) -> Reply {
+  measured = json.object().put("chest", chest).put("sleeve", 597)
+  @tess.put(
+    "/orders/{order_id}/measurements",
+    json.object().object("measured_mm", measured).finish(),
+  )
+}

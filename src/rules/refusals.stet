@@ -7,6 +7,7 @@ pub type Refusal =
   | unknown_point(Text)
   | missing_point(Text)
   | impossible_measurement(size: Text, point: Text)
+  | open_order(Text)
   | not_open
   | nothing_to_decide
   | outside_tolerance(Text)

@@ -1,0 +1,168 @@
+// The routes for sample orders, and how an order is loaded and saved.
+import error
+import json { Json }
+import sql { Row }
+import server/db { Page, Tx }
+import server/http { Created }
+import server/owned
+import server/row
+import server/row_ids { Id }
+import server/verbs { Verbs }
+import ./access { Orders, Technician, Viewer }
+import ./errors
+import ./limits
+import ./names { ByPoint, Name }
+import ./rules/grading { GradeTable }
+import ./rules/refusals { Refusal }
+import ./rules/samples { Deviation, Sample, Status }
+import ./rules/specs { Length, Spec }
+import ./styles { Style }
+
+pub fn add_routes(edit router: http.Router<Text>) {
+  router.change("POST /orders", add_order)
+  router.query("GET /orders", list_orders)
+  router.query("GET /orders/:id", show_order)
+  router.change("PUT /orders/:id/measurements", measure)
+  router.change("POST /orders/:id/cancel", cancel)
+}
+
+data NewOrder is Json { style_id: Int, size: Name }
+
+fn add_order(technician: Technician, edit tx: Tx, new: NewOrder) -> Created<OrderView> {
+  (style, grades) = styles.load(edit tx, Viewer(technician), new.style_id)
+  if not grades.sizes.has(new.size) { fail errors.of(:unknown_size(new.size)) }
+
+  orders = access.orders(technician)
+  count = row.required(tx.one<Int>("select count(*) from {orders} where style_id = {style.id}"))
+  limits.check_room(count, limits.max_orders_per_style)
+
+  added = row.required(tx.execute_one<OrderRow>("""
+    insert into {orders} (style_id, table_id, size)
+    values ({style.id}, {style.spec.table_id}, {new.size}) returning *
+    """))
+  Created(added.order().view(style.spec, grades))
+}
+
+data Measurements is Json { measured_mm: ByPoint<Length> }
+
+fn measure(technician: Technician, edit tx: Tx, id: Int, given: Measurements) -> OrderView {
+  update(edit tx, Viewer(technician), access.orders(technician), id, (sample, spec, _) => {
+    sample.measure(spec, names.map_values(given.measured_mm, mm => Int(mm)))
+  })
+}
+
+fn cancel(technician: Technician, edit tx: Tx, id: Int) -> OrderView {
+  update(edit tx, Viewer(technician), access.orders(technician), id, (sample, _, _) => {
+    sample.cancel()
+  })
+}
+
+// Applies a rule to one order's sample, under its style's present specification.
+fn update(
+  edit tx: Tx,
+  viewer: Viewer,
+  orders: WritableOrders,
+  id: Int,
+  rule: fn(edit Sample, Spec, GradeTable) fails Refusal,
+) -> OrderView {
+  var order = load(edit tx, viewer, id)
+  (style, grades) = styles.load(edit tx, viewer, order.style_id)
+  rule(edit order.sample, style.spec, grades) catch e { fail errors.of(e) }
+  save(edit tx, orders, order)
+  order.view(style.spec, grades)
+}
+
+fn show_order(viewer: Viewer, edit tx: Tx, id: Int) -> OrderView {
+  order = load(edit tx, viewer, id)
+  (style, grades) = styles.load(edit tx, viewer, order.style_id)
+  order.view(style.spec, grades)
+}
+
+data Filter is http.Query { style_id: Int? = none, status: Status? = none }
+
+fn list_orders(
+  viewer: Viewer,
+  edit tx: Tx,
+  filter: Filter,
+  paging: owned.Wanted<100>,
+) -> Page<OrderView> {
+  var rows = viewer.orders()
+  if filter.style_id is some(style_id) { rows = rows.where("style_id = {style_id}") }
+  if filter.status is some(status) { rows = rows.where("status = {status}") }
+  page = tx.page<OrderRow>(rows, "id", paging.page())
+
+  var loaded = Map<Int, (Style, GradeTable)>(), items = List<OrderView>()
+  for found in page.items {
+    (style, grades) =
+      loaded.get_or_insert_by(found.style_id, () => styles.load(edit tx, viewer, found.style_id))
+    items.push(found.order().view(style.spec, grades))
+  }
+
+  Page { items, next: page.next }
+}
+
+data OrderView is Json {
+  id: Id<Orders>,
+  style_id: Int,
+  size: Text,
+  is_linked: Bool,
+  status: Status,
+  measured_mm: Map<Text, Int>,
+  deviations: List<Deviation>,
+}
+
+OrderView is row_ids.Searchable { skip deviations }
+
+fn Order.view(self, spec: Spec, grades: GradeTable) -> OrderView {
+  OrderView {
+    id: Id(@id),
+    style_id: @style_id,
+    size: @sample.size,
+    is_linked: @sample.is_linked(spec, grades),
+    status: @sample.status,
+    measured_mm: @sample.measured,
+    deviations: @sample.deviations(spec, grades),
+  }
+}
+
+// ## Rows
+
+type WritableOrders = sql.Writable<Orders, sql.Everyone>
+
+pub data Order { id: Int, style_id: Int, sample: Sample }
+
+data OrderRow is Row {
+  id: Int,
+  style_id: Int,
+  table_id: Int,
+  size: Text,
+  status: Status,
+  measured: json.AsText<Map<Text, Int>>,
+}
+
+fn OrderRow.order(self) -> Order {
+  sample = Sample { table_id: @table_id, size: @size, status: @status, measured: @measured.value }
+  Order { id: @id, style_id: @style_id, sample }
+}
+
+fn load(edit tx: Tx, viewer: Viewer, id: Int) -> Order {
+  error.found(tx.find<OrderRow>(viewer.orders(), id)).order()
+}
+
+pub fn save(edit tx: Tx, orders: WritableOrders, order: Order) {
+  Sample { table_id, size, status, measured } = order.sample
+  tx.must_change("""
+    update {orders}
+    set table_id = {table_id}, size = {size}, status = {status}, measured = {json.AsText(measured)}
+    where id = {order.id}
+    """)
+}
+
+// Whether any of the styles that share the table has an open order in this size.
+pub fn has_open(edit tx: Tx, technician: Technician, table_id: Int, size: Str) -> Bool {
+  found = tx.one<Int>("""
+    select id from {access.orders(technician)}
+    where open_table_id = {table_id} and size = {size} limit 1
+    """)
+  found is not none
+}

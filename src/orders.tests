@@ -1,0 +1,75 @@
+import tasks
+import server/db
+import server/scenarios
+import server/test_db
+import ./room { refusal, with_room }
+
+with scenarios
+
+test "a sample is ordered in one of its style's sizes, and measured at each of its points" {
+  with_room(people => {
+    expect refusal(people.order(1, "XS")) == "422 unknown_size XS"
+    expect people.order(1, "L").text_at("status") == "ordered"
+
+    partly = people.tess.put("/orders/1/measurements", `{"measured_mm":{"chest":570}}`)
+    expect refusal(partly) == "422 missing_point sleeve"
+    expect people.measure_shirt(1, 581).json_at("deviations")
+      == `[{"point":"chest","measured_mm":581,"specified_mm":570,"tolerance_mm":10}]`
+    expect people.measure_shirt(1, 580).int_at("deviations.size") == 0
+    expect people.bo.get("/orders/1").int_at("measured_mm.chest") == 580
+  })
+}
+
+test "orders are listed by style and status, and a buyer sees only their own" {
+  with_room(people => {
+    for style_id in [1, 1, 2] { _ = people.order(style_id, "S") }
+    _ = people.tess.post("/orders/1/cancel", "")
+    expect people.tess.get("/orders?style_id=1").int_at("items.size") == 2
+    expect people.tess.get("/orders?status=ordered").int_at("items.size") == 2
+    expect people.bo.get("/orders?status=ordered").int_at("items.size") == 1
+    expect people.cy.get("/orders?style_id=1").int_at("items.size") == 0
+    expect people.cy.get("/orders/1").status() == 404
+  })
+}
+
+test "a size can't be dropped until every style's orders in it are closed" {
+  with_room(people => {
+    for style_id in [1, 2] { _ = people.order(style_id, "XL") }
+    _ = people.measure_shirt(1, 630)
+    expect people.tess.delete("/tables/1/sizes/S").status() == 200
+
+    for id in each([1, 2], [2, 1]) {
+      expect refusal(people.tess.delete("/tables/1/sizes/XL")) == "409 open_order XL"
+      expect people.tess.post("/orders/{id}/cancel", "").text_at("status") == "canceled"
+    }
+
+    expect people.tess.delete("/tables/1/sizes/XL").status() == 200
+    expect people.bo.get("/orders/1").json_at("is_linked") == "false"
+  })
+}
+
+test "the database itself refuses to part an open order from its size" {
+  with_room(people => {
+    _ = people.order(1, "XL")
+    _ = people.tess.post("/tables", room.tops)
+    with db.Pool = db.new_pool(), db.Db = test_db.of_scene() {
+      expect db.execute("delete from table_size where name = 'XL'") fails e
+        and e.cause is :foreign_key("open_order_has_size")
+      expect db.execute("update style set table_id = 2") fails e
+        and e.cause is :foreign_key("open_order_follows_style")
+    }
+  })
+}
+
+test "when a size is ordered and dropped at once, exactly one succeeds" {
+  with_room(people => {
+    statuses = simulate(
+      only: [],
+      () => tasks.all(
+        () => people.order(1, "XL").status(),
+        () => people.tess.delete("/tables/1/sizes/XL").status(),
+      ),
+    )
+    expect statuses == (201, 409) or statuses == (422, 200)
+  })
+}
