@@ -1,6 +1,7 @@
 // Who is calling, and which rows they may reach. A statement takes each table from one of these
 // functions, so a handler can't forget whose rows they are.
 
+import error
 import json { Json }
 import keys
 import sql { Row }
@@ -22,6 +23,19 @@ claim admin_rank == Int(Role.admin)
 
 pub type Technician = http.Staff<Text>  // An admin counts as one.
 pub type Admin = verbs.HasRole<Text, admin_rank>
+
+// Only a buyer: those of higher rank can't decide on a sample in a buyer's place.
+pub check Buyer { id: Int }
+
+pub Buyer is verbs.Caller<Text> {
+  checks = ["buyer"]
+  fn admit(take by: http.SignedIn<Text>, _: (), edit _: verbs.NoDatabase) -> Buyer {
+    if by.role != Int(Role.buyer) { fail error.forbidden("only a buyer decides on a sample") }
+    Buyer { id: account_id(by) }
+  }
+}
+
+pub fn Buyer.viewer(self) -> Viewer { Viewer { only_buyer_id: @id } }
 
 // Anyone who's signed in. Technicians see everything, and a buyer only their own styles.
 pub check Viewer { only_buyer_id: Int? }
@@ -117,6 +131,8 @@ pub Orders is row_ids.Table {
 }
 
 pub fn orders(_: Technician) -> sql.Writable<Orders, sql.Everyone> { Orders.rows() }
+
+pub fn Buyer.orders(self) -> sql.Writable<Orders, sql.Everyone> { orders_of(@id) }
 
 fn orders_of(buyer_id: Int) -> sql.Writable<Orders, sql.Everyone> {
   Orders.rows()

@@ -6,6 +6,7 @@ pub const max_sizes = 100
 pub const max_points = 100
 pub const max_styles_per_table = 500
 pub const max_orders_per_style = 2000
+pub const max_approvals_per_size = 50  // Of one style.
 
 // Refuses one more of something if there's no room for it.
 pub fn check_room(count: Int, limit: Int) {

@@ -8,7 +8,7 @@ import server/owned
 import server/row
 import server/row_ids { Id }
 import server/verbs { Verbs }
-import ./access { Orders, Technician, Viewer }
+import ./access { Buyer, Orders, Technician, Viewer }
 import ./errors
 import ./limits
 import ./names { ByPoint, Name }
@@ -24,6 +24,8 @@ pub fn add_routes(edit router: http.Router<Text>) {
   router.query("GET /orders/:id", show_order)
   router.change("PUT /orders/:id/measurements", measure)
   router.change("POST /orders/:id/cancel", cancel)
+  router.change("POST /orders/:id/approve", approve)
+  router.change("POST /orders/:id/reject", reject)
 }
 
 data NewOrder is Json { style_id: Int, size: Name }
@@ -55,6 +57,21 @@ fn cancel(technician: Technician, edit tx: Tx, id: Int) -> OrderView {
   update(edit tx, Viewer(technician), access.orders(technician), id, (sample, _, _) => {
     sample.cancel()
   })
+}
+
+fn approve(buyer: Buyer, edit tx: Tx, id: Int) -> OrderView {
+  approved = update(edit tx, buyer.viewer(), buyer.orders(), id, Sample.approve)
+  others = tx.one<Int>("""
+    select count(*) from {buyer.orders()}
+    where style_id = {approved.style_id} and size = {approved.size} and status = 'approved'
+      and id <> {id}
+    """)
+  limits.check_room(row.required(others), limits.max_approvals_per_size)
+  approved
+}
+
+fn reject(buyer: Buyer, edit tx: Tx, id: Int) -> OrderView {
+  update(edit tx, buyer.viewer(), buyer.orders(), id, (sample, _, _) => sample.reject())
 }
 
 // Applies a rule to one order's sample, under its style's present specification.
@@ -123,6 +140,32 @@ fn Order.view(self, spec: Spec, grades: GradeTable) -> OrderView {
     measured_mm: @sample.measured,
     deviations: @sample.deviations(spec, grades),
   }
+}
+
+// Checks a style's approvals against its new specification, and returns the ids of those that
+// lapse. If the change only affects one size, pass that.
+pub fn recheck(
+  edit tx: Tx,
+  technician: Technician,
+  style: Style,
+  grades: GradeTable,
+  only_size: Str? = none,
+) -> List<Int> {
+  var rows = access.orders(technician).where("style_id = {style.id} and status = 'approved'")
+  if only_size is some(size) { rows = rows.where("size = {size}") }
+
+  var lapsed = List<Int>()
+  for found in tx.all<OrderRow>("select * from {rows} order by id") {
+    var sample = found.order().sample
+    sample.recheck(style.spec, grades)
+    if sample.status == :lapsed { lapsed.push(found.id) }
+  }
+
+  if not lapsed.is_empty() {
+    tx.execute("update {rows} set status = 'lapsed' where id = any({lapsed})")
+  }
+
+  lapsed
 }
 
 // ## Rows

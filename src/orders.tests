@@ -73,3 +73,29 @@ test "when a size is ordered and dropped at once, exactly one succeeds" {
     expect statuses == (201, 409) or statuses == (422, 200)
   })
 }
+
+test "only the style's own buyer decides on a sample" {
+  with_room(people => {
+    (action, status) = each(("approve", "approved"), ("reject", "rejected"))
+    path = "/orders/1/{action}"
+    _ = people.order(1, "L")
+    expect people.bo.post(path, "").text_at("code") == "nothing_to_decide"
+
+    _ = people.measure_shirt(1, 570)
+    expect people.tess.post(path, "").status() == 403
+    expect room.admin().post(path, "").status() == 403
+    expect people.cy.post(path, "").status() == 404
+    expect people.bo.post(path, "").text_at("status") == status
+    expect people.measure_shirt(1, 600).text_at("code") == "not_open"
+    expect people.bo.post("/orders/1/reject", "").text_at("code") == "nothing_to_decide"
+  })
+}
+
+test "a sample outside tolerance can't be approved" {
+  with_room(people => {
+    _ = people.order(1, "L")
+    _ = people.measure_shirt(1, 559)
+    expect refusal(people.bo.post("/orders/1/approve", "")) == "409 outside_tolerance chest"
+    expect people.shirt_orders() == "L=measured"
+  })
+}

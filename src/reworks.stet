@@ -1,5 +1,6 @@
 // The routes that rework a size range. Each is one transaction, so nobody sees it half done.
 import error
+import format { Flat }
 import json { Json }
 import server/db { Tx }
 import server/http { Created }
@@ -20,9 +21,19 @@ pub fn add_routes(edit router: http.Router<Text>) {
   router.change("PUT /styles/:id/base", change_base)
 }
 
+// The reply to a change that can lapse approvals: a table or a style, with one more field.
+data Reworked<T> { shown: Flat<T>, lapsed_order_ids: List<Int> }
+
+Reworked<T: Json> is Json
+
 data SizeToAdd is Json { name: Name, side: Side, neighbor: Name, steps_mm: ByPoint<Step> }
 
-fn add_size(technician: Technician, edit tx: Tx, id: Int, given: SizeToAdd) -> Created<TableView> {
+fn add_size(
+  technician: Technician,
+  edit tx: Tx,
+  id: Int,
+  given: SizeToAdd,
+) -> Created<Reworked<TableView>> {
   var stored = grade_tables.load(edit tx, Viewer(technician), id)
   limits.check_room(stored.grades.sizes.size, limits.max_sizes)
 
@@ -34,7 +45,14 @@ fn add_size(technician: Technician, edit tx: Tx, id: Int, given: SizeToAdd) -> C
   }
 
   grade_tables.save(edit tx, technician, stored)
-  Created(stored.view())
+
+  // If the table had this size before, its old orders are now linked to it again.
+  var lapsed_order_ids = List<Int>()
+  for style in sharing {
+    lapsed_order_ids += orders.recheck(edit tx, technician, style, stored.grades, new.name)
+  }
+
+  Created(Reworked { shown: Flat(stored.view()), lapsed_order_ids })
 }
 
 fn drop_size(technician: Technician, edit tx: Tx, id: Int, size: http.WithSlashes) -> TableView {

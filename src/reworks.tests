@@ -56,3 +56,26 @@ test "any size but the last can be dropped, even a base" {
     expect people.tess.delete("/tables/1/sizes/S").text_at("code") == "no_sizes"
   })
 }
+
+test "no approval lapses for a new base, a new size or a dropped one" {
+  with_room(people => {
+    people.approve_shirt("M", 510)
+    people.approve_shirt("XL", 640)
+    expect people.tess.put("/styles/1/base", `{"size":"S"}`).status() == 200
+    expect people.tess.post("/tables/1/sizes", between).json_at("lapsed_order_ids") == "[]"
+    expect people.tess.delete("/tables/1/sizes/M").status() == 200
+    expect people.shirt_orders() == "(M)=approved XL=approved"
+  })
+}
+
+test "a size that comes back is relinked, and its approvals are checked again" {
+  with_room(people => {
+    _ = people.tess.post("/tables/1/sizes", between)
+    for chest in [535, 536] { people.approve_shirt("M/L", chest) }
+    _ = people.tess.delete("/tables/1/sizes/M%2FL")
+
+    added = people.tess.post("/tables/1/sizes", between.replace("21", "26"))
+    expect added.json_at("lapsed_order_ids") == "[1]"
+    expect people.shirt_orders() == "M/L=lapsed M/L=approved"
+  })
+}

@@ -73,3 +73,22 @@ pub fn People.measure_shirt(self, order_id: Int, chest: Int) -> Reply {
     json.object().object("measured_mm", measured).finish(),
   )
 }
+
+pub fn People.approve_shirt(self, size: Str, chest: Int) {
+  id = @order(1, size).int_at("id")
+  _ = @measure_shirt(id, chest)
+  expect @bo.post("/orders/{id}/approve", "").text_at("status") == "approved"
+}
+
+// The shirt's orders as its buyer sees them, as in "M=approved (XL)=lapsed", where XL is unlinked.
+pub fn People.shirt_orders(self) -> Text {
+  listed = json.parse(@bo.get("/orders").body)
+  listed.at("items")
+    .items()
+    .map(order => {
+      size = order.at("size").text()
+      shown = if order.at("is_linked").bool() { "{size}" } else { "({size})" }
+      "{shown}={order.at("status").text()}"
+    })
+    .join(" ")
+}
