@@ -15,6 +15,7 @@ pub fn of(refusal: Refusal) -> error.Error {
     :missing_point(point) => about(point, 422, "needs a value too", "missing_point")
     :impossible_measurement(size, point) =>
       about("{size}.{point}", 422, "wouldn't be 1 to {max_mm} mm", "impossible_measurement")
+    :not_the_base(size) => about(size, 409, "isn't the style's base size", "not_the_base")
     :open_order(size) => about(size, 409, "has an open sample order", "open_order")
     :not_open => error.conflict("the order is no longer open", code: "not_open")
     :nothing_to_decide => error.conflict(

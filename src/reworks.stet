@@ -13,12 +13,13 @@ import ./names { ByPoint, Name }
 import ./orders
 import ./rules/grading { NewSize, Side }
 import ./rules/ranges
-import ./styles { StyleView }
+import ./styles { GivenPoint, StyleView }
 
 pub fn add_routes(edit router: http.Router<Text>) {
   router.change("POST /tables/:id/sizes", add_size)
   router.change("DELETE /tables/:id/sizes/:size*", drop_size)
   router.change("PUT /styles/:id/base", change_base)
+  router.change("PATCH /styles/:id/points", revise_points)
 }
 
 // The reply to a change that can lapse approvals: a table or a style, with one more field.
@@ -85,4 +86,20 @@ fn change_base(technician: Technician, edit tx: Tx, id: Int, new: NewBase) -> St
   style.spec = style.spec.rebased(grades, new.size) catch e { fail errors.of(e) }
   styles.save(edit tx, technician, id, style.spec)
   style.view(grades)
+}
+
+data Revision is Json { base_size: Name, points: ByPoint<GivenPoint> }
+
+fn revise_points(
+  technician: Technician,
+  edit tx: Tx,
+  id: Int,
+  revision: Revision,
+) -> Reworked<StyleView> {
+  var (style, grades) = styles.load(edit tx, Viewer(technician), id)
+  changes = styles.points_of(revision.points)
+  style.spec = style.spec.revised(grades, revision.base_size, changes) catch e { fail errors.of(e) }
+  styles.save(edit tx, technician, id, style.spec)
+  lapsed_order_ids = orders.recheck(edit tx, technician, style, grades)
+  Reworked { shown: Flat(style.view(grades)), lapsed_order_ids }
 }

@@ -1,3 +1,4 @@
+import tasks
 import server/scenarios
 import ./room { chests, refusal, with_room }
 
@@ -77,5 +78,52 @@ test "a size that comes back is relinked, and its approvals are checked again" {
     added = people.tess.post("/tables/1/sizes", between.replace("21", "26"))
     expect added.json_at("lapsed_order_ids") == "[1]"
     expect people.shirt_orders() == "M/L=lapsed M/L=approved"
+  })
+}
+
+test "a buyer sees which approvals a tighter tolerance has lapsed, and why" {
+  with_room(people => {
+    for chest in [575, 576] { people.approve_shirt("L", chest) }
+    expect people.revise_shirt("M", 520, 5).json_at("lapsed_order_ids") == "[2]"
+
+    lapsed = people.bo.get("/orders?status=lapsed")
+    expect lapsed.int_at("items.size") == 1
+    expect lapsed.json_at("items.0.deviations")
+      == `[{"point":"chest","measured_mm":576,"specified_mm":570,"tolerance_mm":5}]`
+    expect people.cy.get("/orders?status=lapsed").int_at("items.size") == 0
+  })
+}
+
+test "a lapsed sample that fits again waits for its buyer" {
+  with_room(people => {
+    people.approve_shirt("L", 570)
+    expect chests(people.revise_shirt("M", 540, 10)) == "S=500 M=540 L=590 XL=650"
+    expect people.bo.post("/orders/1/approve", "").status() == 409
+    _ = people.revise_shirt("M", 520, 10)
+    expect people.shirt_orders() == "L=lapsed"
+    expect people.bo.post("/orders/1/approve", "").text_at("status") == "approved"
+  })
+}
+
+test "a revision that was measured in an earlier base is refused" {
+  with_room(people => {
+    _ = people.tess.delete("/tables/1/sizes/M")
+    expect refusal(people.revise_shirt("M", 520, 5)) == "409 not_the_base M"
+  })
+}
+
+test "an approval that races a revision is refused or lapses" {
+  with_room(people => {
+    _ = people.order(1, "L")
+    _ = people.measure_shirt(1, 580)
+    (approval, revision) = simulate(only: [], () => {
+      tasks.all(
+        () => people.bo.post("/orders/1/approve", ""),
+        () => people.revise_shirt("M", 520, 5),
+      )
+    })
+
+    expect revision.status() == 200
+    expect (approval.status(), people.shirt_orders()) is (200, "L=lapsed") | (409, "L=measured")
   })
 }

@@ -92,3 +92,10 @@ pub fn People.shirt_orders(self) -> Text {
     })
     .join(" ")
 }
+
+pub fn People.revise_shirt(self, base_size: Str, chest: Int, tolerance: Int) -> Reply {
+  point = json.object().put("base_mm", chest).put("tolerance_mm", tolerance)
+  points = json.object().object("chest", point)
+  revision = json.object().put("base_size", base_size).object("points", points)
+  @tess.patch("/styles/1/points", revision.finish())
+}

@@ -7,6 +7,7 @@ pub type Refusal =
   | unknown_point(Text)
   | missing_point(Text)
   | impossible_measurement(size: Text, point: Text)
+  | not_the_base(Text)
   | open_order(Text)
   | not_open
   | nothing_to_decide

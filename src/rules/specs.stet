@@ -95,6 +95,28 @@ pub fn Spec.rebased(self, grades: GradeTable, size: Str) -> Spec {
   Spec { table_id: @table_id, base_size: size, points }
 }
 
+// Replaces some points' base measurements and tolerances. The caller says which size they measured,
+// since the base may have changed since they looked, as when another style's technician drops it.
+pub fn Spec.revised(self, grades: GradeTable, base_size: Str, changes: Map<Text, Point>) -> Spec {
+  claim if succeeds {
+    result.table_id == @table_id and result.base_size == @base_size
+  }
+
+  claim if succeeds {
+    every size in grades.sizes { result.can_be_made(grades, size) }
+  }
+
+  if base_size != @base_size { fail Refusal.not_the_base(base_size) }
+  var revised = copy self
+  for name, point in changes {
+    if not @points.has(name) { fail Refusal.unknown_point(name) }
+    revised.points[name] = point
+  }
+
+  revised.check(grades)
+  revised
+}
+
 // One size as it's shown on a size chart. Each size but the base is defined by steps from its
 // neighbor, which is the next size toward the base.
 pub data ChartRow {
