@@ -7,7 +7,7 @@ import ./rules/specs { max_mm }
 pub fn of(refusal: Refusal) -> error.Error {
   match refusal {
     :no_sizes => error.conflict("a table needs at least one size", code: "no_sizes")
-    :duplicate_size(size) => about(size, 409, "is already a size", "duplicate_size")
+    :duplicate_size(size) => about(size, 409, "would name two sizes", "duplicate_size")
     :unknown_size(size) => about(size, 422, "isn't one of the table's sizes", "unknown_size")
     :wrong_step_count(point) =>
       about(point, 422, "needs one step between each two sizes", "wrong_step_count")
@@ -16,6 +16,10 @@ pub fn of(refusal: Refusal) -> error.Error {
     :impossible_measurement(size, point) =>
       about("{size}.{point}", 422, "wouldn't be 1 to {max_mm} mm", "impossible_measurement")
     :not_the_base(size) => about(size, 409, "isn't the style's base size", "not_the_base")
+    :same_table => error.conflict("the style is already on that table", code: "same_table")
+    :unmapped_size(size) => about(size, 422, "needs a counterpart or null", "unmapped_size")
+    :base_left_out(size) =>
+      about(size, 409, "has no counterpart, so choose another base first", "base_left_out")
     :open_order(size) => about(size, 409, "has an open sample order", "open_order")
     :not_open => error.conflict("the order is no longer open", code: "not_open")
     :nothing_to_decide => error.conflict(

@@ -8,6 +8,9 @@ pub type Refusal =
   | missing_point(Text)
   | impossible_measurement(size: Text, point: Text)
   | not_the_base(Text)
+  | same_table
+  | unmapped_size(Text)
+  | base_left_out(Text)
   | open_order(Text)
   | not_open
   | nothing_to_decide
