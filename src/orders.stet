@@ -85,7 +85,7 @@ fn update(
   var order = load(edit tx, viewer, id)
   (style, grades) = styles.load(edit tx, viewer, order.style_id)
   rule(edit order.sample, style.spec, grades) catch e { fail errors.of(e) }
-  save(edit tx, orders, order)
+  save(edit tx, orders, id, order.sample)
   order.view(style.spec, grades)
 }
 
@@ -192,12 +192,19 @@ fn load(edit tx: Tx, viewer: Viewer, id: Int) -> Order {
   error.found(tx.find<OrderRow>(viewer.orders(), id)).order()
 }
 
-pub fn save(edit tx: Tx, orders: WritableOrders, order: Order) {
-  Sample { table_id, size, status, measured } = order.sample
+pub fn of_style(edit tx: Tx, technician: Technician, style_id: Int) -> List<Order> {
+  rows = tx.all<OrderRow>(
+    "select * from {access.orders(technician)} where style_id = {style_id} order by id"
+  )
+  rows.map(found => found.order())
+}
+
+pub fn save(edit tx: Tx, orders: WritableOrders, id: Int, sample: Sample) {
+  Sample { table_id, size, status, measured } = sample
   tx.must_change("""
     update {orders}
     set table_id = {table_id}, size = {size}, status = {status}, measured = {json.AsText(measured)}
-    where id = {order.id}
+    where id = {id}
     """)
 }
 

@@ -12,6 +12,7 @@ import ./limits
 import ./names { ByPoint, Name }
 import ./orders
 import ./rules/grading { NewSize, Side }
+import ./rules/moves { Move }
 import ./rules/ranges
 import ./styles { GivenPoint, StyleView }
 
@@ -20,6 +21,7 @@ pub fn add_routes(edit router: http.Router<Text>) {
   router.change("DELETE /tables/:id/sizes/:size*", drop_size)
   router.change("PUT /styles/:id/base", change_base)
   router.change("PATCH /styles/:id/points", revise_points)
+  router.change("POST /styles/:id/move", move_style)
 }
 
 // The reply to a change that can lapse approvals: a table or a style, with one more field.
@@ -102,4 +104,27 @@ fn revise_points(
   styles.save(edit tx, technician, id, style.spec)
   lapsed_order_ids = orders.recheck(edit tx, technician, style, grades)
   Reworked { shown: Flat(style.view(grades)), lapsed_order_ids }
+}
+
+fn move_style(technician: Technician, edit tx: Tx, id: Int, move: Move) -> Reworked<StyleView> {
+  var (style, from) = styles.load(edit tx, Viewer(technician), id)
+  to = grade_tables.load(edit tx, Viewer(technician), move.table_id).grades
+  before = orders.of_style(edit tx, technician, id)
+  moved = move.apply(style.spec, before.map(order => order.sample), from, to) catch e {
+    fail errors.of(e)
+  }
+
+  styles.check_room_in_table(edit tx, technician, move.table_id)
+  style.spec = moved.spec
+  styles.save(edit tx, technician, id, style.spec)
+
+  var lapsed_order_ids = List<Int>()
+  for at, order in before {
+    sample = moved.samples[at]
+    if sample == order.sample { continue }
+    orders.save(edit tx, access.orders(technician), order.id, sample)
+    if sample.status != order.sample.status { lapsed_order_ids.push(order.id) }
+  }
+
+  Reworked { shown: Flat(style.view(to)), lapsed_order_ids }
 }

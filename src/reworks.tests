@@ -127,3 +127,46 @@ test "an approval that races a revision is refused or lapses" {
     expect (approval.status(), people.shirt_orders()) is (200, "L=lapsed") | (409, "L=measured")
   })
 }
+
+test "a move relinks a style's orders, and lapses only the approvals that no longer fit" {
+  with_room(people => {
+    _ = people.tess.post("/tables", room.numbered)
+    for (size, chest) in [("L", 569), ("L", 570), ("XL", 630)] { people.approve_shirt(size, chest) }
+    _ = people.order(1, "S")
+
+    moved = people.tess.post("/styles/1/move", room.to_numbered)
+    expect moved.json_at("lapsed_order_ids") == "[1]"
+    expect chests(people.bo.get("/styles/1")) == "38=480 40=520 42=580"
+    expect people.shirt_orders() == "42=lapsed 42=approved (XL)=approved 38=ordered"
+    expect chests(people.cy.get("/styles/2")) == "S=560 M=600 L=650 XL=710"
+
+    // The open order now holds its new size, and not its old one.
+    expect refusal(people.tess.delete("/tables/2/sizes/38")) == "409 open_order 38"
+    expect people.tess.delete("/tables/1/sizes/S").status() == 200
+  })
+}
+
+test "a move that would strand an open order changes nothing" {
+  with_room(people => {
+    _ = people.tess.post("/tables", room.numbered)
+    people.approve_shirt("L", 569)
+    _ = people.order(1, "XL")
+    expect refusal(people.tess.post("/styles/1/move", room.to_numbered)) == "409 open_order XL"
+    expect people.shirt_orders() == "L=approved XL=ordered"
+    expect people.bo.get("/styles/1").int_at("table_id") == 1
+  })
+}
+
+test "whatever fails, a move is done whole or not at all, and can be retried" {
+  set_time_limit(5m)
+  with_room(people => {
+    _ = people.tess.post("/tables", room.numbered)
+    people.approve_shirt("L", 569)
+    tess = people.tess.with_header("idempotency-key", "move")
+    _ = simulate(() => tess.post("/styles/1/move", room.to_numbered))
+
+    seen = (people.bo.get("/styles/1").int_at("table_id"), people.shirt_orders())
+    expect seen is (1, "L=approved") | (2, "42=lapsed")
+    expect tess.post("/styles/1/move", room.to_numbered).json_at("lapsed_order_ids") == "[1]"
+  })
+}

@@ -99,3 +99,9 @@ pub fn People.revise_shirt(self, base_size: Str, chest: Int, tolerance: Int) -> 
   revision = json.object().put("base_size", base_size).object("points", points)
   @tess.patch("/styles/1/points", revision.finish())
 }
+
+// A second table. Its 42 is 10 mm further from 40 than the tops' L is from M.
+pub const numbered: Str =
+  `{"name":"Numbered","sizes":["38","40","42"],"steps_mm":{"chest":[40,60],"sleeve":[5,0]}}`
+
+pub const to_numbered: Str = `{"table_id":2,"size_map":{"S":"38","M":"40","L":"42","XL":null}}`

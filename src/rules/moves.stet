@@ -1,4 +1,5 @@
 // Moving a style to another table, and relinking its sample orders.
+import json { Json }
 import ./grading { GradeTable }
 import ./refusals { Refusal }
 import ./samples { Sample }
@@ -6,7 +7,7 @@ import ./specs { Spec }
 
 // `size_map` gives each of the old table's sizes its counterpart in the new one, or none. Without
 // it, the two tables mean the same size by the same name.
-pub data Move { table_id: Int, size_map: Map<Text, Text?>? = none }
+pub data Move is Json { table_id: Int, size_map: Map<Text, Text?>? = none }
 
 fn Move.counterpart(self, size: Str) -> Text? {
   claim if @size_map is none { result == size }
