@@ -1,0 +1,56 @@
+import json
+import server/access_test { Customer }
+import server/scenarios
+import ./room
+
+with scenarios
+
+// Each buyer has a style, and orders in several states. The set-up sends the requests that the test
+// couldn't make up.
+fn set_up_buyer(name: Str) -> Customer {
+  (buyer_id, buyer) = room.add_account(name, "buyer")
+  (_, tess) = room.add_account("tess", "technician")
+
+  // A size is named after the buyer, since that's how a leaked order is recognized.
+  bodies = [copy room.tops, room.tops.replace("M", name)]
+  table_ids = bodies.map(body => tess.post("/tables", body).int_at("id"))
+  style = room.shirt
+    .replace("Shirt", name)
+    .replace(`"buyer_id":3`, "\"buyer_id\":{buyer_id}")
+    .replace(`"table_id":1`, "\"table_id\":{table_ids[0]}")
+  style_id = tess.post("/styles", style).int_at("id")
+
+  revision = `{"base_size"` + (room.shirt.cut_text(`"base_size"`).1 else panic("it has a base"))
+  expect tess.patch("/styles/{style_id}/points", revision).status() == 200
+  size_map = json.object().put("S", "S").put("M", name).put("L", "L").put("XL", "XL")
+  move = json.object().put("table_id", table_ids[1]).object("size_map", size_map)
+  expect tess.post("/styles/{style_id}/move", move.finish()).status() == 200
+
+  people = room.People { tess, bo: buyer, cy: buyer }
+  ids = [1, 2, 3, 4].map(_ => people.order(style_id, name).int_at("id"))
+  for id in ids { _ = people.measure_shirt(id, 520) }
+  _ = buyer.get("/orders?after={buyer.get("/orders?limit=1").text_at("next")}")
+  expect buyer.post("/orders/{ids[0]}/approve", "").status() == 200
+  expect buyer.post("/orders/{ids[1]}/reject", "").status() == 200
+
+  Customer {
+    people: [buyer],
+    staff: [room.admin(), tess],
+    staff_only: [
+      "/accounts/*",
+      "/buyers",
+      "/tables/*",
+      "POST PUT PATCH /styles/*",
+      "POST /orders",
+      "/orders/:id/measurements",
+      "/orders/:id/cancel",
+    ],
+    refused: [(tess, "/accounts/*")],
+  }
+}
+
+// This finds each route by itself, including any that's added later.
+test "each route keeps buyers apart, and out of the technicians' work" {
+  set_time_limit(5m)
+  access_test.run(room.with_server, set_up_buyer)
+}
