@@ -17,11 +17,14 @@ import ./rules/ranges
 import ./styles { GivenPoint, StyleView }
 
 pub fn add_routes(edit router: http.Router<Text>) {
-  router.change("POST /tables/:id/sizes", add_size)
-  router.change("DELETE /tables/:id/sizes/:size*", drop_size)
-  router.change("PUT /styles/:id/base", change_base)
-  router.change("PATCH /styles/:id/points", revise_points)
-  router.change("POST /styles/:id/move", move_style)
+  // At the quotas, a rework checks thousands of samples, which can take over the usual 250 ms.
+  router.with(http.Options { cpu: 20s }, group => {
+    group.change("POST /tables/:id/sizes", add_size)
+    group.change("DELETE /tables/:id/sizes/:size*", drop_size)
+    group.change("PUT /styles/:id/base", change_base)
+    group.change("PATCH /styles/:id/points", revise_points)
+    group.change("POST /styles/:id/move", move_style)
+  })
 }
 
 // The reply to a change that can lapse approvals: a table or a style, with one more field.

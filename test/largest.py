@@ -1,0 +1,97 @@
+#!/usr/bin/env python3
+"""Fills a table and a style to their limits, and sends each route its largest request."""
+import os
+import subprocess
+import sys
+import time
+
+sys.dont_write_bytecode = True
+from support.service import server
+
+SIZES = [f"size{n}".ljust(80, "x") for n in range(100)]
+POINTS = [f"point{n}".ljust(80, "x") for n in range(100)]
+MAX_STYLES, MAX_ORDERS, MAX_APPROVALS = 500, 2000, 50
+
+
+def each_point(value):
+    return {point: value for point in POINTS}
+
+
+def timed(client, method, path, body=None):
+    start = time.monotonic()
+    answer = client.call(method, path, body)
+    print(f"{time.monotonic() - start:6.2f} s  {method} {path[:30]}", flush=True)
+    return answer
+
+
+def expect_full(client, path, body=None):
+    assert client.call("POST", path, body, ["limit_reached"]) is None, path
+
+
+def copy_orders(order_ids, style_ids, times):
+    """Copies orders in the database, since making 27,000 through the routes takes minutes."""
+    statement = f"""
+        insert into sample_order (style_id, table_id, size, status, measured)
+        select copy_style_id, table_id, size, status, measured
+        from sample_order, unnest(array{style_ids}) copy_style_id, generate_series(1, {times})
+        where id = any(array{order_ids})"""
+    subprocess.run(["psql", "-Xq", os.environ["DATABASE_URL"], "-c", statement], check=True)
+
+
+with server() as admin:
+    _, tess = admin.add_account("technician")
+    buyer_id, buyer = admin.add_account("buyer")
+
+    def measured_order(style_id, size):
+        order_id = tess.call("POST", "/orders", {"style_id": style_id, "size": size})["id"]
+        measured = {"measured_mm": each_point(5000 + 10 * SIZES.index(size))}
+        tess.call("PUT", f"/orders/{order_id}/measurements", measured)
+        return order_id
+
+    def approved_order(style_id, size):
+        return buyer.call("POST", f"/orders/{measured_order(style_id, size)}/approve")["id"]
+
+    table = {"name": "Wide", "sizes": SIZES, "steps_mm": each_point([10] * 99)}
+    table_id, other_id = [timed(tess, "POST", "/tables", table)["id"] for _ in range(2)]
+    sizes = f"/tables/{table_id}/sizes"
+    smallest = {"name": SIZES[0], "side": "below", "neighbor": SIZES[1], "steps_mm": each_point(-20)}
+    expect_full(tess, sizes, dict(smallest, name="one more"))
+
+    style = {
+        "name": "Coat", "buyer_id": buyer_id, "table_id": table_id, "base_size": SIZES[0],
+        "points": each_point({"base_mm": 5000, "tolerance_mm": 5}),
+    }
+    style_ids = [tess.call("POST", "/styles", style)["id"] for _ in range(MAX_STYLES)]
+    expect_full(tess, "/styles", style)
+
+    # A page of orders costs most when each is for another style.
+    busy = style_ids[0]
+    for style_id in style_ids[1:101]:
+        measured_order(style_id, SIZES[99])
+    assert len(timed(buyer, "GET", "/orders?limit=100")["items"]) == 100
+
+    approved = [approved_order(busy, size) for size in SIZES[: MAX_ORDERS // MAX_APPROVALS]]
+    copy_orders(approved, [busy], MAX_APPROVALS - 1)
+    expect_full(tess, "/orders", {"style_id": busy, "size": SIZES[0]})
+
+    copy_orders(approved[:1], style_ids[1:], MAX_APPROVALS)
+    extra = measured_order(style_ids[1], SIZES[0])
+    expect_full(buyer, f"/orders/{extra}/approve")
+    tess.call("POST", f"/orders/{extra}/cancel")
+
+    # Every style loses its base, and then the size comes back 10 mm smaller.
+    timed(tess, "DELETE", f"{sizes}/{SIZES[0]}")
+    lapsed = timed(tess, "POST", sizes, smallest)["lapsed_order_ids"]
+    assert len(lapsed) == MAX_STYLES * MAX_APPROVALS
+
+    timed(tess, "PUT", f"/styles/{busy}/base", {"size": SIZES[99]})
+    move = {"table_id": other_id, "size_map": {size: size for size in SIZES}}
+    assert timed(tess, "POST", f"/styles/{busy}/move", move)["lapsed_order_ids"] == []
+    revision = {"base_size": SIZES[99], "points": each_point({"base_mm": 9000, "tolerance_mm": 5})}
+    lapsed = timed(tess, "PATCH", f"/styles/{busy}/points", revision)["lapsed_order_ids"]
+    assert len(lapsed) == MAX_ORDERS - MAX_APPROVALS
+
+    page = timed(buyer, "GET", "/orders?status=lapsed&limit=100")["items"]
+    assert [len(order["deviations"]) for order in page] == [100] * 100
+    chart = timed(buyer, "GET", f"/styles/{style_ids[-1]}")["sizes"]
+    assert [row["measurements_mm"] for row in chart[1:]] == [each_point(5000 + 10 * n) for n in range(1, 100)]
