@@ -25,3 +25,20 @@
 5. An approval lapses only when the measured sample falls outside the new tolerance.
 6. No sample is shown as approved while it's outside the tolerance of its specification.
 7. Only technicians change a specification, and only a style's own buyer decides on its samples.
+
+## Other rules
+
+- A tolerance applies both ways, and a sample that's exactly on the limit is within it.
+- A buyer can't withdraw an approval, and a closed order can't be measured again.
+- Every size of every style has to measure 1 to 10,000 mm at each point. A step may be zero or
+  negative, and a step or a tolerance that's sent is at most 10,000 mm long.
+- A table's last size can't be dropped.
+- A table's steps and points can't be edited directly. To regrade, move its styles to a new table.
+- A style keeps the buyer and the points of measure that it was added with. Tables, styles and
+  orders are never deleted.
+- A move is refused if the new table lacks the style's base size or one of its points.
+- A closed order whose size is mapped to null stays with its old table. It isn't judged by a size of
+  the same name in the new one, and is linked again if the style moves back.
+- Names have 1 to 80 printable bytes with no outer spaces, and are matched exactly, so M isn't m.
+- The quotas are 100 sizes, 100 points and 500 styles for a table, 2,000 orders for a style, and 50
+  approved samples for each size of a style.

@@ -1,3 +1,98 @@
 # Size ranges
 
-A garment specification service, as an HTTP API on Postgres. SPEC.md says what it's for.
+A garment specification service, as an HTTP API on Postgres. A style is measured in one base size,
+and its other sizes follow from a table of steps that several styles can share. Technicians add and
+drop sizes, choose a new base and move styles between tables. The service rewrites the steps and
+relinks the sample orders, and buyers see which of their approvals have lapsed.
+
+## Running it
+
+Postgres 14 or later has to be installed. This serves http://127.0.0.1:8080 on a development database:
+
+    export ADMIN_TOKEN=$(openssl rand -hex 16)
+    stet run
+
+`stet release` builds the program into out/. It reads `DATABASE_URL` and `ADMIN_TOKEN`, and
+optionally `HOST`, `PORT` and `HOSTS`. Several copies can share one database.
+
+With the same `ADMIN_TOKEN` in another shell, and an empty database:
+
+```sh
+api() { curl -s "127.0.0.1:8080$2" -X "$1" -H "Authorization: Bearer ${TOKEN:-$ADMIN_TOKEN}" ${3:+--json} ${3:+"$3"}; echo; }
+
+BUYER=$(api POST /accounts '{"name": "Bo", "role": "buyer"}' | sed 's/.*"token":"\([^"]*\)".*/\1/')
+api POST /tables '{"name": "Tops", "sizes": ["S", "M", "L"], "steps_mm": {"chest": [40, 50]}}'
+api POST /styles '{"name": "Shirt", "buyer_id": 2, "table_id": 1, "base_size": "M",
+                   "points": {"chest": {"base_mm": 520, "tolerance_mm": 10}}}'
+
+# A sample in L, which should measure 570, is 8 mm over. Bo approves it.
+api POST /orders '{"style_id": 1, "size": "L"}'
+api PUT /orders/1/measurements '{"measured_mm": {"chest": 578}}'
+(TOKEN=$BUYER; api POST /orders/1/approve)
+
+# Add XS and drop M. The base becomes L, S and L are still 480 and 570, and the approval holds.
+api POST /tables/1/sizes '{"name": "XS", "side": "below", "neighbor": "S", "steps_mm": {"chest": -30}}'
+api DELETE /tables/1/sizes/M
+api GET /styles/1
+
+# A tighter tolerance lapses it.
+api PATCH /styles/1/points '{"base_size": "L", "points": {"chest": {"base_mm": 570, "tolerance_mm": 5}}}'
+(TOKEN=$BUYER; api GET '/orders?status=lapsed')
+```
+
+## Routes
+
+All lengths are whole millimeters. An admin may do all that a technician may. Where a route is for
+everyone, a buyer sees only their own styles and orders.
+
+| Route | Who | What it does |
+|-|-|-|
+| `POST /accounts` | admin | Adds a `buyer`, `technician` or `admin`, and shows their token once |
+| `POST /accounts/:id/token` | admin | Replaces a token |
+| `GET /buyers` | technician | Lists the buyers |
+| `POST /tables` | technician | Adds a table. Sizes go smallest first, and each step leads to the next size up |
+| `GET /tables`, `/tables/:id` | technician | Lists the tables, or shows one |
+| `POST /tables/:id/sizes` | technician | Adds a size `below` or `above` a neighbor. Its steps are added to the neighbor's measurements, so they're usually negative for a size below |
+| `DELETE /tables/:id/sizes/:size` | technician | Drops a size. Percent-encode its name, as in `S%2FM` |
+| `POST /styles` | technician | Adds a style, with some or all of its table's points |
+| `GET /styles?table_id=`, `/styles/:id` | everyone | Lists styles, or shows one with each size's neighbor, steps and measurements |
+| `PUT /styles/:id/base` | technician | Chooses a new base: `{"size": "S"}` |
+| `PATCH /styles/:id/points` | technician | Revises some points. `base_size` has to be the present base |
+| `POST /styles/:id/move` | technician | Moves a style: `{"table_id": 2}`. Sizes are matched by name, unless a `size_map` gives every old size a new one or null: `{"S": "38", "M": "40", "L": null}` |
+| `POST /orders` | technician | Orders a sample |
+| `PUT /orders/:id/measurements` | technician | Records a sample's measurement at each of its style's points |
+| `POST /orders/:id/cancel` | technician | Cancels an open order |
+| `POST /orders/:id/approve`, `/reject` | the style's buyer | Decides on a measured or a lapsed sample |
+| `GET /orders?style_id=&status=`, `/orders/:id` | everyone | Shows orders, with the `deviations` that put each outside tolerance |
+| `GET /healthz` | no token | Says whether the server is ready |
+
+An order is open while it's `ordered` or `measured`, and then is `approved`, `lapsed`, `rejected` or
+`canceled`. Adding a size, revising and moving each reply with `lapsed_order_ids`.
+
+A list takes `limit`, and `after` with the last page's `next`. A write that's repeated with the same
+`Idempotency-Key` header isn't done twice. A refusal looks like
+`{"error": "L: has an open sample order", "code": "open_order", "field": "L"}`, and src/errors.stet
+has the codes. NOTES.md has the quotas, and the choices that SPEC.md left open.
+
+## What's proved, and what's tested
+
+These are proved of the rules in src/rules/, for every table, style and sample:
+
+- The base size measures what was entered, and each size differs from the next by the table's step.
+- Any of a table's sizes can become a style's base, and no measurement or tolerance changes.
+- Dropping a size changes no tolerance and no remaining measurement, even in a style that was based
+  on it.
+- A size that's accepted lies the given steps from its neighbor, and changes no other measurement.
+- When a sample is rechecked, its approval lapses if and only if it's outside tolerance.
+- A sample that awaits a decision, and whose size is still its style's, can be approved if and only
+  if it's within tolerance.
+- A move that's accepted keeps the base measurements and tolerances, rechecks every sample, and
+  leaves each open order open, in a size of the new table.
+
+The database checks at each commit that every open order's size, and every style's base, is in the
+style's table. That's what finally stops the drop of a size that has an open order.
+
+The rest is only tested: that the routes find all of a table's styles and a style's orders, recheck
+them and save the results; which new sizes and moves are refused; how charts are shown; who may do
+what; and races, crashes and retries. The tests compare the server with a plain model, race two real
+copies of it, and run the largest reworks that the quotas allow.
