@@ -48,7 +48,7 @@ everyone, a buyer sees only their own styles and orders.
 | Route | Who | What it does |
 |-|-|-|
 | `POST /accounts` | admin | Adds a `buyer`, `technician` or `admin`, and shows their token once |
-| `POST /accounts/:id/token` | admin | Replaces a token |
+| `POST /accounts/:id/token` | admin | Replaces a token, other than `ADMIN_TOKEN` |
 | `GET /buyers` | technician | Lists the buyers |
 | `POST /tables` | technician | Adds a table. Sizes go smallest first, and each step leads to the next size up |
 | `GET /tables`, `/tables/:id` | technician | Lists the tables, or shows one |
@@ -72,7 +72,7 @@ An order is open while it's `ordered` or `measured`, and then is `approved`, `la
 A list takes `limit`, and `after` with the last page's `next`. A write that's repeated with the same
 `Idempotency-Key` header isn't done twice. A refusal looks like
 `{"error": "L: has an open sample order", "code": "open_order", "field": "L"}`, and src/errors.stet
-has the codes. NOTES.md has the quotas, and the choices that SPEC.md left open.
+has the rules' codes. NOTES.md has the quotas, and the choices that SPEC.md left open.
 
 ## What's proved, and what's tested
 

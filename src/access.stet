@@ -54,7 +54,7 @@ fn account_id(caller: http.SignedIn<Text>) -> Int {
 }
 
 // The first migration adds this account.
-const admin_id: Str = "1"
+pub const first_admin_id = 1
 
 data TokenOwner is Row { id: Int, role: Role }
 
@@ -65,7 +65,7 @@ pub fn sign_in(request: http.SignInRequest, admin_token: keys.Key) -> auth.SignI
   }
 
   if proof is not none {
-    return auth.by_proof_lookup(proof, _ => :found(copy admin_id, admin_rank))
+    return auth.by_proof_lookup(proof, _ => :found("{first_admin_id}", admin_rank))
   }
 
   auth.by_hash(request.bearer(), hash => {

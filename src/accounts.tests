@@ -30,5 +30,6 @@ test "only an admin replaces a token, and that ends the last one" {
     token = room.admin().post("/accounts/{id}/token", "").text_at("token")
     expect tess.get("/buyers").status() == 401
     expect room.with_token("tess", token).get("/buyers").status() == 200
+    expect room.admin().post("/accounts/1/token", "").text_at("code") == "token_is_a_setting"
   })
 }
