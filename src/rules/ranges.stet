@@ -31,6 +31,12 @@ pub fn add_size(grades: GradeTable, styles: [Spec], new: NewSize) -> GradeTable 
     every style in styles { style.can_be_made(result, new.name) }
   }
 
+  claim every point: Text {
+    if succeeds {
+      result.exact_difference(point, new.neighbor, new.name) == new.steps.get(point)
+    }
+  }
+
   wider = grades.with_size(new)
   for style in styles { style.check_size(wider, new.name) }
   wider
