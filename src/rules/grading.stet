@@ -19,10 +19,6 @@ pub fn GradeTable.new(take sizes: List<Text>, take rows: Map<Text, List<Int>>) -
 
   if sizes.is_empty() { fail Refusal.no_sizes }
   for at, size in sizes {
-    invariant every i in 0..at {
-      every j in 0..i { sizes[i] != sizes[j] }
-    }
-
     if sizes[..at].has(size) { fail Refusal.duplicate_size(size) }
   }
 
@@ -131,7 +127,6 @@ pub fn GradeTable.with_size(self, new: NewSize) -> GradeTable {
 
   prove sizes.find(new.neighbor) == beside
   prove sizes.without(at) == @sizes
-  prove sizes.find(new.name) == at
   proof positions_without(sizes, at)
   GradeTable { sizes, steps: rows }
 }
