@@ -43,9 +43,8 @@ pub fn Spec.is_graded_by(self, grades: GradeTable) -> Bool {
 // Refuses a style that the table can't grade, or that would have an impossible measurement.
 pub fn Spec.check(self, grades: GradeTable) {
   claim if succeeds { @is_graded_by(grades) }
-  claim if succeeds {
-    every size in grades.sizes { @can_be_made(grades, size) }
-  }
+  claim succeeds
+    == (grades.sizes.has(@base_size) and every size in grades.sizes { @can_be_made(grades, size) })
 
   if not grades.sizes.has(@base_size) { fail Refusal.unknown_size(@base_size) }
   for size in grades.sizes { @check_size(grades, size) }
@@ -102,9 +101,22 @@ pub fn Spec.revised(self, grades: GradeTable, base_size: Str, changes: Map<Text,
     result.table_id == @table_id and result.base_size == @base_size
   }
 
+  // The given points are applied, and the others are left alone.
+  claim every name: Text {
+    if succeeds {
+      result.points.get(name) == (changes.get(name) else @points.get(name))
+    }
+  }
+
+  claim every name: Text {
+    if succeeds { result.points.has(name) == @points.has(name) }
+  }
+
   claim if succeeds {
     every size in grades.sizes { result.can_be_made(grades, size) }
   }
+
+  claim succeeds == (base_size == @base_size and @can_take(grades, changes))
 
   if base_size != @base_size { fail Refusal.not_the_base(base_size) }
   var revised = copy self
@@ -115,6 +127,18 @@ pub fn Spec.revised(self, grades: GradeTable, base_size: Str, changes: Map<Text,
 
   revised.check(grades)
   revised
+}
+
+// The changes name only the style's own points, and leave a real measurement in every size.
+spec fn Spec.can_take(self, grades: GradeTable, changes: Map<Text, Point>) -> Bool {
+  grades.sizes.has(@base_size)
+    and every name, _ in changes { @points.has(name) }
+    and every size in grades.sizes {
+      every name, point in @points {
+        grades.exact_difference(name, @base_size, size) is some(difference)
+          and 1 <= (changes.get(name) else point).base_mm + difference <= max_mm
+      }
+    }
 }
 
 // One size as it's shown on a size chart. Each size but the base is defined by steps from its

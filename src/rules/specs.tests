@@ -32,3 +32,21 @@ test "a style may leave out some of its table's points, but can't have others" {
   style.points["hem"] = Point { base_mm: 500, tolerance_mm: 5 }
   expect style.check(tops()) fails :unknown_point("hem")
 }
+
+fn revise(point: Str, base_mm: Int, base_size: Str = "M") -> Spec {
+  changes = Map<Text, Point>.of_pairs([(point, Point { base_mm, tolerance_mm: 3 })])
+  shirt().revised(tops(), base_size, changes)
+}
+
+test "a revision replaces the points that it names, and no other" {
+  revised = revise("sleeve", 610)
+  expect revised.points["sleeve"] == Point { base_mm: 610, tolerance_mm: 3 }
+  expect revised.points["chest"] == shirt().points["chest"]
+}
+
+expect chests(revise("chest", 41)) == [1, 41, 91, 151]
+expect revise("chest", 40) fails :impossible_measurement("S", "chest")
+expect chests(revise("chest", 9890)) == [9850, 9890, 9940, 10_000]
+expect revise("chest", 9891) fails :impossible_measurement("XL", "chest")
+expect revise("hem", 500) fails :unknown_point("hem")
+expect revise("chest", 570, "L") fails :not_the_base("L")
