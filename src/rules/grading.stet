@@ -16,6 +16,12 @@ pub type GradeTable {
 
 pub fn GradeTable.new(take sizes: List<Text>, take rows: Map<Text, List<Int>>) -> GradeTable {
   claim if succeeds { result.sizes == old sizes and result.steps == old rows }
+  claim succeeds
+    == ((old sizes).size >= 1
+      and every i in 0..(old sizes).size {
+        every j in 0..i { (old sizes)[i] != (old sizes)[j] }
+      }
+      and every _, row in old rows { row.size == (old sizes).size - 1 })
 
   if sizes.is_empty() { fail Refusal.no_sizes }
   for at, size in sizes {
@@ -85,8 +91,16 @@ pub Side is Json
 // so it's usually negative for a size below.
 pub data NewSize { name: Text, side: Side, neighbor: Text, steps: Map<Text, Int> }
 
+// The name is free, the neighbor exists, and there's a step for each point and for no other.
+pub spec fn GradeTable.has_place_for(self, new: NewSize) -> Bool {
+  not @sizes.has(new.name)
+    and @sizes.has(new.neighbor)
+    and every point: Text { new.steps.has(point) == @steps.has(point) }
+}
+
 // Adds a size, and rewrites the steps so that any two of the old sizes differ as they did.
 pub fn GradeTable.with_size(self, new: NewSize) -> GradeTable {
+  claim succeeds == @has_place_for(new)
   claim if succeeds {
     @sizes.find(new.neighbor) is some(neighbor)
       and result.sizes

@@ -1,6 +1,6 @@
 // Adding and dropping a size, for a table and all the styles that share it.
 import ./grading { GradeTable, NewSize }
-import ./specs { Spec }
+import ./specs { Spec, max_mm }
 
 // Apart from size `changed`, a style measures the same after a rework as before it.
 spec fn is_undisturbed(
@@ -20,9 +20,21 @@ spec fn is_undisturbed(
     }
 }
 
+// The new size's steps, added to its neighbor, give the style a real measurement at every point.
+spec fn would_fit(style: Spec, grades: GradeTable, new: NewSize) -> Bool {
+  every point, _ in style.points {
+    style.exact_measurement(grades, new.neighbor, point) is some(beside)
+      and new.steps.get(point) is some(step)
+      and 1 <= beside + step <= max_mm
+  }
+}
+
 // Returns the table with the new size, unless one of its styles couldn't be made in that size.
 pub fn add_size(grades: GradeTable, styles: [Spec], new: NewSize) -> GradeTable {
   require styles.all(style => style.is_graded_by(grades))
+  claim succeeds
+    == (grades.has_place_for(new) and every style in styles { would_fit(style, grades, new) })
+
   claim if succeeds {
     every style in styles { is_undisturbed(style, grades, style, result, new.name) }
   }

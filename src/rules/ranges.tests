@@ -17,3 +17,15 @@ test "a size is refused if any one style couldn't be made in it" {
   expect add_size(tops(), [shirt()], new).sizes[0] == "XS"
   expect add_size(tops(), [shirt(), tiny], new) fails :impossible_measurement("XS", "chest")
 }
+
+test "a new size may measure 1 to 10,000 mm" {
+  for step in [-519, 9480] {
+    expect add_size(tops(), [shirt()], new_size("new", :above, "M", step)).sizes[2] == "new"
+  }
+
+  expect add_size(
+    tops(),
+    [shirt()],
+    new_size("new", :above, "M", each(-520, 9481)),
+  ) fails :impossible_measurement("new", "chest")
+}
