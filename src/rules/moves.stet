@@ -3,7 +3,7 @@ import json { Json }
 import ./grading { GradeTable }
 import ./refusals { Refusal }
 import ./samples { Sample }
-import ./specs { Spec }
+import ./specs { Spec, max_mm }
 
 // `size_map` gives each of the old table's sizes its counterpart in the new one, or none. Without
 // it, the two tables mean the same size by the same name.
@@ -11,14 +11,29 @@ pub data Move is Json { table_id: Int, size_map: Map<Text, Text?>? = none }
 
 fn Move.counterpart(self, size: Str) -> Text? {
   claim if @size_map is none { result == size }
-  claim if @size_map is some(pairs) and pairs.has(size) { result == pairs[size] }
+  claim if @size_map is some(pairs) {
+    result == if pairs.has(size) { pairs[size] } else { none }
+  }
 
   pairs = @size_map else return size
   try pairs.get(size)
 }
 
+// A map lists exactly the old sizes, and gives no two of them the same new one.
+spec fn Move.has_valid_map(self, from: GradeTable, to: GradeTable) -> Bool {
+  pairs = @size_map else return true
+  every size in from.sizes { pairs.has(size) } and every size, counterpart in pairs {
+    from.sizes.has(size)
+      and if counterpart is some(name) {
+        to.sizes.has(name) and every other, its in pairs { other == size or its != counterpart }
+      }
+  }
+}
+
 // The map has to list every size, so that no sample is unlinked by an oversight.
 fn Move.check_size_map(self, from: GradeTable, to: GradeTable) {
+  claim succeeds == @has_valid_map(from, to)
+
   pairs = @size_map else return
   for size in from.sizes {
     if not pairs.has(size) { fail Refusal.unmapped_size(size) }
@@ -26,6 +41,16 @@ fn Move.check_size_map(self, from: GradeTable, to: GradeTable) {
 
   var taken = Set<Text>()
   for size, counterpart in pairs {
+    invariant every name: Text {
+      taken.has(name) == any done, its in pairs { not _rest.has(done) and its == name }
+    }
+
+    invariant every done, its in pairs {
+      if not _rest.has(done) and its is not none {
+        every other, same in pairs { _rest.has(other) or other == done or same != its }
+      }
+    }
+
     if not from.sizes.has(size) { fail Refusal.unknown_size(size) }
     name = counterpart else continue
     if not to.sizes.has(name) { fail Refusal.unknown_size(name) }
@@ -48,12 +73,41 @@ fn Move.relinked(self, sample: Sample, from_table_id: Int) -> Sample {
   Sample { ..sample, table_id: @table_id, size }
 }
 
+// With its base measurements under the base's counterpart, the style can be made in every new size.
+spec fn Move.fits(self, style: Spec, to: GradeTable) -> Bool {
+  @counterpart(style.base_size) is some(base) and to.sizes.has(base) and every size in to.sizes {
+    every name, point in style.points {
+      to.exact_difference(name, base, size) is some(difference)
+        and 1 <= point.base_mm + difference <= max_mm
+    }
+  }
+}
+
+spec fn Move.strands(self, order: Sample, style: Spec, to: GradeTable) -> Bool {
+  relinked = @relinked(order, style.table_id)
+  order.is_open() and not (relinked.table_id == @table_id and to.sizes.has(relinked.size))
+}
+
 // The samples are in the order that they were given.
 pub data Moved { spec: Spec, samples: List<Sample> }
 
 pub fn Move.apply(self, style: Spec, orders: [Sample], from: GradeTable, to: GradeTable) -> Moved {
+  claim succeeds
+    == (@table_id != style.table_id
+      and @has_valid_map(from, to)
+      and @fits(style, to)
+      and every order in orders { not @strands(order, style, to) })
+
   claim if succeeds {
     result.spec.table_id == @table_id and result.spec.points == style.points
+  }
+
+  // The new base is the old one's counterpart, and measures what the old one did.
+  claim if succeeds { @counterpart(style.base_size) == result.spec.base_size }
+  claim if succeeds {
+    every name, point in style.points {
+      result.spec.exact_measurement(to, result.spec.base_size, name) == point.base_mm
+    }
   }
 
   claim if succeeds {

@@ -31,6 +31,12 @@ test "a map renames the orders, and one that's left out isn't judged by its name
   expect outcomes(back) == "1:S=lapsed 1:L=ordered"
 }
 
+test "the base measurements go to the base's counterpart, and not to its namesake" {
+  moved = move_shirt([], one_size_down()).spec
+  expect roomy().sizes.map(size => moved.measurement(roomy(), size, "chest"))
+    == [480, 520, 560, 620]
+}
+
 expect move_shirt([sample(:measured, "XL", 630)]) fails :open_order("XL")
 expect move_shirt([sample(:ordered, "S", 0)], one_size_down()) fails :open_order("S")
 expect Move { table_id: 1 }.apply(shirt(), [], tops(), tops()) fails :same_table
