@@ -131,6 +131,11 @@ data OrderView is Json {
 OrderView is row_ids.Searchable { skip deviations }
 
 fn Order.view(self, spec: Spec, grades: GradeTable) -> OrderView {
+  claim result.size == @sample.size
+    and result.status == @sample.status
+    and result.measured_mm == @sample.measured
+  claim @sample.deviates_by(spec, grades, result.deviations)
+
   OrderView {
     id: Id(@id),
     style_id: @style_id,

@@ -74,6 +74,10 @@ fn list_styles(viewer: Viewer, filter: Filter, paging: owned.Wanted<100>) -> Pag
 }
 
 fn show_style(viewer: Viewer, edit tx: Tx, id: Int) -> StyleView {
+  claim if succeeds {
+    last load(id: id) returned (style, grades) and style.spec.is_charted_by(grades, result.sizes)
+  }
+
   (style, grades) = load(edit tx, viewer, id)
   style.view(grades)
 }
@@ -91,6 +95,11 @@ pub data StyleView is Json {
 pub StyleView is row_ids.Searchable { skip sizes }
 
 pub fn Style.view(self, grades: GradeTable) -> StyleView {
+  claim @spec.is_charted_by(grades, result.sizes)
+  claim result.table_id == @spec.table_id
+    and result.base_size == @spec.base_size
+    and result.points == @spec.points
+
   StyleView {
     id: Id(@id),
     name: @name,

@@ -36,8 +36,31 @@ pub spec fn Sample.is_outside(self, style: Spec, grades: GradeTable) -> Bool {
 
 pub data Deviation { point: Text, measured_mm: Int, specified_mm: Int, tolerance_mm: Int }
 
+// A deviation is at a point that's outside tolerance, and has that point's own figures.
+spec fn Sample.shows(self, style: Spec, grades: GradeTable, deviation: Deviation) -> Bool {
+  @is_outside_at(style, grades, deviation.point)
+    and @measured.get(deviation.point) == deviation.measured_mm
+    and style.exact_measurement(grades, @size, deviation.point) == deviation.specified_mm
+    and style.tolerance(deviation.point) == deviation.tolerance_mm
+}
+
+pub spec fn Sample.deviates_by(
+  self,
+  style: Spec,
+  grades: GradeTable,
+  deviations: [Deviation],
+) -> Bool {
+  every deviation in deviations { @shows(style, grades, deviation) }
+    and every point, _ in @measured {
+      if @is_outside_at(style, grades, point) {
+        any deviation in deviations { deviation.point == point }
+      }
+    }
+}
+
 fn Sample.deviation(self, style: Spec, grades: GradeTable, point: Str) -> Deviation? {
   claim (result is not none) == @is_outside_at(style, grades, point)
+  claim if result is some(found) { found.point == point and @shows(style, grades, found) }
 
   if @table_id != style.table_id { return none }
   measured_mm = try @measured.get(point)
@@ -50,6 +73,7 @@ fn Sample.deviation(self, style: Spec, grades: GradeTable, point: Str) -> Deviat
 // The points at which the sample is outside tolerance. An unlinked sample has none.
 pub fn Sample.deviations(self, style: Spec, grades: GradeTable) -> List<Deviation> {
   claim result.is_empty() == not @is_outside(style, grades)
+  claim @deviates_by(style, grades, result)
 
   var found = List<Deviation>()
   for point, _ in @measured {

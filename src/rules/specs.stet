@@ -150,21 +150,66 @@ pub data ChartRow {
   measurements_mm: Map<Text, Int>,
 }
 
+// The chart has a row for each size, in order, with the measurements that the other claims speak
+// of.
+pub spec fn Spec.is_charted_by(self, grades: GradeTable, chart: [ChartRow]) -> Bool {
+  grades.sizes.find(@base_size) is some(base)
+    and chart.size == grades.sizes.size
+    and every at, row in chart {
+      row.size == grades.sizes[at]
+        and every point: Text {
+          row.measurements_mm.get(point) == @exact_measurement(grades, row.size, point)
+        }
+        and if at == base {
+          row.neighbor is none and row.steps_mm is none
+        } else {
+          @shows_steps_from(grades, grades.sizes[if at < base { at + 1 } else { at - 1 }], row)
+        }
+    }
+}
+
+spec fn Spec.shows_steps_from(self, grades: GradeTable, neighbor: Str, row: ChartRow) -> Bool {
+  row.neighbor == neighbor and row.steps_mm is some(steps) and every point: Text {
+    steps.get(point)
+      == if @points.has(point) { grades.exact_difference(point, neighbor, row.size) } else { none }
+  }
+}
+
 pub fn Spec.chart(self, grades: GradeTable) -> List<ChartRow> {
+  claim @is_charted_by(grades, result)
+
   base = grades.sizes.find(@base_size) else panic("the base is one of the table's sizes")
-  columns = grades.sizes.map(size => Map.of(@points.keys(), point => {
-    (copy point, @measurement(grades, size, point) else panic("the table grades every point"))
-  }))
+  columns = grades.sizes.map(size => @measurements(grades, size))
 
   List.filled_by(columns.size, at => {
     var row = ChartRow { size: grades.sizes[at], measurements_mm: columns[at] }
     if at != base {
       neighbor = if at < base { at + 1 } else { at - 1 }
       row.neighbor = grades.sizes[neighbor]
-      row.steps_mm =
-        Map.of_pairs(columns[at].map((point, mm) => (copy point, mm - columns[neighbor][point])))
+      row.steps_mm = steps_between(columns[neighbor], columns[at])
     }
 
     row
   })
+}
+
+fn Spec.measurements(self, grades: GradeTable, size: Str) -> Map<Text, Int> {
+  claim every point: Text { result.has(point) == @points.has(point) }
+  claim every point: Text { result.get(point) == @exact_measurement(grades, size, point) }
+
+  var found = Map<Text, Int>()
+  for point, _ in @points {
+    found[point] = @measurement(grades, size, point) else panic("the table grades every point")
+  }
+
+  found
+}
+
+fn steps_between(from: Map<Text, Int>, to: Map<Text, Int>) -> Map<Text, Int> {
+  claim every point: Text { result.has(point) == to.has(point) }
+  claim every point, mm in to { from.has(point) and result.get(point) == mm - from[point] }
+
+  var steps = Map<Text, Int>()
+  for point, mm in to { steps[point] = mm - from[point] }
+  steps
 }
