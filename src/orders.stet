@@ -82,6 +82,13 @@ fn update(
   id: Int,
   rule: fn(edit Sample, Spec, GradeTable) fails Refusal,
 ) -> OrderView {
+  claim before save(_, _, saved_id, sample) {
+    saved_id == id
+      and last load(id: id) returned was
+      and last styles.load(id: was.style_id) returned (style, grades)
+      and samples.keeps_approvals(was.sample, sample, style.spec, grades)
+  }
+
   var order = load(edit tx, viewer, id)
   (style, grades) = styles.load(edit tx, viewer, order.style_id)
   rule(edit order.sample, style.spec, grades) catch e { fail errors.of(e) }
@@ -156,21 +163,33 @@ pub fn recheck(
   grades: GradeTable,
   only_size: Str? = none,
 ) -> List<Int> {
-  var rows = access.orders(technician).where("style_id = {style.id} and status = 'approved'")
-  if only_size is some(size) { rows = rows.where("size = {size}") }
+  claim before mark_lapsed(_, _, ids) {
+    last approvals(style_id: style.id, only_size: only_size) returned found
+      and ids == lapsing(found, style.spec, grades)
+  }
+
+  claim if succeeds {
+    last approvals(style_id: style.id, only_size: only_size) returned found
+      and result == lapsing(found, style.spec, grades)
+      and (result.is_empty() or mark_lapsed returned _)
+  }
 
   var lapsed = List<Int>()
-  for found in tx.all<OrderRow>("select * from {rows} order by id") {
-    var sample = found.order().sample
+  for order in approvals(edit tx, technician, style.id, only_size) {
+    var sample = copy order.sample
     sample.recheck(style.spec, grades)
-    if sample.status == :lapsed { lapsed.push(found.id) }
+    if sample.status != order.sample.status { lapsed.push(order.id) }
   }
 
-  if not lapsed.is_empty() {
-    tx.execute("update {rows} set status = 'lapsed' where id = any({lapsed})")
-  }
-
+  if not lapsed.is_empty() { mark_lapsed(edit tx, technician, lapsed) }
   lapsed
+}
+
+// The ids of the approved orders that are outside tolerance.
+spec fn lapsing(orders: [Order], spec: Spec, grades: GradeTable) -> [Int] {
+  orders
+    .filter(order => order.sample.status == :approved and order.sample.is_outside(spec, grades))
+    .map(order => order.id)
 }
 
 // ## Rows
@@ -202,6 +221,16 @@ pub fn of_style(edit tx: Tx, technician: Technician, style_id: Int) -> List<Orde
     "select * from {access.orders(technician)} where style_id = {style_id} order by id"
   )
   rows.map(found => found.order())
+}
+
+fn approvals(edit tx: Tx, technician: Technician, style_id: Int, only_size: Str?) -> List<Order> {
+  var rows = access.orders(technician).where("style_id = {style_id} and status = 'approved'")
+  if only_size is some(size) { rows = rows.where("size = {size}") }
+  tx.all<OrderRow>("select * from {rows} order by id").map(found => found.order())
+}
+
+fn mark_lapsed(edit tx: Tx, technician: Technician, ids: [Int]) {
+  tx.execute("update {access.orders(technician)} set status = 'lapsed' where id = any({ids})")
 }
 
 pub fn save(edit tx: Tx, orders: WritableOrders, id: Int, sample: Sample) {

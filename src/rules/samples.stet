@@ -97,10 +97,35 @@ pub spec fn is_rechecked(before: Sample, after: Sample, style: Spec, grades: Gra
   identical(after, Sample { ..before, status: if lapses { :lapsed } else { before.status } })
 }
 
+// What rules 5 and 6 of NOTES.md ask of any change to a sample, under the specification that's
+// saved with it. An approval can only end by lapsing, and its measurements are final.
+pub spec fn keeps_approvals(
+  before: Sample,
+  after: Sample,
+  style: Spec,
+  grades: GradeTable,
+) -> Bool {
+  is_outside = after.is_outside(style, grades)
+  if before.status == :approved {
+    after.status == (if is_outside { :lapsed } else { :approved })
+      and identical(after.measured, before.measured)
+  } else {
+    not (after.status == :approved and is_outside)
+      and (after.status != :lapsed or before.status == :lapsed)
+  }
+}
+
 // ## What people do to an order
 
 // A sample can be measured again for as long as its order is open.
 pub fn Sample.measure(edit self, style: Spec, take measured: Map<Text, Int>) {
+  claim succeeds
+    == ((old self).is_open()
+      and every point: Text { (old measured).has(point) == style.points.has(point) })
+  claim if succeeds {
+    identical(self, Sample { ..old self, status: :measured, measured: old measured })
+  }
+
   if not @is_open() { fail Refusal.not_open }
   refusals.check_same_points(measured, style.points)
   @measured = measured
