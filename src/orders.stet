@@ -159,25 +159,26 @@ fn Order.view(self, spec: Spec, grades: GradeTable) -> OrderView {
 pub fn recheck(
   edit tx: Tx,
   technician: Technician,
-  style: Style,
+  style_id: Int,
+  spec: Spec,
   grades: GradeTable,
   only_size: Str? = none,
 ) -> List<Int> {
   claim before mark_lapsed(_, _, ids) {
-    last approvals(style_id: style.id, only_size: only_size) returned found
-      and ids == lapsing(found, style.spec, grades)
+    last approvals(style_id: style_id, only_size: only_size) returned found
+      and ids == lapsing(found, spec, grades)
   }
 
   claim if succeeds {
-    last approvals(style_id: style.id, only_size: only_size) returned found
-      and result == lapsing(found, style.spec, grades)
+    last approvals(style_id: style_id, only_size: only_size) returned found
+      and result == lapsing(found, spec, grades)
       and (result.is_empty() or mark_lapsed returned _)
   }
 
   var lapsed = List<Int>()
-  for order in approvals(edit tx, technician, style.id, only_size) {
+  for order in approvals(edit tx, technician, style_id, only_size) {
     var sample = copy order.sample
-    sample.recheck(style.spec, grades)
+    sample.recheck(spec, grades)
     if sample.status != order.sample.status { lapsed.push(order.id) }
   }
 

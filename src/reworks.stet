@@ -14,6 +14,7 @@ import ./orders
 import ./rules/grading { NewSize, Side }
 import ./rules/moves { Move }
 import ./rules/ranges
+import ./saving
 import ./styles { GivenPoint, StyleView }
 
 pub fn add_routes(edit router: http.Router<Text>) {
@@ -40,46 +41,25 @@ fn add_size(
   id: Int,
   given: SizeToAdd,
 ) -> Created<Reworked<TableView>> {
-  var stored = grade_tables.load(edit tx, Viewer(technician), id)
-  limits.check_room(stored.grades.sizes.size, limits.max_sizes)
-
   steps = names.map_values(given.steps_mm, step => Int(step))
   new = NewSize { name: given.name, side: given.side, neighbor: given.neighbor, steps }
-  sharing = styles.sharing_table(edit tx, technician, id)
-  stored.grades = ranges.add_size(stored.grades, sharing.map(style => style.spec), new) catch e {
-    fail errors.of(e)
-  }
-
-  grade_tables.save(edit tx, technician, stored)
-
-  // If the table had this size before, its old orders are now linked to it again.
-  var lapsed_order_ids = List<Int>()
-  for style in sharing {
-    lapsed_order_ids += orders.recheck(edit tx, technician, style, stored.grades, new.name)
-  }
+  (stored, lapsed_order_ids) = saving.change_table(edit tx, technician, id, (grades, specs) => {
+    limits.check_room(grades.sizes.size, limits.max_sizes)
+    wider = ranges.add_size(grades, specs, new) catch e { fail errors.of(e) }
+    (wider, copy specs)
+  })
 
   Created(Reworked { shown: Flat(stored.view()), lapsed_order_ids })
 }
 
 fn drop_size(technician: Technician, edit tx: Tx, id: Int, size: http.WithSlashes) -> TableView {
-  var stored = grade_tables.load(edit tx, Viewer(technician), id)
-  if not stored.grades.sizes.has(size.text) { fail error.not_found("there's no such size") }
+  sizes = grade_tables.load(edit tx, Viewer(technician), id).grades.sizes
+  if not sizes.has(size.text) { fail error.not_found("there's no such size") }
   if orders.has_open(edit tx, technician, id, size.text) { fail errors.of(:open_order(size.text)) }
 
-  sharing = styles.sharing_table(edit tx, technician, id)
-  (grades, specs) = ranges.drop_size(
-    stored.grades,
-    sharing.map(style => style.spec),
-    size.text,
-  ) catch e {
-    fail errors.of(e)
-  }
-
-  stored.grades = grades
-  grade_tables.save(edit tx, technician, stored)
-  for at, style in sharing {
-    if specs[at] != style.spec { styles.save(edit tx, technician, style.id, specs[at]) }
-  }
+  (stored, _) = saving.change_table(edit tx, technician, id, (grades, specs) => {
+    ranges.drop_size(grades, specs, size.text) catch e { fail errors.of(e) }
+  })
 
   stored.view()
 }
@@ -105,7 +85,7 @@ fn revise_points(
   changes = styles.points_of(revision.points)
   style.spec = style.spec.revised(grades, revision.base_size, changes) catch e { fail errors.of(e) }
   styles.save(edit tx, technician, id, style.spec)
-  lapsed_order_ids = orders.recheck(edit tx, technician, style, grades)
+  lapsed_order_ids = orders.recheck(edit tx, technician, id, style.spec, grades)
   Reworked { shown: Flat(style.view(grades)), lapsed_order_ids }
 }
 

@@ -1,5 +1,6 @@
 // Adding and dropping a size, for a table and all the styles that share it.
 import ./grading { GradeTable, NewSize }
+import ./samples { Sample }
 import ./specs { Spec, max_mm }
 
 // Apart from size `changed`, a style measures the same after a rework as before it.
@@ -18,6 +19,39 @@ spec fn is_undisturbed(
           == before.exact_measurement(old_grades, size, point)
       }
     }
+}
+
+// A style has the same tolerances as before a rework, and measures the same in each size that
+// stays.
+pub spec fn measures_alike(
+  before: Spec,
+  old_grades: GradeTable,
+  after: Spec,
+  new_grades: GradeTable,
+) -> Bool {
+  after.table_id == before.table_id
+    and every point: Text { after.tolerance(point) == before.tolerance(point) }
+    and every size: Text, point: Text {
+      if old_grades.sizes.has(size) and new_grades.sizes.has(size) {
+        after.exact_measurement(new_grades, size, point)
+          == before.exact_measurement(old_grades, size, point)
+      }
+    }
+}
+
+// So such a rework puts no sample outside tolerance, unless it's in a size that's new to the table.
+pub proof fn needs_no_recheck(
+  sample: Sample,
+  before: Spec,
+  old_grades: GradeTable,
+  after: Spec,
+  new_grades: GradeTable,
+) {
+  require measures_alike(before, old_grades, after, new_grades)
+  claim if sample.is_outside(after, new_grades) {
+    sample.is_outside(before, old_grades)
+      or (new_grades.sizes.has(sample.size) and not old_grades.sizes.has(sample.size))
+  }
 }
 
 // The new size's steps, added to its neighbor, give the style a real measurement at every point.
