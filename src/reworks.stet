@@ -67,10 +67,8 @@ fn drop_size(technician: Technician, edit tx: Tx, id: Int, size: http.WithSlashe
 data NewBase is Json { size: Name }
 
 fn change_base(technician: Technician, edit tx: Tx, id: Int, new: NewBase) -> StyleView {
-  var (style, grades) = styles.load(edit tx, Viewer(technician), id)
-  style.spec = style.spec.rebased(grades, new.size) catch e { fail errors.of(e) }
-  styles.save(edit tx, technician, id, style.spec)
-  style.view(grades)
+  changed = saving.change_base(edit tx, technician, id, new.size)
+  changed.style.view(changed.grades)
 }
 
 data Revision is Json { base_size: Name, points: ByPoint<GivenPoint> }
@@ -81,33 +79,16 @@ fn revise_points(
   id: Int,
   revision: Revision,
 ) -> Reworked<StyleView> {
-  var (style, grades) = styles.load(edit tx, Viewer(technician), id)
   changes = styles.points_of(revision.points)
-  style.spec = style.spec.revised(grades, revision.base_size, changes) catch e { fail errors.of(e) }
-  styles.save(edit tx, technician, id, style.spec)
-  lapsed_order_ids = orders.recheck(edit tx, technician, id, style.spec, grades)
-  Reworked { shown: Flat(style.view(grades)), lapsed_order_ids }
+  reply_to(saving.change_spec(edit tx, technician, id, (spec, grades) => {
+    spec.revised(grades, revision.base_size, changes)
+  }))
 }
 
 fn move_style(technician: Technician, edit tx: Tx, id: Int, move: Move) -> Reworked<StyleView> {
-  var (style, from) = styles.load(edit tx, Viewer(technician), id)
-  to = grade_tables.load(edit tx, Viewer(technician), move.table_id).grades
-  before = orders.of_style(edit tx, technician, id)
-  moved = move.apply(style.spec, before.map(order => order.sample), from, to) catch e {
-    fail errors.of(e)
-  }
+  reply_to(saving.move_style(edit tx, technician, id, move))
+}
 
-  styles.check_room_in_table(edit tx, technician, move.table_id)
-  style.spec = moved.spec
-  styles.save(edit tx, technician, id, style.spec)
-
-  var lapsed_order_ids = List<Int>()
-  for at, order in before {
-    sample = moved.samples[at]
-    if sample == order.sample { continue }
-    orders.save(edit tx, access.orders(technician), order.id, sample)
-    if sample.status != order.sample.status { lapsed_order_ids.push(order.id) }
-  }
-
-  Reworked { shown: Flat(style.view(to)), lapsed_order_ids }
+fn reply_to(changed: saving.Changed) -> Reworked<StyleView> {
+  Reworked { shown: Flat(changed.style.view(changed.grades)), lapsed_order_ids: changed.lapsed }
 }
