@@ -14,7 +14,46 @@ import ./database
 import ./grade_tables
 import ./orders
 import ./reworks
+import ./rules/samples
+import ./saving
 import ./styles
+
+// These hold every route, including any that's added later, to rules 5 and 6 of NOTES.md. The first
+// lists the functions that have a statement which writes. The rest say that a table, a style or an
+// order is only changed by a function that's proved to keep those rules. So don't list a new route
+// here, but have it pass its rule to `saving.change_table`, `saving.change_spec` or
+// `orders.update`.
+claim never uses Db.write except [
+  accounts.add_account,
+  accounts.replace_token,
+  grade_tables.add_table,
+  grade_tables.save,
+  styles.add_style,
+  styles.save,
+  orders.add_order,
+  orders.save,
+  orders.mark_lapsed,
+]
+
+claim never uses grade_tables.save except [saving.change_table]
+claim never uses grade_tables.insert_sizes except [grade_tables.add_table, grade_tables.save]
+
+claim never uses styles.save except [
+  saving.follow_table,
+  saving.change_spec,
+  saving.change_base,
+  saving.move_style,
+]
+
+claim never uses saving.follow_table except [saving.change_table]
+claim never uses orders.save except [orders.update, saving.follow_move]
+claim never uses saving.follow_move except [saving.move_style]
+claim never uses orders.mark_lapsed except [orders.recheck]
+claim never uses orders.recheck except [saving.follow_table, saving.change_spec]
+
+// Rule 7: these two handlers take a Buyer, so no technician's route can decide on a sample.
+claim never uses samples.Sample.approve except [orders.approve]
+claim never uses samples.Sample.reject except [orders.reject]
 
 fn add_routes(edit router: http.Router<Text>) {
   accounts.add_routes(edit router)
