@@ -1,193 +1,455 @@
 // Long random runs of the real server, beside a plain model. The model has no steps. It keeps each
-// style's chest in every size, which only a move or a revision may change.
-import json
+// style's measurements in every size, which only a move or a revision may change.
+import json { Json }
 import random
-import server/scenarios { Reply }
+import server/scenarios { Reply, TestClient }
 import ./room { People, with_room }
 
 with scenarios
 
-// The chest of each size, smallest first.
-type Chart = List<(Text, Int)>
+// Millimeters, by point of measure.
+type Lengths = Map<Text, Int>
 
-fn chest_in(chart: Chart, size: Str) -> Int? { chart.first_where(row => row.0 == size)?.1 }
-
-// The same chart, larger or smaller throughout, so that `size` measures `chest`.
-fn pinned(chart: Chart, size: Str, chest: Int) -> Chart? {
-  shift = chest - try chest_in(chart, size)
-  chart.map(row => (copy row.0, row.1 + shift))
+fn lengths(chest: Int, sleeve: Int? = none) -> Lengths {
+  var made = Map<Text, Int>.of_pairs([("chest", chest)])
+  if sleeve is some(mm) { made["sleeve"] = mm }
+  made
 }
 
-fn insert_beside(edit chart: Chart, neighbor: Str, is_above: Bool, size: Str, step: Int) {
-  at = chart.find_where(row => row.0 == neighbor) else panic("the chart has the neighbor")
-  chart.insert(if is_above { at + 1 } else { at }, (size, chart[at].1 + step))
+fn by_point(points: Lengths, length: fn(Str, Int) -> Int) -> Lengths {
+  Map.of_pairs(points.map((point, mm) => (copy point, length(point, mm))))
 }
 
-data Style { table_id: Int, base: Text, tolerance: Int, chart: Chart }
-data Order { style_id: Int, size: Text, chest: Int, status: Text }
-data Model { tables: Map<Int, Chart>, styles: Map<Int, Style>, orders: Map<Int, Order> = Map() }
+// ## The model
 
-fn Model.at_start() -> Model {
-  shirt: Chart = [("S", 480), ("M", 520), ("L", 570), ("XL", 630)]
-  vest: Chart = [("S", 560), ("M", 600), ("L", 650), ("XL", 710)]
-  second: Chart = [("XS", 0), ("S", 35), ("M", 80), ("L", 125)]
-  Model {
-    tables: Map.of_pairs([(1, shirt), (2, second)]),
-    styles: Map.of_pairs([
-      (1, Style { table_id: 1, base: "M", tolerance: 10, chart: shirt }),
-      (2, Style { table_id: 1, base: "L", tolerance: 15, chart: vest }),
-    ]),
-  }
+data Row is Json { size: Text, measurements_mm: Lengths }
+data Chart { rows: List<Row> }  // Smallest first.
+
+fn Chart.new(rows: [(Str, Lengths)]) -> Chart {
+  Chart { rows: rows.map(row => Row { size: row.0, measurements_mm: row.1 }) }
+}
+
+fn Chart.find(self, size: Str) -> Int? { @rows.find_where(row => row.size == size) }
+fn Chart.has(self, size: Str) -> Bool { @find(size) is not none }
+fn Chart.get(self, size: Str) -> Lengths? { @rows[try @find(size)].measurements_mm }
+fn Chart.at(self, size: Str) -> Lengths { @get(size) else panic("the chart has the size") }
+
+// The same chart, larger or smaller throughout, so that `size` measures `wanted`.
+fn Chart.pinned(self, size: Str, wanted: Lengths) -> Chart {
+  had = @at(size)
+  rows = @rows.map(row => Row {
+    size: row.size,
+    measurements_mm: by_point(wanted, (point, mm) => mm + row.measurements_mm[point] - had[point]),
+  })
+
+  Chart { rows }
+}
+
+fn Chart.insert(edit self, size: Str, neighbor: Str, is_above: Bool, steps: Lengths) {
+  at = @find(neighbor) else panic("the chart has the neighbor")
+  measurements_mm = by_point(@at(neighbor), (point, mm) => mm + steps[point])
+  @rows.insert(if is_above { at + 1 } else { at }, Row { size, measurements_mm })
+}
+
+data Style { table_id: Int, base: Text, tolerances: Lengths, chart: Chart }
+data Order { style_id: Int, table_id: Int, size: Text, status: Text, measured: Lengths = Map() }
+
+data Model {
+  tables: Map<Int, Chart>,
+  styles: Map<Int, Style>,
+  orders: Map<Int, Order> = Map(),
+  reached: Set<Text> = Set(),  // The rarer things that have happened in this run.
 }
 
 const second_table: Str =
-  `{"name":"Second","sizes":["XS","S","M","L"],"steps_mm":{"chest":[35,45,45],"sleeve":[0,0,0]}}`
+  `{"name":"Second","sizes":["XS","S","M","L"],"steps_mm":{"sleeve":[4,3,-2],"chest":[35,45,45]}}`
 
-fn Order.is_outside(self, style: Style) -> Bool {
-  chest_in(style.chart, @size) is some(chest) and (chest - @chest).abs() > style.tolerance
+fn Model.at_start() -> Model {
+  first = Chart([
+    ("S", lengths(0, 0)),
+    ("M", lengths(40, 7)),
+    ("L", lengths(90, 7)),
+    ("XL", lengths(150, 4)),
+  ])
+  second = Chart([
+    ("XS", lengths(0, 0)),
+    ("S", lengths(35, 4)),
+    ("M", lengths(80, 7)),
+    ("L", lengths(125, 5)),
+  ])
+  shirt = Style {
+    table_id: 1,
+    base: "M",
+    tolerances: lengths(10, 5),
+    chart: first.pinned("M", lengths(520, 600)),
+  }
+
+  vest = Style {
+    table_id: 1,
+    base: "L",
+    tolerances: lengths(15),
+    chart: first.pinned("L", lengths(650)),
+  }
+
+  Model {
+    tables: Map.of_pairs([(1, first), (2, second)]),
+    styles: Map.of_pairs([(1, shirt), (2, vest)]),
+  }
 }
 
-// Expects the server to have done the request if the model allows it, and else to have refused.
-fn agrees(reply: Reply, is_allowed: Bool) -> Bool {
-  expect if is_allowed { reply.status() is 200 | 201 } else { reply.status() is 404 | 409 | 422 }
-  is_allowed
+fn Order.is_open(self) -> Bool { @status is "ordered" | "measured" }
+
+// It's none if the order is unlinked.
+fn Model.specified(self, order: Order) -> Lengths? {
+  style = @styles[order.style_id]
+  if order.table_id == style.table_id { style.chart.get(order.size) } else { none }
+}
+
+fn Model.points_outside(self, order: Order) -> List<Text> {
+  specified = @specified(order) else return []
+  tolerances = @styles[order.style_id].tolerances
+  order.measured.keys()
+    .filter(point => (order.measured[point] - specified[point]).abs() > tolerances[point])
+}
+
+// Lapses the approvals that no longer fit, and expects the reply to have listed just those.
+fn Model.lapse(edit self, reply: Reply, cause: Str) {
+  ids = @orders.keys()
+    .filter(id => @orders[id].status == "approved" and not @points_outside(@orders[id]).is_empty())
+  expect json.parse(reply.body).at("lapsed_order_ids").decode<List<Int>>().sorted() == ids
+  for id in ids {
+    @orders[id].status = "lapsed"
+    @reached.add("{cause} lapses style {@orders[id].style_id}")
+    if @points_outside(@orders[id]) == ["sleeve"] { @reached.add("a sleeve alone lapses") }
+  }
+}
+
+// ## Requests
+
+// Expects the server to have refused the request with this code, or to have done it if there's
+// none.
+fn is_done(reply: Reply, refusal: Str?) -> Bool {
+  match refusal {
+    none => { expect reply.status() is 200 | 201 }
+    some("not_found") => { expect reply.status() == 404 }
+    some(code) => {
+      expect reply.status() is 409 | 422 and reply.text_at("code") == code
+    }
+  }
+
+  refusal is none
+}
+
+fn unless(is_allowed: Bool, code: Str) -> Str? {
+  if is_allowed { none } else { code }
+}
+
+fn buyer(people: People, style_id: Int) -> TestClient {
+  if style_id == 1 { people.bo } else { people.cy }
 }
 
 fn Model.add_size(edit self, people: People, id: Int, size: Str, edit rng: random.Rng) {
-  neighbor = copy @tables[id][rng.below(@tables[id].size)].0
-  (is_above, step) = (rng.below(2) == 0, rng.below(41) - 20)
+  neighbor = copy @tables[id].rows[rng.below(@tables[id].rows.size)].size
+  (is_above, steps) = (rng.below(2) == 0, lengths(rng.below(41) - 20, rng.below(9) - 4))
   body = json.object()
     .put("name", size)
     .put("neighbor", neighbor)
     .put("side", if is_above { "above" } else { "below" })
-    .object("steps_mm", json.object().put("chest", step).put("sleeve", 0))
+    .put("steps_mm", steps)
   reply = people.tess.post("/tables/{id}/sizes", body.finish())
-  if not agrees(reply, chest_in(@tables[id], size) is none) { return }
+  if not is_done(reply, unless(not @tables[id].has(size), "duplicate_size")) { return }
 
-  insert_beside(edit @tables[id], neighbor, is_above, size, step)
+  @tables[id].insert(size, neighbor, is_above, steps)
   for _, edit style in @styles {
-    if style.table_id == id {
-      insert_beside(edit style.chart, neighbor, is_above, size, step)
-    }
+    if style.table_id == id { style.chart.insert(size, neighbor, is_above, steps) }
   }
+
+  @lapse(reply, "a size")
 }
 
 fn Model.drop_size(edit self, people: People, id: Int, size: Str) {
-  is_held = @orders.any((_, order) => {
-    order.status == "measured" and order.size == size and @styles[order.style_id].table_id == id
-  })
+  is_held =
+    @orders.any((_, order) => order.is_open() and order.size == size and order.table_id == id)
+  refusal = unless(@tables[id].has(size), "not_found")
+    else unless(not is_held, "open_order")
+    else unless(@tables[id].rows.size > 1, "no_sizes")
+  if not is_done(people.tess.delete("/tables/{id}/sizes/{size}"), refusal) { return }
 
-  is_allowed = chest_in(@tables[id], size) is not none and @tables[id].size > 1 and not is_held
-  if not agrees(people.tess.delete("/tables/{id}/sizes/{size}"), is_allowed) { return }
-
-  @tables[id].retain(row => row.0 != size)
+  @tables[id].rows.retain(row => row.size != size)
   for _, edit style in @styles {
-    if style.table_id == id and style.chart.find_where(row => row.0 == size) is some(at) {
-      _ = style.chart.remove(at)
-      if style.base == size { style.base = style.chart[min(at, style.chart.size - 1)].0 }
+    if style.table_id == id and style.chart.find(size) is some(at) {
+      _ = style.chart.rows.remove(at)
+      if style.base == size {
+        style.base = style.chart.rows[min(at, style.chart.rows.size - 1)].size
+      }
     }
   }
 }
 
 fn Model.change_base(edit self, people: People, id: Int, size: Str) {
   reply = people.tess.put("/styles/{id}/base", json.object().put("size", size).finish())
-  if agrees(reply, chest_in(@styles[id].chart, size) is not none) { @styles[id].base = size }
+  if is_done(reply, unless(@styles[id].chart.has(size), "unknown_size")) { @styles[id].base = size }
 }
 
-fn Style.base_chest(self) -> Int { chest_in(@chart, @base) else panic("the chart has the base") }
-
-fn Model.move(edit self, people: People, id: Int) {
+// Revises one point.
+fn Model.revise(edit self, people: People, id: Int, edit rng: random.Rng) {
   edit style = @styles[id]
+  point = copy style.tolerances.keys()[rng.below(style.tolerances.size)]
+  shift = rng.below(5) - 2
+  style.tolerances[point] = 4 + rng.below(8)
+  for edit row in style.chart.rows { row.measurements_mm[point] += shift }
+
+  given = json.object()
+    .put("base_mm", style.chart.at(style.base)[point])
+    .put("tolerance_mm", style.tolerances[point])
+  body =
+    json.object().put("base_size", style.base).object("points", json.object().object(point, given))
+  @lapse(people.tess.patch("/styles/{id}/points", body.finish()), "a revision")
+}
+
+type SizeMap = Map<Text, Text?>
+
+// Deals out the new sizes at random, and leaves some of the old ones without a counterpart.
+fn random_size_map(from: Chart, to: Chart, edit rng: random.Rng) -> SizeMap {
+  var free = to.rows.map(row => copy row.size), pairs = Map<Text, Text?>()
+  rng.shuffle(edit free)
+  for row in from.rows {
+    pairs[row.size] = if rng.below(5) == 0 { none } else { free.pop() }
+  }
+
+  pairs
+}
+
+fn counterpart(size_map: SizeMap?, size: Str) -> Text? {
+  pairs = size_map else return size
+  try pairs.get(size)
+}
+
+fn Model.move(edit self, people: People, id: Int, edit rng: random.Rng) {
+  style = copy @styles[id]
   table_id = 3 - style.table_id
-  chart = pinned(@tables[table_id], style.base, style.base_chest())
+  to = copy @tables[table_id]
+  size_map: SizeMap? = if rng.below(2) == 0 {
+    none
+  } else {
+    random_size_map(style.chart, to, edit rng)
+  }
+
+  var body = json.object().put("table_id", table_id)
+  if size_map is some(pairs) { body = body.put("size_map", pairs) }
+  reply = people.tess.post("/styles/{id}/move", body.finish())
+
+  base = counterpart(size_map, style.base) else ""
   strands = @orders.any((_, order) => {
     order.style_id == id
-      and order.status == "measured"
-      and chest_in(@tables[table_id], order.size) is none
+      and order.is_open()
+      and not to.has(counterpart(size_map, order.size) else "")
   })
 
-  reply = people.tess.post("/styles/{id}/move", json.object().put("table_id", table_id).finish())
-  if agrees(reply, chart is not none and not strands) and chart is some(moved) {
-    style.table_id = table_id
-    style.chart = moved
-  }
-}
-
-fn Model.revise_shirt(edit self, people: People, shift: Int, tolerance: Int) {
-  edit shirt = @styles[1]
-  expect people.revise_shirt(shirt.base, shirt.base_chest() + shift, tolerance).status() == 200
-  shirt.tolerance = tolerance
-  for edit row in shirt.chart { row.1 += shift }
-}
-
-fn Model.order_shirt(edit self, people: People, size: Str, error: Int) {
-  specified = chest_in(@styles[1].chart, size)
-  reply = people.order(1, size)
-  if agrees(reply, specified is not none) and specified is some(chest) {
-    id = reply.int_at("id")
-    expect people.measure_shirt(id, chest + error).status() == 200
-    @orders[id] = Order { style_id: 1, size, chest: chest + error, status: "measured" }
-  }
-}
-
-fn Model.decide_oldest(edit self, people: People) {
-  for id, edit order in @orders {
-    if order.status != "measured" { continue }
-    fits = agrees(people.bo.post("/orders/{id}/approve", ""), not order.is_outside(@styles[1]))
-    if not fits {
-      expect people.bo.post("/orders/{id}/reject", "").status() == 200
-    }
-
-    order.status = if fits { "approved" } else { "rejected" }
+  if not is_done(
+    reply,
+    unless(to.has(base), "base_left_out") else unless(not strands, "open_order"),
+  ) {
     return
+  }
+
+  if base != style.base { @reached.add("a base is renamed") }
+  @styles[id] = Style {
+    ..style,
+    table_id,
+    base,
+    chart: to.pinned(base, style.chart.at(style.base)),
+  }
+
+  for _, edit order in @orders {
+    if order.style_id != id { continue }
+    if order.table_id == table_id {
+      @reached.add("a style returns to an order that it left")
+    } else if counterpart(size_map, order.size) is some(size) {
+      if order.is_open() and size != order.size { @reached.add("an open order is renamed") }
+      order.table_id = table_id
+      order.size = size
+    }
+  }
+
+  @lapse(reply, "a move")
+}
+
+fn Model.order(edit self, people: People, style_id: Int, size: Str, edit rng: random.Rng) {
+  reply = people.order(style_id, size)
+  if not is_done(reply, unless(@styles[style_id].chart.has(size), "unknown_size")) { return }
+
+  id = reply.int_at("id")
+  @orders[id] = Order { style_id, table_id: @styles[style_id].table_id, size, status: "ordered" }
+  if rng.below(8) > 0 { @measure(people, id, edit rng) }
+  if rng.below(8) > 0 { @decide(people, id, "approve") }
+}
+
+// Each point is at most a millimeter outside tolerance.
+fn Model.measure(edit self, people: People, id: Int, edit rng: random.Rng) {
+  style = @styles[@orders[id].style_id]
+  specified = @specified(@orders[id]) else style.chart.at(style.base)
+  measured =
+    by_point(style.tolerances, (point, mm) => specified[point] + rng.below(2 * mm + 3) - mm - 1)
+  reply = people.tess.put(
+    "/orders/{id}/measurements",
+    json.object().put("measured_mm", measured).finish(),
+  )
+  if is_done(reply, unless(@orders[id].is_open(), "not_open")) {
+    @orders[id].measured = measured
+    @orders[id].status = "measured"
+  }
+}
+
+fn Model.cancel(edit self, people: People, id: Int) {
+  reply = people.tess.post("/orders/{id}/cancel", "")
+  if is_done(reply, unless(@orders[id].is_open(), "not_open")) { @orders[id].status = "canceled" }
+}
+
+fn Model.decide(edit self, people: People, id: Int, action: Str) {
+  order = copy @orders[id]
+  var refusal = unless(order.status is "measured" | "lapsed", "nothing_to_decide")
+  if action == "approve" {
+    refusal = refusal
+      else unless(@specified(order) is not none, "unknown_size")
+      else unless(@points_outside(order).is_empty(), "outside_tolerance")
+  }
+
+  if is_done(buyer(people, order.style_id).post("/orders/{id}/{action}", ""), refusal) {
+    @orders[id].status = if action == "approve" { "approved" } else { "rejected" }
+  }
+}
+
+// It's usually the oldest open order, since too many of those would block every drop.
+fn Model.work_on_order(edit self, people: People, edit rng: random.Rng) {
+  if @orders.is_empty() { return }
+  ids = @orders.keys()
+  oldest_open = if rng.below(4) > 0 { ids.find_where(id => @orders[id].is_open()) } else { none }
+  id = ids[oldest_open else rng.below(ids.size)]
+  match rng.below(5) {
+    0 => @measure(people, id, edit rng)
+    1 => @cancel(people, id)
+    2 => @decide(people, id, "reject")
+    else => @decide(people, id, "approve")
   }
 }
 
 fn Model.take_step(edit self, people: People, edit rng: random.Rng) {
   (id, size) = (1 + rng.below(2), ["XS", "S", "M", "L", "XL"][rng.below(5)])
-  match rng.below(10) {
-    0 | 1 => @add_size(people, id, size, edit rng)
-    2 => @drop_size(people, id, size)
-    3 => @change_base(people, id, size)
-    4 => @move(people, id)
-    5 => @revise_shirt(people, rng.below(5) - 2, 7 + rng.below(5))
-    6 | 7 => @order_shirt(people, size, rng.below(21) - 10)
-    else => @decide_oldest(people)
-  }
-
-  for _, edit order in @orders {
-    if order.status == "approved" and order.is_outside(@styles[1]) { order.status = "lapsed" }
+  match rng.below(23) {
+    0..=2 => @add_size(people, id, size, edit rng)
+    3 => @drop_size(people, id, size)
+    4 | 5 => {  // A size comes back, which is rare by chance.
+      table_id = @styles[id].table_id
+      @drop_size(people, table_id, size)
+      @add_size(people, table_id, size, edit rng)
+    }
+    6 => @change_base(people, id, size)
+    7 | 8 => @move(people, id, edit rng)
+    9 | 10 => @revise(people, id, edit rng)
+    11..=16 => @order(people, id, size, edit rng)
+    else => @work_on_order(people, edit rng)
   }
 }
 
-fn Model.check(self, people: People) {
-  for id, style in @styles {
-    shown = people.tess.get("/styles/{id}")
-    expect room.chests(shown) == style.chart.map(row => "{row.0}={row.1}").join(" ")
-    expect shown.text_at("base_size") == style.base
-  }
+// ## Comparing
 
-  expected = @orders.map((_, order) => {
-    is_linked = chest_in(@styles[1].chart, order.size) is not none
-    if is_linked { "{order.size}={order.status}" } else { "({order.size})={order.status}" }
+data ShownPoint { base_mm: Int, tolerance_mm: Int }
+
+data ShownStyle is Json {
+  table_id: Int,
+  base_size: Text,
+  points: Map<Text, ShownPoint>,
+  sizes: List<Row>,
+}
+
+data ShownDeviation { point: Text, measured_mm: Int, specified_mm: Int, tolerance_mm: Int }
+
+data ShownOrder is Json {
+  id: Int,
+  size: Text,
+  is_linked: Bool,
+  status: Text,
+  measured_mm: Lengths,
+  deviations: List<ShownDeviation>,
+}
+
+fn Style.shown(self) -> ShownStyle {
+  base = @chart.at(@base)
+  points = @tolerances.map(
+    (point, tolerance_mm) => (copy point, ShownPoint { base_mm: base[point], tolerance_mm })
+  )
+  ShownStyle {
+    table_id: @table_id,
+    base_size: @base,
+    points: Map.of_pairs(points),
+    sizes: @chart.rows,
+  }
+}
+
+fn Model.shown_order(self, id: Int) -> ShownOrder {
+  order = @orders[id]
+  style = @styles[order.style_id]
+  deviations = @points_outside(order).map(point => ShownDeviation {
+    point,
+    measured_mm: order.measured[point],
+    specified_mm: style.chart.at(order.size)[point],
+    tolerance_mm: style.tolerances[point],
   })
 
-  expect people.shirt_orders() == expected.join(" ")
+  is_linked = @specified(order) is not none
+  ShownOrder {
+    id,
+    size: order.size,
+    is_linked,
+    status: order.status,
+    measured_mm: order.measured,
+    deviations,
+  }
 }
+
+// Compares all that each buyer sees.
+fn Model.check(self, people: People) {
+  for style_id, style in @styles {
+    client = buyer(people, style_id)
+    expect json.decode<ShownStyle>(client.get("/styles/{style_id}").body) == style.shown()
+
+    shown = json.parse(client.get("/orders").body).at("items").decode<List<ShownOrder>>()
+    ids = @orders.keys().filter(id => @orders[id].style_id == style_id)
+    expect shown.size == ids.size
+    for at, order in shown {
+      expect order == @shown_order(ids[at])
+      expect order.status != "approved" or order.deviations.is_empty()
+    }
+  }
+}
+
+// A run shows little unless it reaches these, so it goes on until it has.
+const goals: List<Text> = [
+  "a size lapses style 1",
+  "a size lapses style 2",
+  "a revision lapses style 1",
+  "a revision lapses style 2",
+  "a move lapses style 1",
+  "a move lapses style 2",
+  "a sleeve alone lapses",
+  "a base is renamed",
+  "an open order is renamed",
+  "a style returns to an order that it left",
+]
 
 test "the server agrees with a model that keeps whole size charts" {
   set_time_limit(5m)
-
-  // The model has only chests, so sleeves are the same in every size of both tables.
-  with_room(room.tops.replace("[7,0,-3]", "[0,0,0]"), people => {
+  with_room(people => {
     var rng = random.new(each(1, 2, 3, 4)), model = Model.at_start()
     expect people.tess.post("/tables", second_table).status() == 201
-    for _ in 0..200 {
+    for step in 0..600 {
+      if step >= 200 and goals.all(goal => model.reached.has(goal)) { break }
       model.take_step(people, edit rng)
       model.check(people)
     }
 
-    // A run shows little unless it reaches both outcomes.
+    expect goals.filter(goal => not model.reached.has(goal)) == []
     expect ["approved", "lapsed"].all(
       status => model.orders.any((_, order) => order.status == status)
     )
