@@ -81,6 +81,39 @@ test "a size that comes back is relinked, and its approvals are checked again" {
   })
 }
 
+// XL is 60 mm above L in the tops, and this is 72.
+const larger_xl: Str =
+  `{"name":"XL","side":"above","neighbor":"L","steps_mm":{"chest":72,"sleeve":-3}}`
+
+test "when a size comes back, each style's approvals are checked by its own specification" {
+  with_room(people => {
+    // It will be 642, give or take 10.
+    for chest in [631, 632] { people.approve_shirt("XL", chest) }
+
+    // It will be 722, give or take 15.
+    for chest in [706, 707] { people.approve_vest("XL", chest) }
+    _ = people.tess.delete("/tables/1/sizes/XL")
+
+    expect people.tess.post("/tables/1/sizes", larger_xl).json_at("lapsed_order_ids") == "[1,3]"
+    expect people.shirt_orders() == "XL=lapsed XL=approved"
+    expect [3, 4].map(id => people.cy.get("/orders/{id}").text_at("status"))
+      == ["lapsed", "approved"]
+  })
+}
+
+test "a size that comes back doesn't judge an order that another table has kept" {
+  with_room(people => {
+    _ = people.tess.post("/tables", room.tops)
+    people.approve_shirt("XL", 630)
+    _ = people.tess.delete("/tables/2/sizes/XL")
+    move = `{"table_id":2,"size_map":{"S":"S","M":"M","L":"L","XL":null}}`
+    expect people.tess.post("/styles/1/move", move).status() == 200
+
+    expect people.tess.post("/tables/2/sizes", larger_xl).json_at("lapsed_order_ids") == "[]"
+    expect people.shirt_orders() == "(XL)=approved"
+  })
+}
+
 test "a buyer sees which approvals a tighter tolerance has lapsed, and why" {
   with_room(people => {
     for chest in [575, 576] { people.approve_shirt("L", chest) }
@@ -125,6 +158,40 @@ test "an approval that races a revision is refused or lapses" {
 
     expect revision.status() == 200
     expect (approval.status(), people.shirt_orders()) is (200, "L=lapsed") | (409, "L=measured")
+  })
+}
+
+test "an approval that races a move is refused or lapses" {
+  with_room(people => {
+    _ = people.tess.post("/tables", room.numbered)
+    _ = people.order(1, "L")
+    _ = people.measure_shirt(1, 569)
+    (approval, move) = simulate(only: [], () => {
+      tasks.all(
+        () => people.bo.post("/orders/1/approve", ""),
+        () => people.tess.post("/styles/1/move", room.to_numbered),
+      )
+    })
+
+    expect move.status() == 200
+    expect (approval.status(), people.shirt_orders()) is (200, "42=lapsed") | (409, "42=measured")
+  })
+}
+
+// Neither lapses it alone, and they write no row in common.
+test "when a size comes back during a revision, the later of the two lapses the approval" {
+  with_room(people => {
+    people.approve_shirt("XL", 635)
+    _ = people.tess.delete("/tables/1/sizes/XL")
+    replies = simulate(only: [], () => {
+      tasks.all(
+        () => people.tess.post("/tables/1/sizes", larger_xl).json_at("lapsed_order_ids"),
+        () => people.revise_shirt("M", 520, 5).json_at("lapsed_order_ids"),
+      )
+    })
+
+    expect replies is ("[1]", "[]") | ("[]", "[1]")
+    expect people.shirt_orders() == "XL=lapsed"
   })
 }
 

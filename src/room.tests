@@ -80,6 +80,13 @@ pub fn People.approve_shirt(self, size: Str, chest: Int) {
   expect @bo.post("/orders/{id}/approve", "").text_at("status") == "approved"
 }
 
+pub fn People.approve_vest(self, size: Str, chest: Int) {
+  id = @order(2, size).int_at("id")
+  measured = json.object().object("measured_mm", json.object().put("chest", chest))
+  _ = @tess.put("/orders/{id}/measurements", measured.finish())
+  expect @cy.post("/orders/{id}/approve", "").text_at("status") == "approved"
+}
+
 // The shirt's orders as its buyer sees them, as in "M=approved (XL)=lapsed", where XL is unlinked.
 pub fn People.shirt_orders(self) -> Text {
   listed = json.parse(@bo.get("/orders").body)
