@@ -1,0 +1,156 @@
+#!/usr/bin/env python3
+"""A buyer approves samples on one copy of the server, while a rework on another changes their size.
+
+Each race has samples that fit only before the rework, and samples that fit throughout. Whichever
+request wins, the first kind mustn't end up approved, and the second kind must.
+"""
+import random
+import sys
+import time
+from concurrent.futures import ThreadPoolExecutor
+
+sys.dont_write_bytecode = True
+from support.service import server
+
+ROUNDS = 25
+
+# L starts at 570 mm, give or take 10, and each race's rework takes it to 580.
+FITS_ONLY_BEFORE, FITS_THROUGHOUT = 569, 570
+SAMPLES = [FITS_ONLY_BEFORE, FITS_THROUGHOUT] * 2
+
+
+def at_once(*requests):
+    """Starts them a few milliseconds apart at random, so that rounds overlap them in different ways."""
+    def send(request):
+        time.sleep(random.uniform(0, 0.008))
+        return request()
+
+    with ThreadPoolExecutor(len(requests)) as pool:
+        return list(pool.map(send, requests))
+
+
+class Room:
+    """A new shirt on a table of its own. Tess is on the first server, and Tom and Bo on the second."""
+
+    def __init__(self, tess, tom, bo, buyer_id):
+        self.tess, self.tom, self.bo = tess, tom, bo
+        self.table_id = self.add_table(["M", "L"], [50])
+        style = {"name": "Shirt", "buyer_id": buyer_id, "table_id": self.table_id, **self.spec(520)}
+        self.style_id = tess.call("POST", "/styles", style)["id"]
+        self.chests = {self.measured_order(chest): chest for chest in SAMPLES}
+
+    def add_table(self, sizes, steps):
+        table = {"name": "Tops", "sizes": sizes, "steps_mm": {"chest": steps}}
+        return self.tess.call("POST", "/tables", table)["id"]
+
+    def spec(self, chest):
+        return {"base_size": "M", "points": {"chest": {"base_mm": chest, "tolerance_mm": 10}}}
+
+    def measured_order(self, chest):
+        order_id = self.tess.call("POST", "/orders", {"style_id": self.style_id, "size": "L"})["id"]
+        self.tess.call("PUT", f"/orders/{order_id}/measurements", {"measured_mm": {"chest": chest}})
+        return order_id
+
+    def approve(self, order_id, may_refuse=()):
+        return self.bo.call("POST", f"/orders/{order_id}/approve", None, may_refuse) is not None
+
+    def approve_all(self):
+        for order_id in self.chests:
+            self.approve(order_id)
+
+    def drop_l(self):
+        self.tess.call("DELETE", f"/tables/{self.table_id}/sizes/L")
+
+    # Each of these three returns the ids of the orders that it has lapsed.
+
+    def revise(self, chest):
+        path = f"/styles/{self.style_id}/points"
+        return self.tess.call("PATCH", path, self.spec(chest))["lapsed_order_ids"]
+
+    def move(self, table_id):
+        path = f"/styles/{self.style_id}/move"
+        return self.tess.call("POST", path, {"table_id": table_id})["lapsed_order_ids"]
+
+    def add_l(self, technician, table_id, step):
+        size = {"name": "L", "side": "above", "neighbor": "M", "steps_mm": {"chest": step}}
+        return technician.call("POST", f"/tables/{table_id}/sizes", size)["lapsed_order_ids"]
+
+    def statuses(self):
+        chart = self.bo.call("GET", f"/styles/{self.style_id}")["sizes"]
+        assert chart[1]["measurements_mm"] == {"chest": 580}, chart
+        orders = self.bo.call("GET", f"/orders?style_id={self.style_id}")["items"]
+        return {order["id"]: order["status"] for order in orders}
+
+    def expect_outcome(self, approved, lapsed, undecided=None):
+        """Expects just the approvals that no longer fit to have lapsed, each reported once."""
+        misfits = [order_id for order_id in approved if self.chests[order_id] == FITS_ONLY_BEFORE]
+        assert sorted(lapsed) == misfits, (approved, lapsed)
+        expected = {order_id: undecided for order_id in self.chests}
+        expected.update({order_id: "approved" for order_id in approved})
+        expected.update({order_id: "lapsed" for order_id in misfits})
+        assert self.statuses() == expected, (self.statuses(), expected)
+
+    def race_approvals(self, rework, undecided, may_refuse=()):
+        def approval(order_id):
+            misfit = ["outside_tolerance"] if self.chests[order_id] == FITS_ONLY_BEFORE else []
+            return lambda: self.approve(order_id, [*misfit, *may_refuse])
+
+        lapsed, *answers = at_once(rework, *map(approval, self.chests))
+        approved = [order_id for order_id, is_approved in zip(self.chests, answers) if is_approved]
+        self.expect_outcome(approved, lapsed, undecided)
+
+
+def approvals_race_a_revision(room):
+    room.race_approvals(lambda: room.revise(530), "measured")
+
+
+def approvals_race_a_move(room):
+    roomier = room.add_table(["M", "L"], [60])
+    room.race_approvals(lambda: room.move(roomier), "measured")
+
+
+def approvals_race_a_size_that_comes_back(room):
+    # An open order would keep its size, so these are lapsed samples that fit again.
+    room.approve_all()
+    room.revise(600)
+    room.revise(520)
+
+    def replace_l():
+        room.drop_l()
+        return room.add_l(room.tess, room.table_id, 60)
+
+    room.race_approvals(replace_l, "lapsed", may_refuse=["unknown_size"])
+
+
+def a_revision_races_a_size_that_comes_back(room):
+    # L would be 579, which both samples fit, if the revision went unseen.
+    room.approve_all()
+    room.drop_l()
+    room.revise(519)
+    first, second = at_once(lambda: room.revise(520), lambda: room.add_l(room.tom, room.table_id, 60))
+    room.expect_outcome(list(room.chests), first + second)
+
+
+def a_move_races_a_size_that_comes_back(room):
+    room.approve_all()
+    other = room.add_table(["M"], [])
+    first, second = at_once(lambda: room.move(other), lambda: room.add_l(room.tom, other, 60))
+    room.expect_outcome(list(room.chests), first + second)
+
+
+RACES = [
+    approvals_race_a_revision,
+    approvals_race_a_move,
+    approvals_race_a_size_that_comes_back,
+    a_revision_races_a_size_that_comes_back,
+    a_move_races_a_size_that_comes_back,
+]
+
+with server(0) as first, server(1) as second:
+    _, tess = first.add_account("technician")
+    _, tom = second.add_account("technician")
+    buyer_id, bo = second.add_account("buyer")
+    for race in RACES:
+        print(race.__name__, flush=True)
+        for _ in range(ROUNDS):
+            race(Room(tess, tom, bo, buyer_id))
