@@ -4,7 +4,10 @@
 Each race has samples that fit only before the rework, and samples that fit throughout. Whichever
 request wins, the first kind mustn't end up approved, and the second kind must.
 """
+import contextlib
+import os
 import random
+import subprocess
 import sys
 import time
 from concurrent.futures import ThreadPoolExecutor
@@ -27,6 +30,25 @@ def at_once(*requests):
 
     with ThreadPoolExecutor(len(requests)) as pool:
         return list(pool.map(send, requests))
+
+
+@contextlib.contextmanager
+def holding_order(order_id):
+    """Locks an order's row, and yields a function that waits until some request is held up by that."""
+    command = ["psql", "-XqAt", "-v", "ON_ERROR_STOP=1", os.environ["DATABASE_URL"]]
+    with subprocess.Popen(command, stdin=subprocess.PIPE, stdout=subprocess.PIPE, text=True) as psql:
+        def ask(query):
+            print(query, file=psql.stdin, flush=True)
+            return psql.stdout.readline().strip()
+
+        def wait_for_request():
+            deadline = time.monotonic() + 60
+            while ask("select count(*) from pg_locks where pg_backend_pid() = any(pg_blocking_pids(pid));") == "0":
+                assert time.monotonic() < deadline, "no request reached the order"
+                time.sleep(0.01)
+
+        assert ask(f"begin; select id from sample_order where id = {order_id} for update;") == str(order_id)
+        yield wait_for_request
 
 
 class Room:
@@ -58,10 +80,16 @@ class Room:
         for order_id in self.chests:
             self.approve(order_id)
 
+    def lapse_all(self):
+        """Leaves samples that await a decision, and that unlike open orders don't keep their size."""
+        self.approve_all()
+        self.revise(600)
+        self.revise(520)
+
     def drop_l(self):
         self.tess.call("DELETE", f"/tables/{self.table_id}/sizes/L")
 
-    # Each of these three returns the ids of the orders that it has lapsed.
+    # Each of these four returns the ids of the orders that it has lapsed.
 
     def revise(self, chest):
         path = f"/styles/{self.style_id}/points"
@@ -74,6 +102,10 @@ class Room:
     def add_l(self, technician, table_id, step):
         size = {"name": "L", "side": "above", "neighbor": "M", "steps_mm": {"chest": step}}
         return technician.call("POST", f"/tables/{table_id}/sizes", size)["lapsed_order_ids"]
+
+    def replace_l(self):
+        self.drop_l()
+        return self.add_l(self.tess, self.table_id, 60)
 
     def statuses(self):
         chart = self.bo.call("GET", f"/styles/{self.style_id}")["sizes"]
@@ -110,16 +142,20 @@ def approvals_race_a_move(room):
 
 
 def approvals_race_a_size_that_comes_back(room):
-    # An open order would keep its size, so these are lapsed samples that fit again.
-    room.approve_all()
-    room.revise(600)
-    room.revise(520)
+    room.lapse_all()
+    room.race_approvals(room.replace_l, "lapsed", may_refuse=["unknown_size"])
 
-    def replace_l():
-        room.drop_l()
-        return room.add_l(room.tess, room.table_id, 60)
 
-    room.race_approvals(replace_l, "lapsed", may_refuse=["unknown_size"])
+def a_size_comes_back_in_the_middle_of_an_approval(room):
+    # Two whole requests seldom fit between an approval's check and its write, so this holds it there.
+    room.lapse_all()
+    misfit = next(order_id for order_id, chest in room.chests.items() if chest == FITS_ONLY_BEFORE)
+    with ThreadPoolExecutor(1) as pool, holding_order(misfit) as wait_for_request:
+        approval = pool.submit(room.approve, misfit, ["outside_tolerance"])
+        wait_for_request()
+        lapsed = room.replace_l()
+
+    room.expect_outcome([misfit] if approval.result() else [], lapsed, "lapsed")
 
 
 def a_revision_races_a_size_that_comes_back(room):
@@ -142,6 +178,7 @@ RACES = [
     approvals_race_a_revision,
     approvals_race_a_move,
     approvals_race_a_size_that_comes_back,
+    a_size_comes_back_in_the_middle_of_an_approval,
     a_revision_races_a_size_that_comes_back,
     a_move_races_a_size_that_comes_back,
 ]
