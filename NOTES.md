@@ -42,4 +42,4 @@
 - Names have 1 to 80 printable bytes with no outer spaces, and are matched exactly, so M isn't m.
   A name can't be `.` or `..`, or have either between slashes or semicolons.
 - The quotas are 100 sizes, 100 points and 500 styles for a table, 2,000 orders for a style, and 50
-  approved samples for each size of a style.
+  approved samples for each size of a style. A move that would go over one is refused.

@@ -224,6 +224,26 @@ test "a move that would strand an open order changes nothing" {
   })
 }
 
+test "a move can't bring a size more approvals than its quota" {
+  with_room(people => {
+    already = each(49, 50)
+    for _ in 0..already { people.approve_shirt("XL", 630) }
+
+    // Those stay with the tops, while one more is approved in another table's L, of the same chest.
+    _ = people.tess.post("/tables", room.tops.replace("[40,50,60]", "[40,110,0]"))
+    away = `{"table_id":2,"size_map":{"S":"S","M":"M","L":"L","XL":null}}`
+    expect people.tess.post("/styles/1/move", away).status() == 200
+    people.approve_shirt("L", 630)
+
+    back = people.tess.post(
+      "/styles/1/move",
+      `{"table_id":1,"size_map":{"S":"S","M":"M","L":"XL","XL":null}}`,
+    )
+    expect back.status() == if already < 50 { 200 } else { 409 }
+    if already == 50 { expect back.text_at("code") == "limit_reached" }
+  })
+}
+
 test "whatever fails, a move is done whole or not at all, and can be retried" {
   set_time_limit(5m)
   with_room(people => {

@@ -5,6 +5,7 @@ import server/db { Tx }
 import ./access { Technician, Viewer }
 import ./errors
 import ./grade_tables { StoredTable }
+import ./limits
 import ./orders { Order }
 import ./rules/grading { GradeTable }
 import ./rules/moves { Move }
@@ -173,10 +174,22 @@ pub fn move_style(edit tx: Tx, technician: Technician, id: Int, move: Move) -> C
   }
 
   styles.check_room_in_table(edit tx, technician, move.table_id)
+  check_room_for_approvals(moved.samples, move.table_id)
   style.spec = moved.spec
   styles.save(edit tx, technician, id, style.spec)
   lapsed = follow_move(edit tx, technician, before, moved.samples, style.spec, to)
   Changed { style, grades: to, lapsed }
+}
+
+// A style that moves back can bring approvals to a size in which it left others behind.
+fn check_room_for_approvals(moved: [Sample], table_id: Int) {
+  var counts = Map<Text, Int>()
+  for sample in moved {
+    if sample.status != :approved or sample.table_id != table_id { continue }
+    edit count = counts.get_or_insert(sample.size, 0)
+    limits.check_room(count, limits.max_approvals_per_size)
+    count += 1
+  }
 }
 
 // Saves each order that the move has changed. `spec` and `grades` are only for the claims.
