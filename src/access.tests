@@ -1,6 +1,7 @@
 import json
 import server/access_test { Customer }
 import server/scenarios
+import server/two_worlds
 import ./room
 
 with scenarios
@@ -53,4 +54,45 @@ fn set_up_buyer(name: Str) -> Customer {
 test "each route keeps buyers apart, and out of the technicians' work" {
   set_time_limit(5m)
   access_test.run(room.with_server, set_up_buyer)
+}
+
+// The two buyers' styles share a table, and each has samples in L. Ids count up across buyers, so
+// both worlds have the same rows, and differ in what those hold.
+test "a buyer can't tell what another's specification says, or what became of their sample" {
+  set_time_limit(5m)
+  is_decision = each(true, false)
+  two_worlds.run(room.with_server, worlds => {
+    people = room.furnish()
+    _ = people.order(1, "L")
+    _ = people.measure_shirt(1, 578)
+    for id in [2, 3] {
+      _ = people.order(2, "L")
+      _ = people.tess.put("/orders/{id}/measurements", `{"measured_mm":{"chest":650}}`)
+    }
+
+    _ = worlds.secretly_either(
+      owner: people.bo,
+      outsiders: [people.cy],
+      () => if is_decision {
+        people.bo.post("/orders/1/approve", "")
+      } else {
+        people.revise_shirt("M", 525, 5)
+      },
+      () => if is_decision {
+        people.bo.post("/orders/1/reject", "")
+      } else {
+        people.revise_shirt("M", 515, 9)
+      },
+    )
+
+    for (action, own_id) in [("approve", 2), ("reject", 3)] {
+      expect people.cy.post("/orders/1/{action}", "").status() == 404
+      expect people.cy.post("/orders/{own_id}/{action}", "").status() == 200
+    }
+
+    worlds.also_get([
+      "/orders?status=approved", "/orders?status=rejected", "/orders?limit=1", "/orders?style_id=1",
+      "/styles?table_id=1",
+    ])
+  })
 }

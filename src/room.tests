@@ -41,16 +41,16 @@ const vest: Str = `{"name":"Vest","buyer_id":4,"table_id":1,"base_size":"L","poi
 // Tess is a technician. Bo buys the shirt, which is style 1, and Cy buys the vest, style 2.
 pub data People { tess: TestClient, bo: TestClient, cy: TestClient }
 
-// Runs a scene in a room where the shirt and the vest share table 1, the tops.
-pub fn with_room(first_table: Str = tops, scene: fn(People)) {
-  with_server(() => {
-    tess = add_account("tess", "technician").1
-    people = People { tess, bo: add_account("bo", "buyer").1, cy: add_account("cy", "buyer").1 }
-    expect people.tess.post("/tables", first_table).status() == 201
-    for style in [shirt, vest] { expect people.tess.post("/styles", style).status() == 201 }
-    scene(people)
-  })
+// Adds the people, and the shirt and the vest, which share table 1, the tops.
+pub fn furnish() -> People {
+  tess = add_account("tess", "technician").1
+  people = People { tess, bo: add_account("bo", "buyer").1, cy: add_account("cy", "buyer").1 }
+  expect people.tess.post("/tables", tops).status() == 201
+  for style in [shirt, vest] { expect people.tess.post("/styles", style).status() == 201 }
+  people
 }
+
+pub fn with_room(scene: fn(People)) { with_server(() => scene(furnish())) }
 
 // The chest of each size in a reply that shows a style, as in "S=480 M=520".
 pub fn chests(style: Reply) -> Text {
