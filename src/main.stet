@@ -51,7 +51,8 @@ claim never uses saving.follow_move except [saving.move_style]
 claim never uses orders.mark_lapsed except [orders.recheck]
 claim never uses orders.recheck except [saving.follow_table, saving.change_spec]
 
-// Rule 7: these two handlers take a Buyer, so no technician's route can decide on a sample.
+// For rule 7, only these two handlers, which take a Buyer, may use the rules that decide on a
+// sample.
 claim never uses samples.Sample.approve except [orders.approve]
 claim never uses samples.Sample.reject except [orders.reject]
 

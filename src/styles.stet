@@ -124,6 +124,11 @@ fn StyleRow.style(self) -> Style {
 
 // Returns a style and its table, or fails with 404 if the viewer can't see it.
 pub fn load(edit tx: Tx, viewer: Viewer, id: Int) -> (Style, GradeTable) {
+  claim if succeeds {
+    last grade_tables.load(id: result.0.spec.table_id) returned stored
+      and identical(stored.grades, result.1)
+  }
+
   found = tx.find<StyleRow>(viewer.styles(), id) else fail error.not_found("there's no such style")
   grades = grade_tables.load(edit tx, viewer, found.listed.table_id).grades
   (found.style(), grades)
