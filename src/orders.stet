@@ -24,8 +24,10 @@ pub fn add_routes(edit router: http.Router<Text>) {
   router.query("GET /orders/:id", show_order)
   router.change("PUT /orders/:id/measurements", measure)
   router.change("POST /orders/:id/cancel", cancel)
-  router.change("POST /orders/:id/approve", approve)
   router.change("POST /orders/:id/reject", reject)
+
+  // A repeat isn't sent the first reply, since the approval may have lapsed by then.
+  router.change_then("POST /orders/:id/approve", approve, show_approval)
 }
 
 data NewOrder is Json { style_id: Int, size: Name }
@@ -59,7 +61,7 @@ fn cancel(technician: Technician, edit tx: Tx, id: Int) -> OrderView {
   })
 }
 
-fn approve(buyer: Buyer, edit tx: Tx, id: Int) -> OrderView {
+fn approve(buyer: Buyer, edit tx: Tx, id: Int) -> http.Noted<db.NoNote, Int> {
   approved = update(edit tx, buyer.viewer(), buyer.orders(), id, Sample.approve)
   others = tx.one<Int>("""
     select count(*) from {buyer.orders()}
@@ -67,7 +69,11 @@ fn approve(buyer: Buyer, edit tx: Tx, id: Int) -> OrderView {
       and id <> {id}
     """)
   limits.check_room(row.required(others), limits.max_approvals_per_size)
-  approved
+  http.Noted { note: (), reply: id }
+}
+
+fn show_approval(buyer: Buyer, edit tx: Tx, id: Int) -> OrderView? {
+  show_order(buyer.viewer(), edit tx, id)
 }
 
 fn reject(buyer: Buyer, edit tx: Tx, id: Int) -> OrderView {

@@ -99,3 +99,22 @@ test "a sample outside tolerance can't be approved" {
     expect people.shirt_orders() == "L=measured"
   })
 }
+
+test "a repeated approval doesn't show as approved a sample that has lapsed since" {
+  with_room(people => {
+    _ = people.order(1, "L")
+    _ = people.measure_shirt(1, 580)
+    bo = people.bo.with_header("idempotency-key", "approve")
+    for _ in 0..2 {
+      expect bo.post("/orders/1/approve", "").text_at("status") == "approved"
+    }
+
+    _ = people.revise_shirt("M", 520, 5)
+    expect bo.post("/orders/1/approve", "").text_at("status") == "lapsed"
+
+    // It's still a repeat, and not a new decision, once the sample fits again.
+    _ = people.revise_shirt("M", 520, 10)
+    expect bo.post("/orders/1/approve", "").text_at("status") == "lapsed"
+    expect people.shirt_orders() == "L=lapsed"
+  })
+}
