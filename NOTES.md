@@ -14,6 +14,7 @@
 - **Does a lapsed approval return if the specification changes back?** Not by itself. The order
   stays lapsed, with no deviations, until the buyer approves or rejects it.
 - **Who approves a sample?** Each style has one buyer, who sees no other buyer's styles or samples.
+  Ids count up across all buyers, though, so a buyer can tell how many styles and orders exist.
 
 ## Rules that must always hold
 

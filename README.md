@@ -70,29 +70,68 @@ An order is open while it's `ordered` or `measured`, and then is `approved`, `la
 `canceled`. Adding a size, revising and moving each reply with `lapsed_order_ids`.
 
 A list takes `limit`, and `after` with the last page's `next`. A write that's repeated with the same
-`Idempotency-Key` header isn't done twice. A refusal looks like
+`Idempotency-Key` header isn't done twice, and gets its first reply, except that an approval shows
+the order as it now is. A refusal looks like
 `{"error": "L: has an open sample order", "code": "open_order", "field": "L"}`, and src/errors.stet
 has the rules' codes. NOTES.md has the quotas, and the choices that SPEC.md left open.
 
 ## What's proved, and what's tested
 
-These are proved of the rules in src/rules/, for every table, style and sample:
+### Proved of the rules
+
+These hold in src/rules/, for every table, style and sample:
 
 - The base size measures what was entered, and each size differs from the next by the table's step.
+- A size chart has a row for each size, in order, with those measurements and the steps from its
+  neighbor. An order's deviations are the points that are outside tolerance, with their figures.
 - Any of a table's sizes can become a style's base, and no measurement or tolerance changes.
 - Dropping a size changes no tolerance and no remaining measurement, even in a style that was based
   on it.
-- A size that's accepted lies the given steps from its neighbor, and changes no other measurement.
+- A new size lies the given steps from its neighbor, and changes no other measurement. It's accepted
+  if and only if its name is free, its neighbor exists, it has steps for just the table's points,
+  and every style would measure 1 to 10,000 mm in it.
+- A revision applies the given points and leaves the others alone. It's accepted if and only if it
+  names the present base and the style's own points, and every size would measure 1 to 10,000 mm.
+- A move keeps the base measurements under the base's counterpart, and keeps the tolerances. It
+  rechecks every sample, and leaves each open order open, in its size's counterpart. It's accepted
+  if and only if the table is another one, any `size_map` is valid, the style can be made in all the
+  new sizes, and the base and every open order have a counterpart there.
 - When a sample is rechecked, its approval lapses if and only if it's outside tolerance.
 - A sample that awaits a decision, and whose size is still its style's, can be approved if and only
   if it's within tolerance.
-- A move that's accepted keeps the base measurements and tolerances, rechecks every sample, and
-  leaves each open order open, in a size of the new table.
+
+"Accepted" there is by the rule. A route may still refuse for a quota, a name or the caller's role.
+
+### Proved of every route
+
+src/main.stet lists the only functions that may write, and who may call each, and the compiler holds
+any new route to that. So a saved table or style is changed only through src/saving.stet, and an
+order only through that or `orders.update`. Of those it's proved, for each rule that a route passes:
+
+- Reworking a table or choosing a base changes no tolerance, and no measurement of a size that
+  stays, in any style that was loaded.
+- Each approval that a change could put outside tolerance is rechecked against the specification
+  that's saved, and is saved as lapsed if and only if it's outside. When a size comes back, that's
+  done for each of the table's styles.
+- No sample is saved as approved while it's outside tolerance. An approval can only end by lapsing,
+  and its measurements can't change.
+
+These proofs stop at the SQL. They take it that each statement loads or saves the rows that its
+function's name says, that the routes which add a table, a style or an order change no other row,
+and that transactions run as if one at a time. The database doesn't check tolerances itself, so
+another program that writes to it could break these rules.
+
+### Checked as it runs
 
 The database checks at each commit that every open order's size, and every style's base, is in the
 style's table. That's what finally stops the drop of a size that has an open order.
 
-The rest is only tested: that the routes find all of a table's styles and a style's orders, recheck
-them and save the results; which new sizes and moves are refused; how charts are shown; who may do
-what; and races, crashes and retries. The tests compare the server with a plain model, race two real
-copies of it, and run the largest reworks that the quotas allow.
+### Only tested
+
+- **The SQL, and the way from a request to a rule and back to JSON.** Long random runs compare the
+  server with a plain model, on two styles, two points and every kind of rework.
+- **Races, crashes and retries.** They're simulated, and two real copies of the server race orders
+  against drops, and approvals against revisions, moves and sizes that come back.
+- **Who may do what.** Every route is called as every kind of caller. Another test finds that
+  nothing a buyer is sent depends on a second buyer's revisions or decisions.
+- **The quotas,** with the largest reworks that they allow.
