@@ -104,9 +104,9 @@ These hold in src/rules/, for every table, style and sample:
 
 ### Proved of every route
 
-src/main.stet lists the only functions that may write, and who may call each, and the compiler holds
-any new route to that. So a saved table or style is changed only through src/saving.stet, and an
-order only through that or `orders.update`. Of those it's proved, for each rule that a route passes:
+src/main.stet lists the only functions that may write, and the compiler holds any new route to that.
+A saved table or style can be changed only through src/saving.stet, and an order only through that
+or `orders.update`. Of those it's proved, for each rule that a route passes:
 
 - Reworking a table or choosing a base changes no tolerance, and no measurement of a size that
   stays, in any style that was loaded.
