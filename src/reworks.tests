@@ -213,6 +213,30 @@ test "a move relinks a style's orders, and lapses only the approvals that no lon
   })
 }
 
+test "a size map has to say what becomes of an approval whose size the table lacks" {
+  with_room(people => {
+    _ = people.tess.post("/tables", room.tops)
+    people.approve_shirt("XL", 640)
+
+    // The second table may lose XL before the shirt moves there, or after.
+    is_dropped_first = each(true, false)
+    if is_dropped_first { _ = people.tess.delete("/tables/2/sizes/XL") }
+    _ = people.tess.post("/styles/1/move", `{"table_id":2}`)
+    if not is_dropped_first { _ = people.tess.delete("/tables/2/sizes/XL") }
+    _ = people.revise_shirt("M", 520, 5)
+    expect people.shirt_orders() == "(XL)=approved"
+
+    back = `{"table_id":1,"size_map":{"S":"S","M":"M","L":"L"}}`
+    refused = people.tess.post("/styles/1/move", back)
+    expect refused.status() == 422 and refusal(refused) == "422 unmapped_size XL"
+
+    (counterpart, orders) = each((`"XL"`, "XL=lapsed"), ("null", "(XL)=approved"))
+    whole = back.replace(`"L":"L"`, `"L":"L","XL":` + counterpart)
+    expect people.tess.post("/styles/1/move", whole).status() == 200
+    expect people.shirt_orders() == orders
+  })
+}
+
 test "a move that would strand an open order changes nothing" {
   with_room(people => {
     _ = people.tess.post("/tables", room.numbered)
