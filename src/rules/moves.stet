@@ -127,6 +127,17 @@ pub fn Move.apply(self, style: Spec, orders: [Sample], from: GradeTable, to: Gra
     }
   }
 
+  // A sample that's left behind is no longer checked. So one that's approved, or still could be,
+  // only stays if the technician has mapped its size to none.
+  claim if succeeds {
+    every at, order in orders {
+      if order.table_id == style.table_id and order.status is not :rejected | :canceled {
+        result.samples[at].table_id == @table_id
+          or (@size_map is some(pairs) and pairs.has(order.size) and pairs[order.size] is none)
+      }
+    }
+  }
+
   // Each approval lapses if and only if its sample is outside the new tolerance.
   claim if succeeds {
     every at in 0..orders.size {
