@@ -58,7 +58,7 @@ everyone, a buyer sees only their own styles and orders.
 | `GET /styles?table_id=`, `/styles/:id` | everyone | Lists styles, or shows one with each size's neighbor, steps and measurements |
 | `PUT /styles/:id/base` | technician | Chooses a new base: `{"size": "S"}` |
 | `PATCH /styles/:id/points` | technician | Revises some points. `base_size` has to be the present base |
-| `POST /styles/:id/move` | technician | Moves a style: `{"table_id": 2}`. Sizes are matched by name, unless a `size_map` gives every old size a new one or null: `{"S": "38", "M": "40", "L": null}` |
+| `POST /styles/:id/move` | technician | Moves a style: `{"table_id": 2}`. Sizes are matched by name, unless a `size_map` gives every old size a new one or null: `{"S": "38", "M": "40", "L": null}`. That includes a size that the table lacks, if the style has an approved or lapsed sample in it |
 | `POST /orders` | technician | Orders a sample |
 | `PUT /orders/:id/measurements` | technician | Records a sample's measurement at each of its style's points |
 | `POST /orders/:id/cancel` | technician | Cancels an open order |
@@ -96,6 +96,7 @@ These hold in src/rules/, for every table, style and sample:
   rechecks every sample, and leaves each open order open, in its size's counterpart. It's accepted
   if and only if the table is another one, any `size_map` is valid, the style can be made in all the
   new sizes, and the base and every open order have a counterpart there.
+- A move leaves an approved or lapsed sample with the old table only if its size is mapped to null.
 - When a sample is rechecked, its approval lapses if and only if it's outside tolerance.
 - A sample that awaits a decision, and whose size is still its style's, can be approved if and only
   if it's within tolerance.

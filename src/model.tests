@@ -210,14 +210,25 @@ fn Model.revise(edit self, people: People, id: Int, edit rng: random.Rng) {
 type SizeMap = Map<Text, Text?>
 
 // Deals out the new sizes at random, and leaves some of the old ones without a counterpart.
-fn random_size_map(from: Chart, to: Chart, edit rng: random.Rng) -> SizeMap {
+fn random_size_map(sizes: [Text], to: Chart, edit rng: random.Rng) -> SizeMap {
   var free = to.rows.map(row => copy row.size), pairs = Map<Text, Text?>()
   rng.shuffle(edit free)
-  for row in from.rows {
-    pairs[row.size] = if rng.below(5) == 0 { none } else { free.pop() }
+  for size in sizes {
+    pairs[size] = if rng.below(5) == 0 { none } else { free.pop() }
   }
 
   pairs
+}
+
+// The sizes on a style's chart, and those that only its approved or lapsed samples still have.
+fn Model.sizes_to_map(self, id: Int) -> List<Text> {
+  var sizes = @styles[id].chart.rows.map(row => copy row.size)
+  for _, order in @orders {
+    is_here = order.style_id == id and order.table_id == @styles[id].table_id
+    if is_here and order.status is "approved" | "lapsed" { sizes.push_unique(order.size) }
+  }
+
+  sizes
 }
 
 fn counterpart(size_map: SizeMap?, size: Str) -> Text? {
@@ -232,7 +243,7 @@ fn Model.move(edit self, people: People, id: Int, edit rng: random.Rng) {
   size_map: SizeMap? = if rng.below(2) == 0 {
     none
   } else {
-    random_size_map(style.chart, to, edit rng)
+    random_size_map(@sizes_to_map(id), to, edit rng)
   }
 
   var body = json.object().put("table_id", table_id)
@@ -267,6 +278,10 @@ fn Model.move(edit self, people: People, id: Int, edit rng: random.Rng) {
       @reached.add("a style returns to an order that it left")
     } else if counterpart(size_map, order.size) is some(size) {
       if order.is_open() and size != order.size { @reached.add("an open order is renamed") }
+      if size_map is not none and not style.chart.has(order.size) {
+        @reached.add("a map relinks an unlinked order")
+      }
+
       order.table_id = table_id
       order.size = size
     }
@@ -435,6 +450,7 @@ const goals: List<Text> = [
   "a sleeve alone lapses",
   "a base is renamed",
   "an open order is renamed",
+  "a map relinks an unlinked order",
   "a style returns to an order that it left",
 ]
 

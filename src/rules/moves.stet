@@ -5,8 +5,8 @@ import ./refusals { Refusal }
 import ./samples { Sample }
 import ./specs { Spec, max_mm }
 
-// `size_map` gives each of the old table's sizes its counterpart in the new one, or none. Without
-// it, the two tables mean the same size by the same name.
+// `size_map` gives each old size its counterpart in the new table, or none. Without it, the two
+// tables mean the same size by the same name.
 pub data Move is Json { table_id: Int, size_map: Map<Text, Text?>? = none }
 
 fn Move.counterpart(self, size: Str) -> Text? {
@@ -19,11 +19,30 @@ fn Move.counterpart(self, size: Str) -> Text? {
   try pairs.get(size)
 }
 
+// The table's sizes, and any that it lacks in which the style has a sample that could still count.
+fn old_sizes(style: Spec, orders: [Sample], from: GradeTable) -> List<Text> {
+  claim every size: Text {
+    result.has(size)
+      == (from.sizes.has(size) or any order in orders {
+        order.size == size and order.table_id == style.table_id and not order.is_discarded()
+      })
+  }
+
+  var sizes = copy from.sizes
+  for order in orders {
+    if order.table_id == style.table_id and not order.is_discarded() {
+      sizes.push_unique(order.size)
+    }
+  }
+
+  sizes
+}
+
 // A map lists exactly the old sizes, and gives no two of them the same new one.
-spec fn Move.has_valid_map(self, from: GradeTable, to: GradeTable) -> Bool {
+spec fn Move.has_valid_map(self, sizes: [Text], to: GradeTable) -> Bool {
   pairs = @size_map else return true
-  every size in from.sizes { pairs.has(size) } and every size, counterpart in pairs {
-    from.sizes.has(size)
+  every size in sizes { pairs.has(size) } and every size, counterpart in pairs {
+    sizes.has(size)
       and if counterpart is some(name) {
         to.sizes.has(name) and every other, its in pairs { other == size or its != counterpart }
       }
@@ -31,11 +50,11 @@ spec fn Move.has_valid_map(self, from: GradeTable, to: GradeTable) -> Bool {
 }
 
 // The map has to list every size, so that no sample is unlinked by an oversight.
-fn Move.check_size_map(self, from: GradeTable, to: GradeTable) {
-  claim succeeds == @has_valid_map(from, to)
+fn Move.check_size_map(self, sizes: [Text], to: GradeTable) {
+  claim succeeds == @has_valid_map(sizes, to)
 
   pairs = @size_map else return
-  for size in from.sizes {
+  for size in sizes {
     if not pairs.has(size) { fail Refusal.unmapped_size(size) }
   }
 
@@ -51,7 +70,7 @@ fn Move.check_size_map(self, from: GradeTable, to: GradeTable) {
       }
     }
 
-    if not from.sizes.has(size) { fail Refusal.unknown_size(size) }
+    if not sizes.has(size) { fail Refusal.unknown_size(size) }
     name = counterpart else continue
     if not to.sizes.has(name) { fail Refusal.unknown_size(name) }
     if not taken.add(name) { fail Refusal.duplicate_size(name) }
@@ -94,7 +113,7 @@ pub data Moved { spec: Spec, samples: List<Sample> }
 pub fn Move.apply(self, style: Spec, orders: [Sample], from: GradeTable, to: GradeTable) -> Moved {
   claim succeeds
     == (@table_id != style.table_id
-      and @has_valid_map(from, to)
+      and @has_valid_map(old_sizes(style, orders, from), to)
       and @fits(style, to)
       and every order in orders { not @strands(order, style, to) })
 
@@ -147,7 +166,7 @@ pub fn Move.apply(self, style: Spec, orders: [Sample], from: GradeTable, to: Gra
   }
 
   if @table_id == style.table_id { fail Refusal.same_table }
-  @check_size_map(from, to)
+  @check_size_map(old_sizes(style, orders, from), to)
   base_size = @counterpart(style.base_size) else fail Refusal.base_left_out(style.base_size)
   if not to.sizes.has(base_size) { fail Refusal.base_left_out(style.base_size) }
 

@@ -1,4 +1,5 @@
 import ./fixtures { sample, shirt, tops }
+import ./samples { Status }
 
 // It has no XL, and its L is 10 mm further from M than that of the tops.
 fn roomy() -> GradeTable {
@@ -52,3 +53,17 @@ expect with_pair("S", "M") fails :duplicate_size("M")
 expect with_pair("S", "XL") fails :unknown_size("XL")
 expect with_pair("XS", "XS") fails :unknown_size("XS")
 expect move_shirt([], Map<Text, Text?>()) fails :unmapped_size("S")
+
+test "a map lists a size that the table lacks if, and only if, a sample in it could still count" {
+  status: Status = each(:approved, :lapsed, :rejected, :canceled)
+  order = Sample { ..sample(status, "XXS", 480), table_id: each(1, 3) }
+  var pairs = one_size_down()
+  pairs["XXS"] = "XS"
+  if order.table_id == 1 and status is :approved | :lapsed {
+    expect move_shirt([order], one_size_down()) fails :unmapped_size("XXS")
+    expect outcomes(move_shirt([order], pairs)) == "2:XS={status}"
+  } else {
+    expect move_shirt([order], one_size_down()).samples == [order]
+    expect move_shirt([order], pairs) fails :unknown_size("XXS")
+  }
+}

@@ -14,6 +14,9 @@ pub data Sample { table_id: Int, size: Text, status: Status, measured: Map<Text,
 
 pub fn Sample.is_open(self) -> Bool { @status is :ordered | :measured }
 
+// Whether the sample can never be approved again.
+pub fn Sample.is_discarded(self) -> Bool { @status is :rejected | :canceled }
+
 // Whether the sample's size is still one of its style's.
 pub fn Sample.is_linked(self, style: Spec, grades: GradeTable) -> Bool {
   @table_id == style.table_id and grades.sizes.has(@size)
