@@ -268,6 +268,19 @@ test "a move can't bring a size more approvals than its quota" {
   })
 }
 
+test "approvals that another table has kept don't use up their namesake's quota" {
+  with_room(people => {
+    for _ in 0..50 { people.approve_shirt("XL", 630) }
+    _ = people.tess.post("/tables", room.tops)
+    away = `{"table_id":2,"size_map":{"S":"S","M":"M","L":"L","XL":null}}`
+    expect people.tess.post("/styles/1/move", away).status() == 200
+
+    _ = people.order(1, "XL")
+    _ = people.measure_shirt(51, 630)
+    expect people.bo.post("/orders/51/approve", "").status() == 200
+  })
+}
+
 test "whatever fails, a move is done whole or not at all, and can be retried" {
   set_time_limit(5m)
   with_room(people => {
