@@ -281,6 +281,40 @@ test "approvals that another table has kept don't use up their namesake's quota"
   })
 }
 
+// How many approved samples a buyer is shown in one of the shirt's present sizes.
+fn approvals_shown(people: room.People, size: Str) -> Int {
+  people.shirt_orders().split(' ').list().count(order => order == "{size}=approved")
+}
+
+test "whatever became of a size's approvals, there's room for another unless 50 are shown" {
+  set_time_limit(5m)
+  with_room(people => {
+    // Every size has the same chest, so nothing lapses.
+    flat = room.tops.replace("[40,50,60]", "[0,0,0]")
+    for _ in 0..2 { _ = people.tess.post("/tables", flat) }
+    _ = people.tess.post("/styles/1/move", `{"table_id":2}`)
+    for _ in 0..50 { people.approve_shirt("XL", 520) }
+
+    maps = [
+      "null",
+      `{"S":"S","M":"M","L":"L","XL":null}`,
+      `{"S":"S","M":"M","L":"XL","XL":null}`,
+      `{"S":"S","M":"M","L":"XL","XL":"L"}`,
+    ]
+    for table_id in each([3], [3, 2]) {
+      move = "\{\"table_id\":{table_id},\"size_map\":{each(maps)}\}"
+      expect people.tess.post("/styles/1/move", move).status() == 200
+    }
+
+    for size in ["L", "XL"] {
+      has_room = approvals_shown(people, size) < 50
+      id = people.order(1, size).int_at("id")
+      _ = people.measure_shirt(id, 520)
+      expect people.bo.post("/orders/{id}/approve", "").status() == if has_room { 200 } else { 409 }
+    }
+  })
+}
+
 test "whatever fails, a move is done whole or not at all, and can be retried" {
   set_time_limit(5m)
   with_room(people => {
