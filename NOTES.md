@@ -43,4 +43,5 @@
 - Names have 1 to 80 printable bytes with no outer spaces, and are matched exactly, so M isn't m.
   A name can't be `.` or `..`, or have either between slashes or semicolons.
 - The quotas are 100 sizes, 100 points and 500 styles for a table, 2,000 orders for a style, and 50
-  approved samples for each size of a style. A move that would go over one is refused.
+  approved samples for each size of a style. A move that would go over one is refused. Approvals
+  that a style has left with another table don't count toward a size of the same name.

@@ -62,12 +62,10 @@ fn cancel(technician: Technician, edit tx: Tx, id: Int) -> OrderView {
 }
 
 fn approve(buyer: Buyer, edit tx: Tx, id: Int) -> http.Noted<db.NoNote, Int> {
-  approved = update(edit tx, buyer.viewer(), buyer.orders(), id, Sample.approve)
-  others = tx.one<Int>("""
-    select count(*) from {buyer.orders()}
-    where style_id = {approved.style_id} and size = {approved.size} and status = 'approved'
-      and id <> {id}
-    """)
+  _ = update(edit tx, buyer.viewer(), buyer.orders(), id, Sample.approve)
+  order = load(edit tx, buyer.viewer(), id)
+  alike = approved_rows(buyer.orders(), order.style_id, order.sample.table_id, order.sample.size)
+  others = tx.one<Int>("select count(*) from {alike} where id <> {id}")
   limits.check_room(row.required(others), limits.max_approvals_per_size)
   http.Noted { note: (), reply: id }
 }
@@ -171,18 +169,18 @@ pub fn recheck(
   only_size: Str? = none,
 ) -> List<Int> {
   claim before mark_lapsed(_, _, ids) {
-    last approvals(style_id: style_id, only_size: only_size) returned found
+    last approvals(style_id: style_id, table_id: spec.table_id, only_size: only_size) returned found
       and ids == lapsing(found, spec, grades)
   }
 
   claim if succeeds {
-    last approvals(style_id: style_id, only_size: only_size) returned found
+    last approvals(style_id: style_id, table_id: spec.table_id, only_size: only_size) returned found
       and result == lapsing(found, spec, grades)
       and (result.is_empty() or mark_lapsed returned _)
   }
 
   var lapsed = List<Int>()
-  for order in approvals(edit tx, technician, style_id, only_size) {
+  for order in approvals(edit tx, technician, style_id, spec.table_id, only_size) {
     var sample = copy order.sample
     sample.recheck(spec, grades)
     if sample.status != order.sample.status { lapsed.push(order.id) }
@@ -230,9 +228,26 @@ pub fn of_style(edit tx: Tx, technician: Technician, style_id: Int) -> List<Orde
   rows.map(found => found.order())
 }
 
-fn approvals(edit tx: Tx, technician: Technician, style_id: Int, only_size: Str?) -> List<Order> {
-  var rows = access.orders(technician).where("style_id = {style_id} and status = 'approved'")
-  if only_size is some(size) { rows = rows.where("size = {size}") }
+// A size's name only means something in one table, and a style may have left approvals in others.
+fn approved_rows(
+  orders: WritableOrders,
+  style_id: Int,
+  table_id: Int,
+  only_size: Str?,
+) -> WritableOrders {
+  rows = orders.where("style_id = {style_id} and table_id = {table_id} and status = 'approved'")
+  size = only_size else return rows
+  rows.where("size = {size}")
+}
+
+fn approvals(
+  edit tx: Tx,
+  technician: Technician,
+  style_id: Int,
+  table_id: Int,
+  only_size: Str?,
+) -> List<Order> {
+  rows = approved_rows(access.orders(technician), style_id, table_id, only_size)
   tx.all<OrderRow>("select * from {rows} order by id").map(found => found.order())
 }
 
