@@ -1,9 +1,12 @@
 #!/usr/bin/env python3
 """Fills a table and a style to their limits, and sends each route its largest request."""
+import contextlib
 import os
 import subprocess
 import sys
+import threading
 import time
+from concurrent.futures import ThreadPoolExecutor
 
 sys.dont_write_bytecode = True
 from support.service import server
@@ -26,6 +29,26 @@ def timed(client, method, path, body=None):
 
 def expect_full(client, path, body=None):
     assert client.call("POST", path, body, ["limit_reached"]) is None, path
+
+
+@contextlib.contextmanager
+def while_measuring(technician, order_ids):
+    """Measures these orders again and again, as a room at work would. None of that may fail."""
+    stop = threading.Event()
+
+    def measure():
+        while not stop.wait(0.2):
+            for order_id in order_ids:
+                measured = {"measured_mm": each_point(5000)}
+                technician.call("PUT", f"/orders/{order_id}/measurements", measured)
+
+    with ThreadPoolExecutor(1) as pool:
+        measuring = pool.submit(measure)
+        try:
+            yield
+        finally:
+            stop.set()
+        measuring.result()
 
 
 def copy_orders(order_ids, style_ids, times):
@@ -81,7 +104,8 @@ with server() as admin:
 
     # Every style loses its base, and then the size comes back 10 mm smaller.
     timed(tess, "DELETE", f"{sizes}/{SIZES[0]}")
-    lapsed = timed(tess, "POST", sizes, smallest)["lapsed_order_ids"]
+    with while_measuring(tess, [measured_order(style_ids[1], SIZES[50])]):
+        lapsed = timed(tess, "POST", sizes, smallest)["lapsed_order_ids"]
     assert len(lapsed) == MAX_STYLES * MAX_APPROVALS
 
     timed(tess, "PUT", f"/styles/{busy}/base", {"size": SIZES[99]})
