@@ -11,8 +11,9 @@ from concurrent.futures import ThreadPoolExecutor
 sys.dont_write_bytecode = True
 from support.service import server
 
-SIZES = [f"size{n}".ljust(80, "x") for n in range(100)]
-POINTS = [f"point{n}".ljust(80, "x") for n in range(100)]
+# Names that only differ at their ends take longest to compare, and the last size longest to find.
+SIZES = [f"size{n:02}".rjust(80, "x") for n in range(100)]
+POINTS = [f"point{n:02}".rjust(80, "x") for n in range(100)]
 MAX_STYLES, MAX_ORDERS, MAX_APPROVALS = 500, 2000, 50
 
 
@@ -77,12 +78,12 @@ with server() as admin:
     table = {"name": "Wide", "sizes": SIZES, "steps_mm": each_point([10] * 99)}
     table_id, other_id = [timed(tess, "POST", "/tables", table)["id"] for _ in range(2)]
     sizes = f"/tables/{table_id}/sizes"
-    smallest = {"name": SIZES[0], "side": "below", "neighbor": SIZES[1], "steps_mm": each_point(-20)}
-    expect_full(tess, sizes, dict(smallest, name="one more"))
+    largest = {"name": SIZES[99], "side": "above", "neighbor": SIZES[98], "steps_mm": each_point(20)}
+    expect_full(tess, sizes, dict(largest, name="one more"))
 
     style = {
-        "name": "Coat", "buyer_id": buyer_id, "table_id": table_id, "base_size": SIZES[0],
-        "points": each_point({"base_mm": 5000, "tolerance_mm": 5}),
+        "name": "Coat", "buyer_id": buyer_id, "table_id": table_id, "base_size": SIZES[99],
+        "points": each_point({"base_mm": 5990, "tolerance_mm": 5}),
     }
     style_ids = [tess.call("POST", "/styles", style)["id"] for _ in range(MAX_STYLES)]
     expect_full(tess, "/styles", style)
@@ -90,32 +91,34 @@ with server() as admin:
     # A page of orders costs most when each is for another style.
     busy = style_ids[0]
     for style_id in style_ids[1:101]:
-        measured_order(style_id, SIZES[99])
+        measured_order(style_id, SIZES[98])
     assert len(timed(buyer, "GET", "/orders?limit=100")["items"]) == 100
 
-    approved = [approved_order(busy, size) for size in SIZES[: MAX_ORDERS // MAX_APPROVALS]]
+    approved = [approved_order(busy, size) for size in SIZES[-MAX_ORDERS // MAX_APPROVALS :]]
     copy_orders(approved, [busy], MAX_APPROVALS - 1)
     expect_full(tess, "/orders", {"style_id": busy, "size": SIZES[0]})
 
-    copy_orders(approved[:1], style_ids[1:], MAX_APPROVALS)
-    extra = measured_order(style_ids[1], SIZES[0])
+    copy_orders(approved[-1:], style_ids[1:], MAX_APPROVALS)
+    extra = measured_order(style_ids[1], SIZES[99])
     expect_full(buyer, f"/orders/{extra}/approve")
     tess.call("POST", f"/orders/{extra}/cancel")
 
-    # Every style loses its base, and then the size comes back 10 mm smaller.
-    timed(tess, "DELETE", f"{sizes}/{SIZES[0]}")
-    with while_measuring(tess, [measured_order(style_ids[1], SIZES[50])]):
-        lapsed = timed(tess, "POST", sizes, smallest)["lapsed_order_ids"]
-    assert len(lapsed) == MAX_STYLES * MAX_APPROVALS
+    # Each rework has to get through while other samples are measured, on its table and on another.
+    elsewhere = tess.call("POST", "/styles", dict(style, table_id=other_id))["id"]
+    with while_measuring(tess, [measured_order(each, SIZES[50]) for each in (style_ids[1], elsewhere)]):
+        # Every style loses its base, and then the size comes back 10 mm larger.
+        timed(tess, "DELETE", f"{sizes}/{SIZES[99]}")
+        lapsed = timed(tess, "POST", sizes, largest)["lapsed_order_ids"]
+        assert len(lapsed) == MAX_STYLES * MAX_APPROVALS
 
-    timed(tess, "PUT", f"/styles/{busy}/base", {"size": SIZES[99]})
-    move = {"table_id": other_id, "size_map": {size: size for size in SIZES}}
-    assert timed(tess, "POST", f"/styles/{busy}/move", move)["lapsed_order_ids"] == []
-    revision = {"base_size": SIZES[99], "points": each_point({"base_mm": 9000, "tolerance_mm": 5})}
-    lapsed = timed(tess, "PATCH", f"/styles/{busy}/points", revision)["lapsed_order_ids"]
-    assert len(lapsed) == MAX_ORDERS - MAX_APPROVALS
+        timed(tess, "PUT", f"/styles/{busy}/base", {"size": SIZES[97]})
+        move = {"table_id": other_id, "size_map": {size: size for size in SIZES}}
+        assert timed(tess, "POST", f"/styles/{busy}/move", move)["lapsed_order_ids"] == []
+        revision = {"base_size": SIZES[97], "points": each_point({"base_mm": 9000, "tolerance_mm": 5})}
+        lapsed = timed(tess, "PATCH", f"/styles/{busy}/points", revision)["lapsed_order_ids"]
+        assert len(lapsed) == MAX_ORDERS - MAX_APPROVALS
 
     page = timed(buyer, "GET", "/orders?status=lapsed&limit=100")["items"]
     assert [len(order["deviations"]) for order in page] == [100] * 100
     chart = timed(buyer, "GET", f"/styles/{style_ids[-1]}")["sizes"]
-    assert [row["measurements_mm"] for row in chart[1:]] == [each_point(5000 + 10 * n) for n in range(1, 100)]
+    assert [row["measurements_mm"] for row in chart[:99]] == [each_point(5000 + 10 * n) for n in range(99)]
