@@ -135,4 +135,4 @@ style's table. That's what finally stops the drop of a size that has an open ord
   against drops, and approvals against revisions, moves and sizes that come back.
 - **Who may do what.** Every route is called as every kind of caller. Another test finds that
   nothing a buyer is sent depends on a second buyer's revisions or decisions.
-- **The quotas,** with the largest reworks that they allow.
+- **The quotas,** with the largest reworks that they allow, while other samples are being measured.

@@ -83,6 +83,10 @@ fn main() {
   // Transactions behave as if they ran one at a time, across all copies of the server. So what a
   // handler has checked is still true when it commits.
   var opened = db.open_from_settings(db.all_serializable())
+
+  // A transaction that keeps conflicting is run alone while other writes wait, but only if it takes
+  // less than this. A rework that took longer would lose to them on every try.
+  opened.max_write_pause = 15s
   opened.migrate<database.Migrations>()
 
   cores.each(config.core_count(port), _ => {

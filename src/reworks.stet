@@ -18,8 +18,9 @@ import ./saving
 import ./styles { GivenPoint, StyleView }
 
 pub fn add_routes(edit router: http.Router<Text>) {
-  // At the quotas, a rework checks thousands of samples, which can take over the usual 250 ms.
-  router.with(http.Options { cpu: 20s }, group => {
+  // At the quotas, a rework checks thousands of samples, which can take over the usual 250 ms. In a
+  // busy room it's also tried several times before it gets to run alone.
+  router.with(http.Options { cpu: 20s, time_limit: 2m }, group => {
     group.change("POST /tables/:id/sizes", add_size)
     group.change("DELETE /tables/:id/sizes/:size*", drop_size)
     group.change("PUT /styles/:id/base", change_base)
