@@ -61,26 +61,21 @@ pub spec fn Sample.deviates_by(
     }
 }
 
-fn Sample.deviation(self, style: Spec, grades: GradeTable, point: Str) -> Deviation? {
-  claim (result is not none) == @is_outside_at(style, grades, point)
-  claim if result is some(found) { found.point == point and @shows(style, grades, found) }
-
-  if @table_id != style.table_id { return none }
-  measured_mm = try @measured.get(point)
-  specified_mm = try style.measurement(grades, @size, point)
-  tolerance_mm = style.points[point].tolerance_mm
-  if (measured_mm - specified_mm).abs() <= tolerance_mm { return none }
-  Deviation { point, measured_mm, specified_mm, tolerance_mm }
-}
-
 // The points at which the sample is outside tolerance. An unlinked sample has none.
 pub fn Sample.deviations(self, style: Spec, grades: GradeTable) -> List<Deviation> {
   claim result.is_empty() == not @is_outside(style, grades)
   claim @deviates_by(style, grades, result)
 
+  if not @is_linked(style, grades) { return [] }
+  specified = style.measurements(grades, @size)
+
   var found = List<Deviation>()
-  for point, _ in @measured {
-    if @deviation(style, grades, point) is some(deviation) { found.push(deviation) }
+  for point, measured_mm in @measured {
+    specified_mm = specified.get(point) else continue
+    tolerance_mm = style.points[point].tolerance_mm
+    if (measured_mm - specified_mm).abs() > tolerance_mm {
+      found.push(Deviation { point, measured_mm, specified_mm, tolerance_mm })
+    }
   }
 
   found

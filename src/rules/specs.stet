@@ -1,6 +1,7 @@
 // A style's specification: its measurements in one base size, graded by a table's steps.
 import ./grading { GradeTable }
 import ./refusals { Refusal }
+import ./steps { difference }
 
 // A real measurement, which is at most 10 meters.
 pub const max_mm = 10_000
@@ -193,13 +194,18 @@ pub fn Spec.chart(self, grades: GradeTable) -> List<ChartRow> {
   })
 }
 
-fn Spec.measurements(self, grades: GradeTable, size: Str) -> Map<Text, Int> {
+// Quicker than a `measurement` of each point, since it finds the two sizes only once.
+pub fn Spec.measurements(self, grades: GradeTable, size: Str) -> Map<Text, Int> {
   claim every point: Text { result.has(point) == @points.has(point) }
   claim every point: Text { result.get(point) == @exact_measurement(grades, size, point) }
 
+  base = grades.sizes.find(@base_size) else panic("the base is one of the table's sizes")
+  at = grades.sizes.find(size) else panic("the size is one of the table's")
+
   var found = Map<Text, Int>()
-  for point, _ in @points {
-    found[point] = @measurement(grades, size, point) else panic("the table grades every point")
+  for name, point in @points {
+    row = grades.steps.get(name) else panic("the table grades every point")
+    found[name] = point.base_mm + difference(row, base, at)
   }
 
   found
