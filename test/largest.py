@@ -52,14 +52,27 @@ def while_measuring(technician, order_ids):
         measuring.result()
 
 
+def run_sql(statement):
+    """Returns the numbers that a statement gives."""
+    command = ["psql", "-XqAt", os.environ["DATABASE_URL"], "-c", statement]
+    return [int(word) for word in subprocess.check_output(command).split()]
+
+
+def copy_style(style_id, times):
+    """Returns the copies' ids. The route would send back 1.7 MB for each."""
+    return run_sql(f"""
+        insert into style (name, buyer_id, table_id, base_size, points)
+        select name, buyer_id, table_id, base_size, points from style, generate_series(1, {times})
+        where id = {style_id} returning id""")
+
+
 def copy_orders(order_ids, style_ids, times):
     """Copies orders in the database, since making 27,000 through the routes takes minutes."""
-    statement = f"""
+    run_sql(f"""
         insert into sample_order (style_id, table_id, size, status, measured)
         select copy_style_id, table_id, size, status, measured
         from sample_order, unnest(array{style_ids}) copy_style_id, generate_series(1, {times})
-        where id = any(array{order_ids})"""
-    subprocess.run(["psql", "-Xq", os.environ["DATABASE_URL"], "-c", statement], check=True)
+        where id = any(array{order_ids})""")
 
 
 with server() as admin:
@@ -85,7 +98,9 @@ with server() as admin:
         "name": "Coat", "buyer_id": buyer_id, "table_id": table_id, "base_size": SIZES[99],
         "points": each_point({"base_mm": 5990, "tolerance_mm": 5}),
     }
-    style_ids = [tess.call("POST", "/styles", style)["id"] for _ in range(MAX_STYLES)]
+    style_ids = [timed(tess, "POST", "/styles", style)["id"]]
+    style_ids += copy_style(style_ids[0], MAX_STYLES - 2)
+    style_ids.append(timed(tess, "POST", "/styles", style)["id"])
     expect_full(tess, "/styles", style)
 
     # A page of orders costs most when each is for another style.
