@@ -93,6 +93,13 @@ fn update(
       and samples.keeps_approvals(was.sample, sample, style.spec, grades)
   }
 
+  // Only a move may relink a sample, since one that's unlinked is outside no tolerance.
+  claim before save(_, _, _, sample) {
+    last load(id: id) returned was
+      and sample.table_id == was.sample.table_id
+      and sample.size == was.sample.size
+  }
+
   var order = load(edit tx, viewer, id)
   (style, grades) = styles.load(edit tx, viewer, order.style_id)
   rule(edit order.sample, style.spec, grades) catch e { fail errors.of(e) }

@@ -166,6 +166,15 @@ pub fn move_style(edit tx: Tx, technician: Technician, id: Int, move: Move) -> C
       and identical(grades, to.grades)
   }
 
+  // What's saved is just what the rule returned, so its claims hold of the saved rows.
+  claim if succeeds {
+    last Move.apply returned moved
+      and last styles.save(id: id, spec: saved) returned _
+      and last follow_move(now: now) returned _
+      and identical(saved, moved.spec)
+      and identical(now, moved.samples[..])
+  }
+
   var (style, from) = styles.load(edit tx, Viewer(technician), id)
   to = grade_tables.load(edit tx, Viewer(technician), move.table_id).grades
   before = orders.of_style(edit tx, technician, id)
