@@ -11,6 +11,13 @@
   sizes follow the new table's steps, so approvals can lapse.
 - **Does an approval lapse when its size is removed?** No, since the sample is outside no tolerance.
   The order is shown as unlinked, and is checked again if the size comes back.
+- **Should a sample that was mapped to null find its size again in another table?** It doesn't. It
+  waits for the table that it was left with, even if the style later returns to the one that it was
+  ordered in. Until then it's shown as approved and unlinked, and no list picks such orders out.
+- **Does an approval have to name the measurements that the buyer saw?** No. If a technician measures
+  again in between, the new figures are approved, as long as they're within tolerance.
+- **Are two names that look alike the same size?** Only if their bytes match. An invisible character,
+  or an accent that's encoded in another way, makes a second size.
 - **Does a lapsed approval return if the specification changes back?** Not by itself. The order
   stays lapsed, with no deviations, until the buyer approves or rejects it.
 - **Who approves a sample?** Each style has one buyer, who sees no other buyer's styles or samples.

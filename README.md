@@ -70,12 +70,19 @@ An order is open while it's `ordered` or `measured`, and then is `approved`, `la
 `canceled`. Adding a size, revising and moving each reply with `lapsed_order_ids`.
 
 A list takes `limit`, and `after` with the last page's `next`. A write that's repeated with the same
-`Idempotency-Key` header isn't done twice, and gets its first reply, except that an approval shows
-the order as it now is. A refusal looks like
+`Idempotency-Key` header within a day isn't done twice, and gets its first reply. There are three
+exceptions. An approval shows the order as it now is. A reply that had a token, or was over 1 MiB,
+becomes 409 `already_done`. And replacing a token ignores the header, so each try makes a new one.
+
+A refusal looks like
 `{"error": "L: has an open sample order", "code": "open_order", "field": "L"}`, and src/errors.stet
 has the rules' codes. NOTES.md has the quotas, and the choices that SPEC.md left open.
 
 ## What's proved, and what's tested
+
+A sample is unlinked, and shown with `"is_linked": false`, while its size isn't one of its style's.
+In all that follows, such a sample counts as within tolerance, so it stays approved whatever happens
+to the specification.
 
 ### Proved of the rules
 
@@ -116,6 +123,7 @@ or `orders.update`. Of those it's proved, for each rule that a route passes:
   done for each of the table's styles.
 - No sample is saved as approved while it's outside tolerance. An approval can only end by lapsing,
   and its measurements can't change.
+- Only a move changes which size and table a sample is for, and it saves just what its rule returned.
 
 These proofs stop at the SQL. They take it that each statement loads or saves the rows that its
 function's name says, that the routes which add a table, a style or an order change no other row,

@@ -52,7 +52,7 @@ claim never uses orders.mark_lapsed except [orders.recheck]
 claim never uses orders.recheck except [saving.follow_table, saving.change_spec]
 
 // For rule 7, only these two handlers, which take a Buyer, may use the rules that decide on a
-// sample.
+// sample. A rule that set the status by itself would only be caught by the tests.
 claim never uses samples.Sample.approve except [orders.approve]
 claim never uses samples.Sample.reject except [orders.reject]
 
