@@ -2,26 +2,9 @@
 
 ## Open questions about the spec
 
-- **Is a size added or dropped for one style, or for its table?** For the table, and so for every
-  style that shares it. To rework one style alone, move it to a table of its own first. The base
-  size and the tolerances belong to each style.
-- **May a size be dropped while it's a style's base?** Yes. That style's base becomes the next size
-  up, or the next size down if there's none above.
-- **What does a move to another table keep?** The base measurements and the tolerances. The other
-  sizes follow the new table's steps, so approvals can lapse.
-- **Does an approval lapse when its size is removed?** No, since the sample is outside no tolerance.
-  The order is shown as unlinked, and is checked again if the size comes back.
-- **Should a sample that was mapped to null find its size again in another table?** It doesn't. It
-  waits for the table that it was left with, even if the style later returns to the one that it was
-  ordered in. Until then it's shown as approved and unlinked, and no list picks such orders out.
-- **Does an approval have to name the measurements that the buyer saw?** No. If a technician measures
-  again in between, the new figures are approved, as long as they're within tolerance.
-- **Are two names that look alike the same size?** Only if their bytes match. An invisible character,
-  or an accent that's encoded in another way, makes a second size.
-- **Does a lapsed approval return if the specification changes back?** Not by itself. The order
-  stays lapsed, with no deviations, until the buyer approves or rejects it.
-- **Who approves a sample?** Each style has one buyer, who sees no other buyer's styles or samples.
-  Ids count up across all buyers, though, so a buyer can tell how many styles and orders exist.
+- **Does a preview use up its `Idempotency-Key`?** No, since a preview has to change nothing, and to
+  tell what would happen at that moment. A repeat is worked out afresh, and the real request may use
+  the same key. A key that a real write has used still refuses a preview, with 409 `key_reused`.
 
 ## Rules that must always hold
 
@@ -33,6 +16,10 @@
 5. An approval lapses only when the measured sample falls outside the new tolerance.
 6. No sample is shown as approved while it's outside the tolerance of its specification.
 7. Only technicians change a specification, and only a style's own buyer decides on its samples.
+8. A rework happens whole or not at all, and lapses no approval that isn't in its `may_lapse`.
+9. A preview changes nothing, and tells exactly what the real request would do at that moment.
+10. A rework moves no remaining measurement, except by a regrade, or in a size that it drops and adds
+    again.
 
 ## Other rules
 
@@ -41,7 +28,13 @@
 - Every size of every style has to measure 1 to 10,000 mm at each point. A step may be zero or
   negative, and a step or a tolerance that's sent is at most 10,000 mm long.
 - A table's last size can't be dropped.
-- A table's steps and points can't be edited directly. To regrade, move its styles to a new table.
+- A table's points can't be edited. To change those, move its styles to a new table.
+- A regrade sets the step between two neighbors. Each style keeps its base measurements, so only the
+  sizes beyond that step, seen from its own base, shift.
+- A rework's changes are each checked against what the earlier ones left, but its approvals are only
+  judged by the end result. It can't drop a size with an open order, even to add it again.
+- A rework is refused if the table's styles have over 25,000 open or approved orders in all. That
+  counts unlinked approvals too, even those left with another table.
 - A style keeps the buyer and the points of measure that it was added with. Tables, styles and
   orders are never deleted.
 - A move is refused if the new table lacks the style's base size or one of its points.
@@ -49,8 +42,31 @@
   the same name in the new one, and is linked again if the style moves back.
 - Names have 1 to 80 printable bytes with no outer spaces, and are matched exactly, so M isn't m.
   A name can't be `.` or `..`, or have either between slashes or semicolons.
-- A rework that keeps conflicting with other writes makes them all wait while it runs. That's a few
-  seconds at the quotas, and at most 15.
+- A change to a table or a style, or its preview, that keeps conflicting with other writes makes them
+  all wait while it runs. That's a few seconds at the quotas, and at most 15.
 - The quotas are 100 sizes, 100 points and 500 styles for a table, 2,000 orders for a style, and 50
   approved samples for each size of a style. A move that would go over one is refused. Approvals
   that a style has left with another table don't count toward a size of the same name.
+
+### Settled by the owner
+
+- A size is added or dropped for its table, and so for every style that shares it. To rework one
+  style alone, move it to a table of its own first. The base and the tolerances belong to each style.
+- A size may be dropped while it's a style's base. That style's base becomes the next size up, or the
+  next size down if there's none above.
+- A move keeps the base measurements and the tolerances. The other sizes follow the new table's
+  steps, so approvals can lapse.
+- An approval doesn't lapse when its size is removed. The order is shown as unlinked, and is checked
+  again if the size comes back.
+- A sample that was mapped to null waits for the table that it was left with, even if the style later
+  returns to the one that it was ordered in. Until then it's shown as approved and unlinked, and no
+  list picks such orders out.
+- An approval doesn't name the measurements that the buyer saw. If a technician measures again in
+  between, the new figures are approved, as long as they're within tolerance.
+- Two names are the same only if their bytes match. An invisible character, or an accent that's
+  encoded in another way, makes a second size.
+- A lapsed approval doesn't return if the specification changes back. The order stays lapsed, with no
+  deviations, until the buyer approves or rejects it.
+- Each style has one buyer, who sees no other buyer's styles or samples. Ids count up across all
+  buyers, though, so a buyer can tell how many styles and orders exist.
+- The database needn't check tolerances itself.
