@@ -69,10 +69,14 @@ everyone, a buyer sees only their own styles and orders.
 An order is open while it's `ordered` or `measured`, and then is `approved`, `lapsed`, `rejected` or
 `canceled`. Adding a size, revising and moving each reply with `lapsed_order_ids`.
 
+With `"preview": true`, a revision or a move gives the reply or refusal that it otherwise would, and
+changes nothing.
+
 A list takes `limit`, and `after` with the last page's `next`. A write that's repeated with the same
-`Idempotency-Key` header within a day isn't done twice, and gets its first reply. There are three
+`Idempotency-Key` header within a day isn't done twice, and gets its first reply. There are four
 exceptions. An approval shows the order as it now is. A reply that had a token, or was over 1 MiB,
-becomes 409 `already_done`. And replacing a token ignores the header, so each try makes a new one.
+becomes 409 `already_done`. Replacing a token ignores the header, so each try makes a new one. And a
+preview leaves its key unused, so a repeat is worked out afresh.
 
 A refusal looks like
 `{"error": "L: has an open sample order", "code": "open_order", "field": "L"}`, and src/errors.stet

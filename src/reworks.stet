@@ -34,6 +34,12 @@ data Reworked<T> { shown: Flat<T>, lapsed_order_ids: List<Int> }
 
 Reworked<T: Json> is Json
 
+// A preview does all that the real request does, so the two can't disagree, but its transaction
+// ends in a rollback. That also leaves its idempotency key unused.
+fn undo_if_preview(edit tx: Tx, is_preview: Bool) {
+  if is_preview { tx.rollback() }
+}
+
 data SizeToAdd is Json { name: Name, side: Side, neighbor: Name, steps_mm: ByPoint<Step> }
 
 fn add_size(
@@ -72,7 +78,7 @@ fn change_base(technician: Technician, edit tx: Tx, id: Int, new: NewBase) -> St
   changed.style.view(changed.grades)
 }
 
-data Revision is Json { base_size: Name, points: ByPoint<GivenPoint> }
+data Revision is Json { base_size: Name, points: ByPoint<GivenPoint>, preview: Bool = false }
 
 fn revise_points(
   technician: Technician,
@@ -80,13 +86,27 @@ fn revise_points(
   id: Int,
   revision: Revision,
 ) -> Reworked<StyleView> {
+  claim if revision.preview { Tx.rollback called }
+
+  undo_if_preview(edit tx, revision.preview)
   changes = styles.points_of(revision.points)
   reply_to(saving.change_spec(edit tx, technician, id, (spec, grades) => {
     spec.revised(grades, revision.base_size, changes)
   }))
 }
 
-fn move_style(technician: Technician, edit tx: Tx, id: Int, move: Move) -> Reworked<StyleView> {
+data GivenMove is Json { table_id: Int, size_map: Map<Text, Text?>? = none, preview: Bool = false }
+
+fn move_style(
+  technician: Technician,
+  edit tx: Tx,
+  id: Int,
+  given: GivenMove,
+) -> Reworked<StyleView> {
+  claim if given.preview { Tx.rollback called }
+
+  undo_if_preview(edit tx, given.preview)
+  move = Move { table_id: given.table_id, size_map: given.size_map }
   reply_to(saving.move_style(edit tx, technician, id, move))
 }
 

@@ -1,5 +1,4 @@
 // Moving a style to another table, and relinking its sample orders.
-import json { Json }
 import ./grading { GradeTable }
 import ./refusals { Refusal }
 import ./samples { Sample }
@@ -7,7 +6,7 @@ import ./specs { Spec, max_mm }
 
 // `size_map` gives each old size its counterpart in the new table, or none. Without it, the two
 // tables mean the same size by the same name.
-pub data Move is Json { table_id: Int, size_map: Map<Text, Text?>? = none }
+pub data Move { table_id: Int, size_map: Map<Text, Text?>? = none }
 
 fn Move.counterpart(self, size: Str) -> Text? {
   claim if @size_map is none { result == size }
