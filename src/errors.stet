@@ -9,6 +9,7 @@ pub fn of(refusal: Refusal) -> error.Error {
     :no_sizes => error.conflict("a table needs at least one size", code: "no_sizes")
     :duplicate_size(size) => about(size, 409, "would name two sizes", "duplicate_size")
     :unknown_size(size) => about(size, 422, "isn't one of the table's sizes", "unknown_size")
+    :not_neighbors(size) => about(size, 422, "isn't the next size up", "not_neighbors")
     :wrong_step_count(point) =>
       about(point, 422, "needs one step between each two sizes", "wrong_step_count")
     :unknown_point(point) => about(point, 422, "isn't a point of measure here", "unknown_point")

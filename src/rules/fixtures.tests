@@ -1,5 +1,5 @@
 // The table, the style and the samples that the rules' tests share.
-import ./grading { GradeTable, NewSize, Side }
+import ./grading { GradeTable, NewSize, Regrade, Side }
 import ./samples { Sample, Status }
 import ./specs { Point, Spec }
 
@@ -9,6 +9,10 @@ pub fn tops() -> GradeTable {
 
 pub fn new_size(name: Str, side: Side, neighbor: Str, chest: Int) -> NewSize {
   NewSize { name, side, neighbor, steps: Map.of_pairs([("sleeve", 1), ("chest", chest)]) }
+}
+
+pub fn chest_step(from: Str, to: Str, mm: Int) -> Regrade {
+  Regrade { from, to, steps: Map.of_pairs([("chest", mm)]) }
 }
 
 pub fn shirt() -> Spec {

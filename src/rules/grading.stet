@@ -148,3 +148,55 @@ pub fn GradeTable.with_size(self, new: NewSize) -> GradeTable {
 spec fn inserted(sizes: [Text], at: Int, name: Text) -> [Text] {
   sizes[..at] + [name] + sizes[at..]
 }
+
+// New steps from one size to the next one up, at some of a table's points.
+pub data Regrade { from: Text, to: Text, steps: Map<Text, Int> }
+
+// `to` is the next size up from `from`, and each of the points is the table's.
+pub spec fn GradeTable.has_steps_for(self, regrade: Regrade) -> Bool {
+  @sizes.find(regrade.from) is some(from)
+    and @sizes.find(regrade.to) == from + 1
+    and every point, _ in regrade.steps { @steps.has(point) }
+}
+
+// How much a regrade adds to the difference between two sizes. It's zero unless the step lies
+// between them.
+pub spec fn GradeTable.shift(self, regrade: Regrade, point: Str, from: Str, to: Str) -> Int {
+  new_step = regrade.steps.get(point) else return 0
+  old_step = @exact_difference(point, regrade.from, regrade.to) else return 0
+  if @is_above(from, regrade.from) == @is_above(to, regrade.from) { return 0 }
+  if @is_above(to, regrade.from) { new_step - old_step } else { old_step - new_step }
+}
+
+spec fn GradeTable.is_above(self, size: Str, other: Str) -> Bool {
+  @sizes.find(size) is some(at) and @sizes.find(other) is some(other_at) and at > other_at
+}
+
+pub fn GradeTable.regraded(self, regrade: Regrade) -> GradeTable {
+  claim succeeds == @has_steps_for(regrade)
+  claim if succeeds { result.sizes == @sizes }
+  claim every point: Text {
+    if succeeds { result.steps.has(point) == @steps.has(point) }
+  }
+
+  claim every point: Text, from: Text, to: Text {
+    if succeeds {
+      result.exact_difference(point, from, to)
+        == @exact_difference(point, from, to).map(mm => mm + @shift(regrade, point, from, to))
+    }
+  }
+
+  at = @sizes.find(regrade.from) else fail Refusal.unknown_size(regrade.from)
+  next = @sizes.find(regrade.to) else fail Refusal.unknown_size(regrade.to)
+  if next != at + 1 { fail Refusal.not_neighbors(regrade.to) }
+  for point, _ in regrade.steps {
+    if not @steps.has(point) { fail Refusal.unknown_point(point) }
+  }
+
+  var rows = Map<Text, List<Int>>()
+  for point, row in @steps {
+    rows[point] = steps.with_step(row, at, regrade.steps.get(point) else row[at])
+  }
+
+  GradeTable { sizes: @sizes, steps: rows }
+}

@@ -1,4 +1,4 @@
-import ./fixtures { new_size, tops }
+import ./fixtures { chest_step, new_size, tops }
 
 expect GradeTable([], Map()) fails :no_sizes
 expect GradeTable(["S", "M", "S"], Map()) fails :duplicate_size("S")
@@ -38,4 +38,20 @@ test "a new size needs a step for each of the table's points, and no other" {
   expect tops().with_size(new) fails :missing_point("sleeve")
   new.steps["hem"] = 5
   expect tops().with_size(new) fails :unknown_point("hem")
+}
+
+test "a regrade sets one step, at just the points that it names" {
+  regraded = tops().regraded(chest_step("M", "L", 0))
+  expect regraded.steps["chest"] == [40, 0, 60] and regraded.steps["sleeve"] == [7, 0, -3]
+}
+
+expect tops().regraded(chest_step("S", each("S", "L"), 50)) fails :not_neighbors(_)
+expect tops().regraded(chest_step("XL", "L", 50)) fails :not_neighbors("L")
+expect tops().regraded(chest_step("XS", "S", 50)) fails :unknown_size("XS")
+expect tops().regraded(chest_step("XL", "XXL", 50)) fails :unknown_size("XXL")
+
+test "a regrade can't name a point that the table lacks" {
+  var regrade = chest_step("S", "M", 50)
+  regrade.steps["hem"] = 5
+  expect tops().regraded(regrade) fails :unknown_point("hem")
 }

@@ -1,5 +1,5 @@
-// Adding and dropping a size, for a table and all the styles that share it.
-import ./grading { GradeTable, NewSize }
+// Adding a size, dropping one and regrading a step, for a table and all the styles that share it.
+import ./grading { GradeTable, NewSize, Regrade }
 import ./samples { Sample }
 import ./specs { Spec, max_mm }
 
@@ -115,4 +115,42 @@ fn based_elsewhere(style: Spec, grades: GradeTable, dropped: Str) -> Spec {
   at = grades.sizes.find(dropped) else panic("the base is one of the table's sizes")
   neighbor = grades.sizes.get(at + 1) else grades.sizes[at - 1]
   style.rebased(grades, neighbor) catch _ { panic("any of the table's sizes can be the base") }
+}
+
+// What a style would measure after a regrade. Only the sizes beyond the step from its base shift.
+spec fn shifted(style: Spec, grades: GradeTable, new: Regrade, size: Str, point: Str) -> Int? {
+  (try style.exact_measurement(grades, size, point))
+    + grades.shift(new, point, style.base_size, size)
+}
+
+spec fn would_all_fit(style: Spec, grades: GradeTable, new: Regrade) -> Bool {
+  every size in grades.sizes {
+    every point, _ in style.points {
+      shifted(style, grades, new, size, point) is some(mm) and 1 <= mm <= max_mm
+    }
+  }
+}
+
+// Returns the table with the new steps, unless one of its styles could then no longer be made.
+pub fn regrade(grades: GradeTable, styles: [Spec], new: Regrade) -> GradeTable {
+  require styles.all(style => style.is_graded_by(grades))
+  claim succeeds
+    == (grades.has_steps_for(new) and every style in styles { would_all_fit(style, grades, new) })
+
+  claim if succeeds { result.sizes == grades.sizes }
+  claim if succeeds {
+    every point, step in new.steps { result.exact_difference(point, new.from, new.to) == step }
+  }
+
+  claim every size: Text, point: Text {
+    if succeeds {
+      every style in styles {
+        style.exact_measurement(result, size, point) == shifted(style, grades, new, size, point)
+      }
+    }
+  }
+
+  regraded = grades.regraded(new)
+  for style in styles { style.check_all_sizes(regraded) }
+  regraded
 }

@@ -1,4 +1,4 @@
-import ./fixtures { new_size, shirt, tops }
+import ./fixtures { chest_step, new_size, shirt, tops }
 
 test "a style whose base is dropped takes the next size up, or else the next down" {
   for (base, next, chest) in [("S", "M", 520), ("M", "L", 570), ("XL", "L", 570)] {
@@ -28,4 +28,28 @@ test "a new size may measure 1 to 10,000 mm" {
     [shirt()],
     new_size("new", :above, "M", each(-520, 9481)),
   ) fails :impossible_measurement("new", "chest")
+}
+
+test "a regrade shifts the sizes beyond the step, seen from each style's own base" {
+  regraded = regrade(tops(), [shirt()], chest_step("M", "L", 55))
+  for base in ["S", "M"] {
+    expect shirt().rebased(tops(), base).in_each_size(regraded, "chest") == [480, 520, 575, 635]
+  }
+
+  for base in ["L", "XL"] {
+    expect shirt().rebased(tops(), base).in_each_size(regraded, "chest") == [475, 515, 570, 630]
+  }
+}
+
+test "a regrade has to leave every size 1 to 10,000 mm, even one that's far from the step" {
+  expect regrade(tops(), [shirt()], chest_step("S", "M", 519)).steps["chest"][0] == 519
+  expect regrade(tops(), [shirt()], chest_step("M", "L", 9420)).steps["chest"][1] == 9420
+  expect regrade(tops(), [shirt()], chest_step("S", "M", 520)) fails :impossible_measurement(
+    "S",
+    "chest",
+  )
+  expect regrade(tops(), [shirt()], chest_step("M", "L", 9421)) fails :impossible_measurement(
+    "XL",
+    "chest",
+  )
 }

@@ -3,6 +3,7 @@ pub type Refusal =
   | no_sizes
   | duplicate_size(Text)
   | unknown_size(Text)
+  | not_neighbors(Text)
   | wrong_step_count(Text)
   | unknown_point(Text)
   | missing_point(Text)

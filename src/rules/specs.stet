@@ -66,6 +66,33 @@ pub fn Spec.check_size(self, grades: GradeTable, size: Str) {
   }
 }
 
+// Like a `check_size` of each size, but far quicker, since it goes along each point's steps once.
+pub fn Spec.check_all_sizes(self, grades: GradeTable) {
+  require @is_graded_by(grades)
+  claim succeeds == every size in grades.sizes { @can_be_made(grades, size) }
+
+  for point, _ in @points {
+    for at, mm in @in_each_size(grades, point) {
+      if Length.of(mm) is none { fail Refusal.impossible_measurement(grades.sizes[at], point) }
+    }
+  }
+}
+
+// One point's measurements, from the smallest size to the largest.
+pub fn Spec.in_each_size(self, grades: GradeTable, point: Str) -> List<Int> {
+  claim result.size == grades.sizes.size
+  claim every at, size in grades.sizes { @exact_measurement(grades, size, point) == result[at] }
+
+  var mm = @measurement(grades, grades.sizes[0], point) else panic("the table grades the point")
+  var found: List<Int> = [mm]
+  for step in grades.steps[point] {
+    mm += step
+    found.push(mm)
+  }
+
+  found
+}
+
 // Makes `size` the base. The table is left alone, so the other styles that share it are too.
 pub fn Spec.rebased(self, grades: GradeTable, size: Str) -> Spec {
   require @is_graded_by(grades)

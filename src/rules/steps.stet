@@ -46,6 +46,17 @@ pub fn with_size(steps: [Int], at: Size, neighbor: Size, step: Int) -> List<Int>
   steps[..at - 1] + [lower, whole - lower] + steps[at..]
 }
 
+// The steps once the one from size `at` to the next is `step`. Only the sizes above it shift.
+pub fn with_step(steps: [Int], at: Size, step: Int) -> List<Int> {
+  require at < steps.size
+  claim result.size == steps.size
+  claim every i in 0..=steps.size {
+    growth(result, i) == growth(steps, i) + if i > at { step - steps[at] } else { 0 }
+  }
+
+  steps[..at] + [step] + steps[at + 1..]
+}
+
 expect difference([40, 50, 60], 1, 3) == 110
 expect difference([40, 50, 60], 2, 0) == -90
 expect difference([], 0, 0) == 0
@@ -59,3 +70,5 @@ expect with_size([40, 50], 0, 0, -30) == [30, 40, 50]
 expect with_size([40, 50], 1, 0, 15) == [15, 25, 50]
 expect with_size([40, 50], 1, 1, -15) == [25, 15, 50]
 expect with_size([40, 50], 3, 2, 60) == [40, 50, 60]
+
+expect with_step([40, 50, 60], 1, -5) == [40, -5, 60]
