@@ -1,5 +1,6 @@
 // How a rule's refusal is told to the client.
 import error
+import ./limits
 import ./rules/refusals { Refusal }
 import ./rules/specs { max_mm }
 
@@ -7,6 +8,7 @@ import ./rules/specs { max_mm }
 pub fn of(refusal: Refusal) -> error.Error {
   match refusal {
     :no_sizes => error.conflict("a table needs at least one size", code: "no_sizes")
+    :too_many_sizes => limits.reached(limits.max_sizes)
     :duplicate_size(size) => about(size, 409, "would name two sizes", "duplicate_size")
     :unknown_size(size) => about(size, 422, "isn't one of the table's sizes", "unknown_size")
     :not_neighbors(size) => about(size, 422, "isn't the next size up", "not_neighbors")

@@ -10,7 +10,9 @@ pub const max_approvals_per_size = 50  // Of one style.
 
 // Refuses one more of something if there's no room for it.
 pub fn check_room(count: Int, limit: Int) {
-  if count >= limit {
-    fail error.conflict("the limit of {limit} is reached", code: "limit_reached")
-  }
+  if count >= limit { fail reached(limit) }
+}
+
+pub fn reached(limit: Int) -> error.Error {
+  error.conflict("the limit of {limit} is reached", code: "limit_reached")
 }

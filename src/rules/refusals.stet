@@ -1,6 +1,7 @@
 // Why a rule refuses a change. A case's text is the size or the point of measure that's at fault.
 pub type Refusal =
   | no_sizes
+  | too_many_sizes
   | duplicate_size(Text)
   | unknown_size(Text)
   | not_neighbors(Text)

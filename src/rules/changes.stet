@@ -1,0 +1,115 @@
+// A rework: several changes to one table, made in order, and what they come to for each style.
+import ../limits { max_sizes }
+import ./grading { GradeTable, NewSize, Regrade }
+import ./ranges
+import ./refusals { Refusal }
+import ./specs { Spec }
+
+pub type Change = add(NewSize) | drop(Text) | regrade(Regrade)
+
+// The first change that's refused, counting from 0.
+pub data Refused { at: Int, refusal: Refusal }
+
+spec fn drops(changes: [Change], size: Str) -> Bool {
+  any change in changes { change is :drop(dropped) and dropped == size }
+}
+
+spec fn regrades(changes: [Change], point: Str) -> Bool {
+  any change in changes { change is :regrade(regrade) and regrade.steps.has(point) }
+}
+
+// A style keeps its tolerances, and only measures differently in a size that was dropped or at a
+// point that was regraded.
+pub spec fn moves_only_by(
+  changes: [Change],
+  before: Spec,
+  old_grades: GradeTable,
+  after: Spec,
+  new_grades: GradeTable,
+) -> Bool {
+  after.table_id == before.table_id
+    and every point: Text { after.tolerance(point) == before.tolerance(point) }
+    and every size: Text, point: Text {
+      if old_grades.sizes.has(size) and not drops(changes, size) and not regrades(changes, point) {
+        after.exact_measurement(new_grades, size, point)
+          == before.exact_measurement(old_grades, size, point)
+      }
+    }
+}
+
+// Returns the table that the changes leave, and the styles in the order that they were given.
+// `open_sizes` are those that have an open order.
+pub fn apply_all(
+  changes: [Change],
+  grades: GradeTable,
+  styles: [Spec],
+  open_sizes: Set<Text>,
+) -> (GradeTable, List<Spec>) {
+  claim if succeeds {
+    result.1.size == styles.size and every at in 0..styles.size {
+      moves_only_by(changes, styles[at], grades, result.1[at], result.0)
+    }
+  }
+
+  // A size with an open order isn't removed, even for a moment.
+  claim if succeeds {
+    every size in open_sizes {
+      not drops(changes, size) and if grades.sizes.has(size) { result.0.sizes.has(size) }
+    }
+  }
+
+  var table = copy grades, specs = copy styles
+  for at, change in changes {
+    (table, specs) = change.apply(table, specs, open_sizes) catch refusal {
+      fail Refused { at, refusal }
+    }
+  }
+
+  (table, specs)
+}
+
+fn Change.apply(
+  self,
+  grades: GradeTable,
+  styles: [Spec],
+  open_sizes: Set<Text>,
+) -> (GradeTable, List<Spec>) {
+  match self {
+    :add(new) => {
+      if grades.sizes.size >= max_sizes { fail Refusal.too_many_sizes }
+      (ranges.add_size(grades, styles, new), copy styles)
+    }
+    :drop(size) => {
+      if open_sizes.has(size) { fail Refusal.open_order(size) }
+      ranges.drop_size(grades, styles, size)
+    }
+    :regrade(new) => (ranges.regrade(grades, styles, new), copy styles)
+  }
+}
+
+// The sizes that a style has both before and after, and that measure differently, smallest first.
+pub fn changed_sizes(
+  before: Spec,
+  old_grades: GradeTable,
+  after: Spec,
+  new_grades: GradeTable,
+) -> List<Text> {
+  claim result == new_grades.sizes.filter(size => {
+    old_grades.sizes.has(size) and any point, _ in after.points {
+      after.exact_measurement(new_grades, size, point)
+        != before.exact_measurement(old_grades, size, point)
+    }
+  })
+
+  by_point = after.points.map((point, _) => {
+    (before.in_each_size(old_grades, point), after.in_each_size(new_grades, point))
+  })
+
+  var changed = List<Text>()
+  for at, size in new_grades.sizes {
+    old_at = old_grades.sizes.find(size) else continue
+    if by_point.any(((was, now)) => was[old_at] != now[at]) { changed.push(size) }
+  }
+
+  changed
+}
