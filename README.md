@@ -2,8 +2,8 @@
 
 A garment specification service, as an HTTP API on Postgres. A style is measured in one base size,
 and its other sizes follow from a table of steps that several styles can share. Technicians add and
-drop sizes, choose a new base and move styles between tables. The service rewrites the steps and
-relinks the sample orders, and buyers see which of their approvals have lapsed.
+drop sizes, correct steps, choose a new base and move styles between tables. The service rewrites the
+steps and relinks the sample orders, and buyers see which of their approvals have lapsed.
 
 ## Running it
 
@@ -54,6 +54,7 @@ everyone, a buyer sees only their own styles and orders.
 | `GET /tables`, `/tables/:id` | technician | Lists the tables, or shows one |
 | `POST /tables/:id/sizes` | technician | Adds a size `below` or `above` a neighbor. Its steps are added to the neighbor's measurements, so they're usually negative for a size below |
 | `DELETE /tables/:id/sizes/:size` | technician | Drops a size. Percent-encode its name, as in `S%2FM` |
+| `POST /tables/:id/rework` | technician | Adds, drops and regrades sizes in one go. See below |
 | `POST /styles` | technician | Adds a style, with some or all of its table's points |
 | `GET /styles?table_id=`, `/styles/:id` | everyone | Lists styles, or shows one with each size's neighbor, steps and measurements |
 | `PUT /styles/:id/base` | technician | Chooses a new base: `{"size": "S"}` |
@@ -69,9 +70,6 @@ everyone, a buyer sees only their own styles and orders.
 An order is open while it's `ordered` or `measured`, and then is `approved`, `lapsed`, `rejected` or
 `canceled`. Adding a size, revising and moving each reply with `lapsed_order_ids`.
 
-With `"preview": true`, a revision or a move gives the reply or refusal that it otherwise would, and
-changes nothing.
-
 A list takes `limit`, and `after` with the last page's `next`. A write that's repeated with the same
 `Idempotency-Key` header within a day isn't done twice, and gets its first reply. There are four
 exceptions. An approval shows the order as it now is. A reply that had a token, or was over 1 MiB,
@@ -81,6 +79,33 @@ preview leaves its key unused, so a repeat is worked out afresh.
 A refusal looks like
 `{"error": "L: has an open sample order", "code": "open_order", "field": "L"}`, and src/errors.stet
 has the rules' codes. NOTES.md has the quotas, and the choices that SPEC.md left open.
+
+### Reworks and previews
+
+A rework has 1 to 20 changes, which apply in order:
+
+```json
+{"changes": [{"drop": {"size": "M"}},
+             {"regrade": {"from": "S", "to": "L", "steps_mm": {"chest": 80}}},
+             {"add": {"name": "XL", "side": "above", "neighbor": "L", "steps_mm": {"chest": 60}}}],
+ "preview": false, "may_lapse": [1]}
+```
+
+The first change that's refused refuses them all, with a `field` such as `changes[1].L`. Approvals
+are judged once, by the end result. If one would lapse that isn't in `may_lapse`, the rework gets 409
+`would_lapse`, with the lowest such id as its `field`. Otherwise the reply is the table, with four
+more lists, each by rising id:
+
+| List | What's in it |
+|-|-|
+| `changed_styles` | The `id`, final `base_size` and `changed_sizes` of each style that has another base or a changed size. A size is changed if it's there before and after, and measures differently for that style |
+| `lapsed_order_ids` | The approvals that lapse |
+| `unlinked_order_ids` | The approved orders that were linked and no longer are |
+| `changed_open_order_ids` | The open orders in a changed size of their style, of which the factory must be told |
+
+With `"preview": true`, a rework, a revision or a move changes nothing, and gives the reply or refusal
+that it otherwise would. A rework's preview ignores `may_lapse`, so its `lapsed_order_ids` is the list
+to send there.
 
 ## What's proved, and what's tested
 

@@ -27,6 +27,13 @@ fn set_up_buyer(name: Str) -> Customer {
   move = json.object().put("table_id", table_ids[1]).object("size_map", size_map)
   expect tess.post("/styles/{style_id}/move", move.finish()).status() == 200
 
+  rework = `{"preview":true,"may_lapse":[1,2],"changes":[{"drop":{"size":"S"}},`
+    + `{"add":{"name":"S","side":"above","neighbor":"XL","steps_mm":{"chest":5,"sleeve":0}}},`
+    + `{"regrade":{"from":"L","to":"XL","steps_mm":{"chest":50,"sleeve":0}}}]}`
+  for body in [copy rework, rework.replace("true", "false")] {
+    expect tess.post("/tables/{table_ids[0]}/rework", body).status() == 200
+  }
+
   people = room.People { tess, bo: buyer, cy: buyer }
   ids = [1, 2, 3, 4].map(_ => people.order(style_id, name).int_at("id"))
   for id in ids { _ = people.measure_shirt(id, 520) }

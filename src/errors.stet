@@ -1,6 +1,7 @@
 // How a rule's refusal is told to the client.
 import error
 import ./limits
+import ./rules/changes { Refused }
 import ./rules/refusals { Refusal }
 import ./rules/specs { max_mm }
 
@@ -31,6 +32,18 @@ pub fn of(refusal: Refusal) -> error.Error {
     )
     :outside_tolerance(point) => about(point, 409, "is outside tolerance", "outside_tolerance")
   }
+}
+
+// In a rework, the field also says which change is at fault, as in "changes[1].L".
+pub fn of_change(refused: Refused) -> error.Error {
+  plain = of(refused.refusal)
+  name = error.field_of(plain)
+  field = "changes[{refused.at}]" + if name.is_empty() { "" } else { ".{name}" }
+  error.with_field(plain, field)
+}
+
+pub fn would_lapse(order_id: Int) -> error.Error {
+  about("{order_id}", 409, "would lapse, and isn't in may_lapse", "would_lapse")
 }
 
 fn about(name: Str, status: u16, reason: error.Sentence, code: error.Sentence) -> error.Error {

@@ -7,6 +7,8 @@ pub const max_points = 100
 pub const max_styles_per_table = 500
 pub const max_orders_per_style = 2000
 pub const max_approvals_per_size = 50  // Of one style.
+pub const max_changes = 20             // In one rework.
+pub const max_active_orders = 25_000   // Open or approved, in a table that's reworked.
 
 // Refuses one more of something if there's no room for it.
 pub fn check_room(count: Int, limit: Int) {

@@ -279,3 +279,20 @@ pub fn has_open(edit tx: Tx, technician: Technician, table_id: Int, size: Str) -
     """)
   found is not none
 }
+
+// An order that's open or approved, without its measurements, which can be large.
+pub data ActiveOrder { id: Int, style_id: Int, table_id: Int, size: Text, is_open: Bool }
+ActiveOrder is Row
+
+// Those of all the styles that share the table, by rising id. Fails with 409 if there are too many.
+pub fn active(edit tx: Tx, technician: Technician, table_id: Int) -> List<ActiveOrder> {
+  found = tx.all<ActiveOrder>("""
+    select id, style_id, table_id, size, status <> 'approved' as is_open
+    from {access.orders(technician)}
+    where status in ('ordered', 'measured', 'approved')
+      and style_id in (select style.id from {access.styles(technician)} where style.table_id = {table_id})
+    order by id limit {limits.max_active_orders + 1}
+    """)
+  if found.size > limits.max_active_orders { fail limits.reached(limits.max_active_orders) }
+  found
+}

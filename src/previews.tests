@@ -1,5 +1,6 @@
 // Reworks of several changes, and previews. Most scenes start from the same two styles and three
 // orders.
+import json
 import server/scenarios { Reply }
 import ./room { People, chests, refusal }
 
@@ -61,11 +62,11 @@ const tighter: Str = `{"base_size":"M","points":{"chest":{"base_mm":520,"toleran
 test "a revision's preview shows what it would lapse, and changes nothing" {
   with_orders(people => {
     before = everything(people)
-    preview = people.tess.patch("/styles/1/points", as_preview(tighter))
-    expect preview.int_at("points.chest.tolerance_mm") == 5
-    expect preview.json_at("lapsed_order_ids") == "[1]"
+    shown = people.tess.patch("/styles/1/points", as_preview(tighter))
+    expect shown.int_at("points.chest.tolerance_mm") == 5
+    expect shown.json_at("lapsed_order_ids") == "[1]"
     expect everything(people) == before
-    expect people.tess.patch("/styles/1/points", tighter).body == preview.body
+    expect people.tess.patch("/styles/1/points", tighter).body == shown.body
   })
 }
 
@@ -73,11 +74,11 @@ test "a move's preview shows what it would lapse, and changes nothing" {
   with_orders(people => {
     _ = people.tess.post("/tables", tops.replace("[40,50,60]", "[40,50,40]"))
     before = everything(people)
-    preview = people.tess.post("/styles/1/move", `{"table_id":2,"preview":true}`)
-    expect preview.int_at("table_id") == 2 and chests(preview) == "S=480 M=520 L=570 XL=610"
-    expect preview.json_at("lapsed_order_ids") == "[1]"
+    shown = people.tess.post("/styles/1/move", `{"table_id":2,"preview":true}`)
+    expect shown.int_at("table_id") == 2 and chests(shown) == "S=480 M=520 L=570 XL=610"
+    expect shown.json_at("lapsed_order_ids") == "[1]"
     expect everything(people) == before
-    expect people.tess.post("/styles/1/move", `{"table_id":2,"preview":false}`).body == preview.body
+    expect people.tess.post("/styles/1/move", `{"table_id":2,"preview":false}`).body == shown.body
     expect people.bo.get("/orders/1").text_at("status") == "lapsed"
   })
 }
@@ -104,5 +105,182 @@ test "a preview leaves its idempotency key unused" {
     }
 
     expect tess.patch("/styles/1/points", as_preview(tighter)).text_at("code") == "key_reused"
+  })
+}
+
+// ## Reworks
+
+fn add(name: Str, side: Str, neighbor: Str, chest: Int, sleeve: Int) -> Text {
+  size = json.object()
+    .put("name", name)
+    .put("side", side)
+    .put("neighbor", neighbor)
+    .object("steps_mm", json.object().put("chest", chest).put("sleeve", sleeve))
+  json.object().object("add", size).finish()
+}
+
+fn drop(size: Str) -> Text {
+  json.object().object("drop", json.object().put("size", size)).finish()
+}
+
+fn regrade(from: Str, to: Str, point: Str, mm: Int) -> Text {
+  step =
+    json.object().put("from", from).put("to", to).object("steps_mm", json.object().put(point, mm))
+  json.object().object("regrade", step).finish()
+}
+
+// `more` is any other fields, each after a comma.
+fn request(changes: [Text], more: Str = "") -> Text {
+  `{"changes":[` + changes.join(",") + "]{more}}"
+}
+
+fn rework(people: People, changes: [Text], more: Str = "") -> Reply {
+  people.tess.post("/tables/1/rework", request(changes, more))
+}
+
+const preview: Str = `,"preview":true`
+
+// The lapsed, the unlinked and the changed open orders.
+fn order_lists(reply: Reply) -> Text {
+  ["lapsed", "unlinked", "changed_open"].map(list => reply.json_at("{list}_order_ids")).join(" ")
+}
+
+// The changed styles, as in `1 M ["XL"]`.
+fn changed_styles(reply: Reply) -> List<Text> {
+  List.filled_by(reply.int_at("changed_styles.size"), at => {
+    ["id", "base_size", "changed_sizes"]
+      .map(field => reply.json_at("changed_styles.{at}.{field}"))
+      .join(" ")
+      .replace(`"`, "")
+  })
+}
+
+fn statuses(people: People) -> Text {
+  listed = json.parse(people.bo.get("/orders").body)
+  listed.at("items").items().map(order => "{order.at("status").text()}").join(" ")
+}
+
+const smaller_xl_reply: Str = `{"id":1,"name":"Tops","sizes":["S","M","L","XL"],"steps_mm":{"chest":[40,50,50],"sleeve":[10,10,10]},`
+  + `"changed_styles":[{"id":1,"base_size":"M","changed_sizes":["XL"]},`
+  + `{"id":2,"base_size":"XL","changed_sizes":["S","M","L"]}],`
+  + `"lapsed_order_ids":[1],"unlinked_order_ids":[],"changed_open_order_ids":[3]}`
+
+fn smaller_xl() -> List<Text> { [regrade("L", "XL", "chest", 50)] }
+
+test "a rework's preview shows its outcome, and changes nothing" {
+  with_orders(people => {
+    before = everything(people)
+    expect rework(people, smaller_xl(), preview).body == smaller_xl_reply
+    expect everything(people) == before
+  })
+}
+
+test "a rework may only lapse the approvals that it lists" {
+  with_orders(people => {
+    before = everything(people)
+    expect refusal(rework(people, smaller_xl())) == "409 would_lapse 1"
+    expect everything(people) == before
+
+    expect rework(people, smaller_xl(), `,"may_lapse":[1,2,999]`).body == smaller_xl_reply
+    expect chests(people.bo.get("/styles/1")) == "S=480 M=520 L=570 XL=620"
+    expect chests(people.bo.get("/styles/2")) == "S=560 M=600 L=650 XL=700"
+    expect statuses(people) == "lapsed approved ordered"
+  })
+}
+
+test "being outside tolerance midway lapses nothing" {
+  with_orders(people => {
+    reply = rework(people, [regrade("L", "XL", "chest", 100), regrade("L", "XL", "chest", 62)])
+    expect changed_styles(reply) == ["1 M [XL]", "2 XL [S,M,L]"]
+    expect order_lists(reply) == "[] [] [3]"
+    expect statuses(people) == "approved approved ordered"
+  })
+}
+
+test "each change starts from the sizes and the bases that the earlier ones left" {
+  with_orders(people => {
+    reply =
+      rework(people, [drop("M"), regrade("S", "L", "chest", 80), add("XXL", "above", "XL", 60, 10)])
+    expect reply.json_at("sizes") == `["S","L","XL","XXL"]`
+    expect reply.json_at("steps_mm") == `{"chest":[80,60,60],"sleeve":[20,10,10]}`
+    expect changed_styles(reply) == ["1 L [S]", "2 XL [S]"]
+    expect order_lists(reply) == "[] [2] []"
+    expect statuses(people) == "approved approved ordered"
+    expect chests(people.bo.get("/styles/1")) == "S=490 L=570 XL=630 XXL=690"
+    expect chests(people.bo.get("/styles/2")) == "S=560 L=640 XL=700 XXL=760"
+  })
+}
+
+test "a size that's dropped and added again is judged by its new measurements" {
+  with_orders(people => {
+    reply = rework(people, [drop("M"), add("M", "above", "S", 55, 10)], `,"may_lapse":[2]`)
+    expect reply.json_at("steps_mm.chest") == "[55,35,60]"
+    expect changed_styles(reply) == ["1 L [M]", "2 XL [M]"]
+    expect order_lists(reply) == "[2] [] []"
+    expect people.bo.get("/orders/2").int_at("deviations.0.specified_mm") == 605
+  })
+}
+
+test "a regrade leaves alone a style that lacks its point" {
+  with_orders(people => {
+    reply = rework(people, [regrade("M", "L", "sleeve", 20)], preview)
+    expect changed_styles(reply) == ["2 XL [S,M]"] and order_lists(reply) == "[2] [] []"
+  })
+}
+
+test "the first change that's refused refuses them all, with or without a preview" {
+  with_orders(people => {
+    before = everything(people)
+    more = each("", preview)
+    for (changes, expected) in [
+      (
+        [add("XS", "below", "S", -40, -10), drop("L"), add("L", "above", "M", 50, 10)].join(","),
+        "409 open_order changes[1].L",
+      ),
+      (regrade("S", "L", "chest", 50), "422 not_neighbors changes[0].L"),
+      (regrade("XL", "L", "chest", 50), "422 not_neighbors changes[0].L"),
+      (
+        regrade("S", "M", "chest", 520) + "," + regrade("S", "M", "chest", 40),
+        "422 impossible_measurement changes[0].S.chest",
+      ),
+      (drop("S") + "," + drop("S"), "422 unknown_size changes[1].S"),
+      (regrade("S", "M", "hip", 10), "422 unknown_point changes[0].hip"),
+      (add("M", "above", "S", 1, 1), "409 duplicate_size changes[0].M"),
+
+      // The first of these would lapse an approval.
+      (regrade("L", "XL", "chest", 50) + "," + drop("XXL"), "422 unknown_size changes[1].XXL"),
+    ] {
+      expect refusal(rework(people, [changes], more)) == expected
+    }
+
+    expect people.bo.post("/tables/1/rework", request(smaller_xl(), more)).status() == 403
+    expect people.tess.post("/tables/2/rework", request(smaller_xl(), more)).status() == 404
+    expect everything(people) == before
+
+    _ = people.tess.post("/orders/3/cancel", "")
+    expect refusal(rework(people, [drop("S"), drop("M"), drop("L"), drop("XL")], more))
+      == "409 no_sizes changes[3]"
+  })
+}
+
+test "a rework has 1 to 20 changes, each of exactly one kind" {
+  with_orders(people => {
+    before = everything(people)
+    more = each("", preview)
+    same = regrade("S", "M", "chest", 40)
+    for changes in [
+      "",
+      List.filled(21, same).join(","),
+      "\{}",
+      `{"drop":{"size":"S"},` + add("XS", "below", "S", -40, -10)[1..],
+      add("XS", "below", "S", -40, -10).replace("}}}", `}},"drop":{"size":"S"}}`),
+      `{"regrade":{"from":"S","to":"M","steps_mm":{}}}`,
+      regrade("S", "M", "chest", 10_001),
+    ] {
+      expect rework(people, [changes], more).status() == 400
+    }
+
+    expect changed_styles(rework(people, List.filled(20, same), more)) == []
+    expect everything(people) == before
   })
 }

@@ -11,7 +11,9 @@ import ./grade_tables { Step, TableView }
 import ./limits
 import ./names { ByPoint, Name }
 import ./orders
-import ./rules/grading { NewSize, Side }
+import ./outcomes { Outcome }
+import ./rules/changes { Change }
+import ./rules/grading { NewSize, Regrade, Side }
 import ./rules/moves { Move }
 import ./rules/ranges
 import ./saving
@@ -23,6 +25,7 @@ pub fn add_routes(edit router: http.Router<Text>) {
   router.with(http.Options { cpu: 20s, time_limit: 2m }, group => {
     group.change("POST /tables/:id/sizes", add_size)
     group.change("DELETE /tables/:id/sizes/:size*", drop_size)
+    group.change("POST /tables/:id/rework", rework)
     group.change("PUT /styles/:id/base", change_base)
     group.change("PATCH /styles/:id/points", revise_points)
     group.change("POST /styles/:id/move", move_style)
@@ -42,14 +45,19 @@ fn undo_if_preview(edit tx: Tx, is_preview: Bool) {
 
 data SizeToAdd is Json { name: Name, side: Side, neighbor: Name, steps_mm: ByPoint<Step> }
 
+fn SizeToAdd.new_size(self) -> NewSize {
+  NewSize { name: @name, side: @side, neighbor: @neighbor, steps: steps_of(@steps_mm) }
+}
+
+fn steps_of(given: ByPoint<Step>) -> Map<Text, Int> { names.map_values(given, step => Int(step)) }
+
 fn add_size(
   technician: Technician,
   edit tx: Tx,
   id: Int,
   given: SizeToAdd,
 ) -> Created<Reworked<TableView>> {
-  steps = names.map_values(given.steps_mm, step => Int(step))
-  new = NewSize { name: given.name, side: given.side, neighbor: given.neighbor, steps }
+  new = given.new_size()
   (stored, lapsed_order_ids) = saving.change_table(edit tx, technician, id, (grades, specs) => {
     limits.check_room(grades.sizes.size, limits.max_sizes)
     wider = ranges.add_size(grades, specs, new) catch e { fail errors.of(e) }
@@ -69,6 +77,45 @@ fn drop_size(technician: Technician, edit tx: Tx, id: Int, size: http.WithSlashe
   })
 
   stored.view()
+}
+
+data SizeToDrop { size: Name }
+data StepToSet { from: Name, to: Name, steps_mm: ByPoint<Step> }
+type GivenChange = add(SizeToAdd) | drop(SizeToDrop) | regrade(StepToSet)
+
+fn GivenChange.change(self) -> Change {
+  match self {
+    :add(given) => :add(given.new_size())
+    :drop(given) => :drop(given.size)
+    :regrade(given) =>
+      :regrade(Regrade { from: given.from, to: given.to, steps: steps_of(given.steps_mm) })
+  }
+}
+
+type GivenChanges = List<GivenChange> where 1 <= it.size <= limits.max_changes
+data GivenRework is Json { changes: GivenChanges, preview: Bool = false, may_lapse: List<Int> = [] }
+data ReworkView is Json { table: Flat<TableView>, outcome: Flat<Outcome> }
+
+fn rework(technician: Technician, edit tx: Tx, id: Int, given: GivenRework) -> ReworkView {
+  claim if given.preview { Tx.rollback called }
+  claim if succeeds and not given.preview {
+    last saving.rework_table returned done
+      and every lapsed in done.lapsed { given.may_lapse.has(lapsed) }
+  }
+
+  claim saving.rework_table.calls.size <= 1
+
+  undo_if_preview(edit tx, given.preview)
+  done = saving.rework_table(edit tx, technician, id, given.changes.map(each => each.change()))
+
+  // Failing rolls back all that was saved.
+  allowed = Set.of(given.may_lapse)
+  if not given.preview
+      and done.lapsed.first_where(lapsed => not allowed.has(lapsed)) is some(lowest) {
+    fail errors.would_lapse(lowest)
+  }
+
+  ReworkView { table: Flat(done.table.view()), outcome: Flat(outcomes.of(done)) }
 }
 
 data NewBase is Json { size: Name }

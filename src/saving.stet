@@ -6,7 +6,8 @@ import ./access { Technician, Viewer }
 import ./errors
 import ./grade_tables { StoredTable }
 import ./limits
-import ./orders { Order }
+import ./orders { ActiveOrder, Order }
+import ./rules/changes { Change }
 import ./rules/grading { GradeTable }
 import ./rules/moves { Move }
 import ./rules/ranges { measures_alike }
@@ -17,7 +18,8 @@ import ./styles { Style }
 
 // ## Tables
 
-// Reworks a table and the styles that share it. Returns the table, and the orders that have lapsed.
+// Changes a table and the styles that share it, by a rule that disturbs no measurement. Returns the
+// table, and the orders that have lapsed.
 pub fn change_table(
   edit tx: Tx,
   technician: Technician,
@@ -102,6 +104,90 @@ fn follow_table(
   }
 
   lapsed
+}
+
+// A table before and after a rework. `specs` has what each of `old_styles` has become.
+pub data Rework {
+  old_grades: GradeTable,
+  old_styles: List<Style>,
+  active: List<ActiveOrder>,  // As they were before it.
+  table: StoredTable,
+  specs: List<Spec>,
+  lapsed: List<Int>,  // By rising id.
+}
+
+// Makes several changes to a table, and then rechecks all of its styles' approvals, once.
+pub fn rework_table(edit tx: Tx, technician: Technician, id: Int, wanted: [Change]) -> Rework {
+  // What's saved is just what the rule returned, so its claims hold of the saved rows.
+  claim grade_tables.save.calls.size <= 1
+  claim if succeeds {
+    last grade_tables.load(id: id) returned was
+      and last styles.sharing_table(table_id: id) returned sharing
+      and last grade_tables.save(stored: saved) returned _
+      and saved.id == id
+      and identical(saved, result.table)
+      and result.specs.size == sharing.size
+      and every at, style in sharing {
+        changes.moves_only_by(wanted, style.spec, was.grades, result.specs[at], saved.grades)
+          and has_followed_rework(style, result.specs[at], saved.grades)
+      }
+  }
+
+  claim if succeeds {
+    every follow_rework(_, _, _, _, _) returned ids {
+      every lapsed in ids { result.lapsed.has(lapsed) }
+    }
+  }
+
+  was = grade_tables.load(edit tx, Viewer(technician), id)
+  active = orders.active(edit tx, technician, id)
+  open_sizes = Set.of(active.filter(order => order.is_open).map(order => copy order.size))
+  sharing = styles.sharing_table(edit tx, technician, id)
+  (grades, specs) = changes.apply_all(
+    wanted,
+    was.grades,
+    sharing.map(style => style.spec),
+    open_sizes,
+  ) catch e {
+    fail errors.of_change(e)
+  }
+
+  table = StoredTable { id, name: copy was.name, grades }
+  grade_tables.save(edit tx, technician, table)
+
+  var lapsed = List<Int>()
+  for at, style in sharing {
+    lapsed += follow_rework(edit tx, technician, style, specs[at], table.grades)
+  }
+
+  lapsed.sort()
+  Rework { old_grades: was.grades, old_styles: sharing, active, table, specs, lapsed }
+}
+
+spec fn has_followed_rework(style: Style, spec: Spec, grades: GradeTable) -> Bool {
+  any follow_rework(_, _, followed, saved, to) returned _ {
+    identical(followed, style) and identical(saved, spec) and identical(to, grades)
+  }
+}
+
+fn follow_rework(
+  edit tx: Tx,
+  technician: Technician,
+  style: Style,
+  spec: Spec,
+  grades: GradeTable,
+) -> List<Int> {
+  claim before styles.save(_, _, id, saved) { id == style.id and identical(saved, spec) }
+  claim if succeeds { spec == style.spec or styles.save returned _ }
+  claim before orders.recheck(_, _, id, checked, by, only_size) {
+    id == style.id and identical(checked, spec) and identical(by, grades) and only_size is none
+  }
+
+  claim orders.recheck.calls.size <= 1
+  claim if succeeds { last orders.recheck returned lapsed and result == lapsed }
+
+  if spec != style.spec { styles.save(edit tx, technician, style.id, spec) }
+  orders.recheck(edit tx, technician, style.id, spec, grades)
 }
 
 // ## Styles

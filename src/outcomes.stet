@@ -1,0 +1,52 @@
+// What a technician is told of a rework, apart from the table itself.
+import server/row_ids { Id }
+import ./access { Styles }
+import ./rules/changes
+import ./saving { Rework }
+
+pub data ChangedStyle { id: Id<Styles>, base_size: Text, changed_sizes: List<Text> }
+
+// Each list goes by rising id.
+pub data Outcome {
+  changed_styles: List<ChangedStyle>,
+  lapsed_order_ids: List<Int>,
+  unlinked_order_ids: List<Int>,
+  changed_open_order_ids: List<Int>,
+}
+
+pub fn of(rework: Rework) -> Outcome {
+  claim result.lapsed_order_ids == rework.lapsed
+
+  (before, after) = (rework.old_grades, rework.table.grades)
+  var changed = Map<Int, ChangedStyle>()
+  for at, style in rework.old_styles {
+    spec = rework.specs[at]
+    changed_sizes = changes.changed_sizes(style.spec, before, spec, after)
+    if spec.base_size != style.spec.base_size or not changed_sizes.is_empty() {
+      changed[style.id] = ChangedStyle {
+        id: Id(style.id),
+        base_size: spec.base_size,
+        changed_sizes,
+      }
+    }
+  }
+
+  // An approval that a style has left with another table was never linked to this one.
+  here = rework.active.filter(order => order.table_id == rework.table.id)
+  unlinked = here.filter(order => {
+    not order.is_open and before.sizes.has(order.size) and not after.sizes.has(order.size)
+  })
+
+  changed_open = here.filter(order => {
+    order.is_open
+      and changed.get(order.style_id) is some(style)
+      and style.changed_sizes.has(order.size)
+  })
+
+  Outcome {
+    changed_styles: changed.values(),
+    lapsed_order_ids: rework.lapsed,
+    unlinked_order_ids: unlinked.map(order => order.id),
+    changed_open_order_ids: changed_open.map(order => order.id),
+  }
+}
