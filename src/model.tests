@@ -1,5 +1,5 @@
 // Long random runs of the real server, beside a plain model. The model has no steps. It keeps each
-// style's measurements in every size, which only a move or a revision may change.
+// style's measurements in every size, which only a move, a revision or a regrade may change.
 import json { Json }
 import random
 import server/scenarios { Reply, TestClient }
@@ -49,6 +49,21 @@ fn Chart.insert(edit self, size: Str, neighbor: Str, is_above: Bool, steps: Leng
   at = @find(neighbor) else panic("the chart has the neighbor")
   measurements_mm = by_point(@at(neighbor), (point, mm) => mm + steps[point])
   @rows.insert(if is_above { at + 1 } else { at }, Row { size, measurements_mm })
+}
+
+// Shifts the sizes beyond the step above `from`, seen from `base`, so that the step becomes
+// `steps`.
+fn Chart.regrade(edit self, from: Str, base: Str, steps: Lengths) {
+  (lower, base_at) =
+    (@find(from) else panic("it has the size"), @find(base) else panic("and the base"))
+  for point, step in steps {
+    below = @rows[lower].measurements_mm.get(point) else continue
+    more = step - (@rows[lower + 1].measurements_mm[point] - below)
+    for at, edit row in @rows {
+      if base_at <= lower and at > lower { row.measurements_mm[point] += more }
+      if base_at > lower and at <= lower { row.measurements_mm[point] -= more }
+    }
+  }
 }
 
 data Style { table_id: Int, base: Text, tolerances: Lengths, chart: Chart }
@@ -112,10 +127,14 @@ fn Model.points_outside(self, order: Order) -> List<Text> {
     .filter(point => (order.measured[point] - specified[point]).abs() > tolerances[point])
 }
 
+fn Model.misfits(self) -> List<Int> {
+  @orders.keys()
+    .filter(id => @orders[id].status == "approved" and not @points_outside(@orders[id]).is_empty())
+}
+
 // Lapses the approvals that no longer fit, and expects the reply to have listed just those.
 fn Model.lapse(edit self, reply: Reply, cause: Str) {
-  ids = @orders.keys()
-    .filter(id => @orders[id].status == "approved" and not @points_outside(@orders[id]).is_empty())
+  ids = @misfits()
   expect json.parse(reply.body).at("lapsed_order_ids").decode<List<Int>>().sorted() == ids
   for id in ids {
     @orders[id].status = "lapsed"
@@ -148,33 +167,53 @@ fn buyer(people: People, style_id: Int) -> TestClient {
   if style_id == 1 { people.bo } else { people.cy }
 }
 
-fn Model.add_size(edit self, people: People, id: Int, size: Str, edit rng: random.Rng) {
+// Sends a request's preview, and then the request, which has to get the same reply.
+fn after_preview(body: Str, send: fn(Str) -> Reply) -> Reply {
+  preview = send(`{"preview":true,` + body[1..])
+  reply = send(body)
+  expect reply.status() == preview.status() and reply.body == preview.body
+  reply
+}
+
+data NewSize is Json { name: Text, neighbor: Text, side: Text, steps_mm: Lengths }
+
+fn Model.random_size(self, id: Int, name: Str, edit rng: random.Rng) -> NewSize {
   neighbor = copy @tables[id].rows[rng.below(@tables[id].rows.size)].size
-  (is_above, steps) = (rng.below(2) == 0, lengths(rng.below(41) - 20, rng.below(9) - 4))
-  body = json.object()
-    .put("name", size)
-    .put("neighbor", neighbor)
-    .put("side", if is_above { "above" } else { "below" })
-    .put("steps_mm", steps)
-  reply = people.tess.post("/tables/{id}/sizes", body.finish())
+  side = if rng.below(2) == 0 { "above" } else { "below" }
+  NewSize { name, neighbor, side, steps_mm: lengths(rng.below(41) - 20, rng.below(9) - 4) }
+}
+
+fn Model.add_size(edit self, people: People, id: Int, size: Str, edit rng: random.Rng) {
+  new = @random_size(id, size, edit rng)
+  reply = people.tess.post("/tables/{id}/sizes", json.encode(new))
   if not is_done(reply, unless(not @tables[id].has(size), "duplicate_size")) { return }
 
-  @tables[id].insert(size, neighbor, is_above, steps)
-  for _, edit style in @styles {
-    if style.table_id == id { style.chart.insert(size, neighbor, is_above, steps) }
-  }
-
+  @insert_size(id, new)
   @lapse(reply, "a size")
 }
 
+fn Model.insert_size(edit self, id: Int, new: NewSize) {
+  is_above = new.side == "above"
+  @tables[id].insert(new.name, new.neighbor, is_above, new.steps_mm)
+  for _, edit style in @styles {
+    if style.table_id == id {
+      style.chart.insert(new.name, new.neighbor, is_above, new.steps_mm)
+    }
+  }
+}
+
 fn Model.drop_size(edit self, people: People, id: Int, size: Str) {
+  refusal = unless(@tables[id].has(size), "not_found") else @why_size_stays(id, size)
+  if is_done(people.tess.delete("/tables/{id}/sizes/{size}"), refusal) { @remove_size(id, size) }
+}
+
+fn Model.why_size_stays(self, id: Int, size: Str) -> Str? {
   is_held =
     @orders.any((_, order) => order.is_open() and order.size == size and order.table_id == id)
-  refusal = unless(@tables[id].has(size), "not_found")
-    else unless(not is_held, "open_order")
-    else unless(@tables[id].rows.size > 1, "no_sizes")
-  if not is_done(people.tess.delete("/tables/{id}/sizes/{size}"), refusal) { return }
+  unless(not is_held, "open_order") else unless(@tables[id].rows.size > 1, "no_sizes")
+}
 
+fn Model.remove_size(edit self, id: Int, size: Str) {
   @tables[id].rows.retain(row => row.size != size)
   for _, edit style in @styles {
     if style.table_id == id and style.chart.find(size) is some(at) {
@@ -204,7 +243,8 @@ fn Model.revise(edit self, people: People, id: Int, edit rng: random.Rng) {
     .put("tolerance_mm", style.tolerances[point])
   body =
     json.object().put("base_size", style.base).object("points", json.object().object(point, given))
-  @lapse(people.tess.patch("/styles/{id}/points", body.finish()), "a revision")
+  reply = after_preview(body.finish(), sent => people.tess.patch("/styles/{id}/points", sent))
+  @lapse(reply, "a revision")
 }
 
 type SizeMap = Map<Text, Text?>
@@ -248,7 +288,7 @@ fn Model.move(edit self, people: People, id: Int, edit rng: random.Rng) {
 
   var body = json.object().put("table_id", table_id)
   if size_map is some(pairs) { body = body.put("size_map", pairs) }
-  reply = people.tess.post("/styles/{id}/move", body.finish())
+  reply = after_preview(body.finish(), sent => people.tess.post("/styles/{id}/move", sent))
 
   base = counterpart(size_map, style.base) else ""
   strands = @orders.any((_, order) => {
@@ -349,8 +389,10 @@ fn Model.work_on_order(edit self, people: People, edit rng: random.Rng) {
   }
 }
 
+const size_names: List<Text> = ["XS", "S", "M", "L", "XL"]
+
 fn Model.take_step(edit self, people: People, edit rng: random.Rng) {
-  (id, size) = (1 + rng.below(2), ["XS", "S", "M", "L", "XL"][rng.below(5)])
+  (id, size) = (1 + rng.below(2), size_names[rng.below(5)])
   match rng.below(23) {
     0..=2 => @add_size(people, id, size, edit rng)
     3 => @drop_size(people, id, size)
@@ -364,6 +406,146 @@ fn Model.take_step(edit self, people: People, edit rng: random.Rng) {
     9 | 10 => @revise(people, id, edit rng)
     11..=16 => @order(people, id, size, edit rng)
     else => @work_on_order(people, edit rng)
+  }
+}
+
+// ## Reworks
+
+data Dropped { size: Text }
+data Regrade { from: Text, to: Text, steps_mm: Lengths }
+type Change = add(NewSize) | drop(Dropped) | regrade(Regrade)
+data Rework is Json { changes: List<Change>, may_lapse: List<Int>, preview: Bool }
+
+// Most are valid, or few reworks would be. A regrade moves a step by about a tolerance.
+fn Model.random_change(self, id: Int, edit rng: random.Rng) -> Change {
+  rows = @tables[id].rows
+  (at, any_name) = (rng.below(rows.size), size_names[rng.below(5)])
+  size = if rng.below(12) == 0 { any_name } else { rows[at].size }
+  free = size_names.filter(name => not @tables[id].has(name))
+  if rng.below(5) < free.size {
+    return :add(
+      @random_size(
+        id,
+        if rng.below(12) == 0 { any_name } else { free[rng.below(free.size)] },
+        edit rng,
+      )
+    )
+  }
+
+  if at + 1 == rows.size or rng.below(5) == 0 { return :drop(Dropped { size }) }
+  var steps_mm = by_point(rows[at].measurements_mm, (point, mm) => {
+    rows[at + 1].measurements_mm[point] - mm + rng.below(13) - 6
+  })
+
+  _ = steps_mm.swap_remove(["chest", "sleeve", "neither"][rng.below(3)])
+  :regrade(Regrade { from: size, to: rows[at + 1].size, steps_mm })
+}
+
+fn Model.why_refused(self, id: Int, change: Change) -> Str? {
+  table = @tables[id]
+  match change {
+    :add(new) => unless(not table.has(new.name), "duplicate_size")
+    :drop(dropped) =>
+      unless(table.has(dropped.size), "unknown_size") else @why_size_stays(id, dropped.size)
+    :regrade(regrade) => {
+      from = table.find(regrade.from) else return "unknown_size"
+      unless(table.find(regrade.to) == from + 1, "not_neighbors")
+    }
+  }
+}
+
+fn Model.apply(edit self, id: Int, change: Change) {
+  match change {
+    :add(new) => @insert_size(id, new)
+    :drop(dropped) => @remove_size(id, dropped.size)
+    :regrade(regrade) => {
+      @tables[id].regrade(regrade.from, regrade.from, regrade.steps_mm)
+      for _, edit style in @styles {
+        if style.table_id == id {
+          style.chart.regrade(regrade.from, style.base, regrade.steps_mm)
+        }
+      }
+    }
+  }
+}
+
+data ChangedStyle { id: Int, base_size: Text, changed_sizes: List<Text> }
+
+data Outcome is Json {
+  sizes: List<Text>,
+  changed_styles: List<ChangedStyle>,
+  lapsed_order_ids: List<Int>,
+  unlinked_order_ids: List<Int>,
+  changed_open_order_ids: List<Int>,
+}
+
+fn outcome(before: Model, after: Model, table_id: Int) -> Outcome {
+  var changed_styles = List<ChangedStyle>()
+  for id, style in after.styles {
+    was = before.styles[id]
+    changed_sizes = style.chart.rows
+      .filter(row => was.chart.get(row.size) is some(had) and had != row.measurements_mm)
+      .map(row => copy row.size)
+    if style.base != was.base or not changed_sizes.is_empty() {
+      changed_styles.push(ChangedStyle { id, base_size: style.base, changed_sizes })
+    }
+  }
+
+  var unlinked_order_ids = List<Int>(), changed_open_order_ids = List<Int>()
+  for id, order in before.orders {
+    had = before.specified(order) else continue
+    has = after.specified(order)
+    if order.status == "approved" and has is none { unlinked_order_ids.push(id) }
+    if order.is_open() and has != had { changed_open_order_ids.push(id) }
+  }
+
+  Outcome {
+    sizes: after.tables[table_id].rows.map(row => copy row.size),
+    changed_styles,
+    lapsed_order_ids: after.misfits(),
+    unlinked_order_ids,
+    changed_open_order_ids,
+  }
+}
+
+// Previews a few changes, and then sends them with most of the orders in `may_lapse`.
+fn Model.rework(edit self, people: People, edit rng: random.Rng) {
+  id = @styles[1 + rng.below(2)].table_id
+  var after = copy self, changes = List<Change>()
+  var refusal: Text? = none
+  for _ in 0..1 + rng.below(4) {
+    changes.push(after.random_change(id, edit rng))
+    refusal = after.why_refused(id, changes[changes.size - 1]).map(code => copy code)
+    if refusal is not none { break }
+    after.apply(id, changes[changes.size - 1])
+  }
+
+  may_lapse = @orders.keys().filter(_ => rng.below(4) > 0)
+  path = "/tables/{id}/rework"
+  preview = people.tess.post(path, json.encode(Rework { changes, may_lapse, preview: true }))
+  @check(people)
+  reply = people.tess.post(path, json.encode(Rework { changes, may_lapse, preview: false }))
+  if not is_done(preview, refusal) {
+    expect reply.body == preview.body
+    expect reply.text_at("field").starts_with("changes[{changes.size - 1}]")
+    if changes.size > 1 { @reached.add("a later change is refused") }
+    return
+  }
+
+  expected = outcome(self, after, id)
+  expect json.decode<Outcome>(preview.body) == expected
+  if expected.lapsed_order_ids.filter(each => not may_lapse.has(each)).min() is some(lowest) {
+    expect room.refusal(reply) == "409 would_lapse {lowest}"
+    @reached.add("a rework would lapse too much")
+    return
+  }
+
+  expect reply.body == preview.body
+  (@tables, @styles) = (after.tables, after.styles)
+  @lapse(reply, "a rework")
+  if not expected.unlinked_order_ids.is_empty() { @reached.add("a rework unlinks") }
+  if not expected.changed_open_order_ids.is_empty() {
+    @reached.add("a rework changes an open order")
   }
 }
 
@@ -469,5 +651,30 @@ test "the server agrees with a model that keeps whole size charts" {
     expect ["approved", "lapsed"].all(
       status => model.orders.any((_, order) => order.status == status)
     )
+  })
+}
+
+const rework_goals: List<Text> = [
+  "a rework lapses style 1",
+  "a rework lapses style 2",
+  "a rework would lapse too much",
+  "a rework unlinks",
+  "a rework changes an open order",
+  "a later change is refused",
+]
+
+test "reworks and their previews agree with the model too" {
+  set_time_limit(5m)
+  with_room(people => {
+    var rng = random.new(each(1, 2, 3, 4)), model = Model.at_start()
+    expect people.tess.post("/tables", second_table).status() == 201
+    for step in 0..300 {
+      if step >= 80 and rework_goals.all(goal => model.reached.has(goal)) { break }
+      for _ in 0..2 { model.take_step(people, edit rng) }
+      model.rework(people, edit rng)
+      model.check(people)
+    }
+
+    expect rework_goals.filter(goal => not model.reached.has(goal)) == []
   })
 }

@@ -198,5 +198,5 @@ pub fn GradeTable.regraded(self, regrade: Regrade) -> GradeTable {
     rows[point] = steps.with_step(row, at, regrade.steps.get(point) else row[at])
   }
 
-  GradeTable { sizes: @sizes, steps: rows }
+  GradeTable { sizes: copy @sizes, steps: rows }
 }
