@@ -1,6 +1,7 @@
 // Reworks of several changes, and previews. Most scenes start from the same two styles and three
 // orders.
 import json
+import tasks
 import server/scenarios { Reply }
 import ./room { People, chests, refusal }
 
@@ -282,5 +283,129 @@ test "a rework has 1 to 20 changes, each of exactly one kind" {
 
     expect changed_styles(rework(people, List.filled(20, same), more)) == []
     expect everything(people) == before
+  })
+}
+
+test "lapsed orders go by id across styles, and would_lapse names the lowest that isn't listed" {
+  with_orders(people => {
+    approve(people, 1, "XL", `{"chest":630}`)
+    changes = [regrade("L", "XL", "chest", 40)]
+    expect order_lists(rework(people, changes, preview)) == "[1,2,4] [] [3]"
+    expect refusal(rework(people, changes, `,"may_lapse":[1]`)) == "409 would_lapse 2"
+    expect refusal(rework(people, changes, `,"may_lapse":[2,1,2,-4]`)) == "409 would_lapse 4"
+  })
+}
+
+test "an unlinked approval is judged when a rework ends with its size, and not for one midway" {
+  with_orders(people => {
+    expect order_lists(rework(people, [drop("M")])) == "[] [2] []"
+    back = add("M", "above", "S", 55, 10)
+    expect order_lists(rework(people, [back, drop("M")])) == "[] [] []"
+    expect refusal(rework(people, [back])) == "409 would_lapse 2"
+
+    reply = rework(people, [back], `,"may_lapse":[2]`)
+    expect changed_styles(reply) == [] and order_lists(reply) == "[2] [] []"
+  })
+}
+
+test "a rework neither judges nor lists an approval that another table has kept" {
+  with_orders(people => {
+    _ = people.tess.post("/tables", tops)
+    away = `{"table_id":2,"size_map":{"S":"S","M":"M","L":"L","XL":null}}`
+    expect people.tess.post("/styles/1/move", away).status() == 200
+
+    for table_id in [1, 2] {
+      for change in [regrade("L", "XL", "chest", 50), drop("XL")] {
+        reply = people.tess.post("/tables/{table_id}/rework", request([change]))
+        expect reply.json_at("lapsed_order_ids") == "[]"
+          and reply.json_at("unlinked_order_ids") == "[]"
+      }
+    }
+  })
+}
+
+// ## Races and failures
+
+test "an approval that races a rework is refused, or else stops the rework" {
+  with_orders(people => {
+    _ = measure(people, 1, "XL", `{"chest":635}`)
+    (approval, reply) = simulate(only: [], () => {
+      tasks.all(
+        () => people.bo.post("/orders/4/approve", ""),
+        () => rework(people, smaller_xl(), `,"may_lapse":[1]`),
+      )
+    })
+
+    if approval.status() == 200 {
+      expect refusal(reply) == "409 would_lapse 4"
+      expect statuses(people) == "approved approved ordered approved"
+    } else {
+      expect refusal(approval) == "409 outside_tolerance chest"
+      expect order_lists(reply) == "[1] [] [3,4]"
+      expect statuses(people) == "lapsed approved ordered measured"
+    }
+  })
+}
+
+// The drop and the add leave the size in the table, so the database's keys wouldn't notice.
+test "an order that races a size's replacement stops it, or comes after it" {
+  with_orders(people => {
+    (order, reply) = simulate(only: [], () => {
+      tasks.all(
+        () => people.order(1, "S"),
+        () => rework(people, [drop("S"), add("S", "below", "M", -45, -10)]),
+      )
+    })
+
+    expect order.status() == 201
+    if reply.status() == 200 {
+      expect order_lists(reply) == "[] [] []"
+    } else {
+      expect refusal(reply) == "409 open_order changes[0].S"
+    }
+  })
+}
+
+test "a preview that races an approval never gets in its way" {
+  with_orders(people => {
+    _ = measure(people, 1, "XL", `{"chest":635}`)
+    (approval, reply) = simulate(only: [], () => {
+      tasks.all(
+        () => people.bo.post("/orders/4/approve", ""),
+        () => rework(people, smaller_xl(), preview),
+      )
+    })
+
+    expect approval.status() == 200
+    expect order_lists(reply) is "[1] [] [3,4]" | "[1,4] [] [3]"
+    expect statuses(people) == "approved approved ordered approved"
+  })
+}
+
+test "whatever fails, a rework is done whole or not at all, and can be retried" {
+  set_time_limit(5m)
+  with_orders(people => {
+    before = everything(people)
+    tess = people.tess.with_header("idempotency-key", "rework")
+    body = request([drop("M"), regrade("L", "XL", "chest", 50)], `,"may_lapse":[1]`)
+    _ = simulate(() => tess.post("/tables/1/rework", body))
+    seen = everything(people)
+
+    expect order_lists(tess.post("/tables/1/rework", body)) == "[1] [2] [3]"
+    expect chests(people.bo.get("/styles/1")) == "S=480 L=570 XL=620"
+    expect seen == before or seen == everything(people)
+  })
+}
+
+test "whatever fails, a preview changes nothing" {
+  set_time_limit(5m)
+  with_orders(people => {
+    before = everything(people)
+    tess = people.tess.with_header("idempotency-key", "rework")
+    _ = simulate(() => tess.post("/tables/1/rework", request(smaller_xl(), preview)))
+
+    expect everything(people) == before
+    expect tess.post("/tables/1/rework", request(smaller_xl(), `,"may_lapse":[1]`)).body
+      == smaller_xl_reply
   })
 }

@@ -89,7 +89,7 @@ class Room:
     def drop_l(self):
         self.tess.call("DELETE", f"/tables/{self.table_id}/sizes/L")
 
-    # Each of these four returns the ids of the orders that it has lapsed.
+    # Each of these five returns the ids of the orders that it has lapsed.
 
     def revise(self, chest):
         path = f"/styles/{self.style_id}/points"
@@ -106,6 +106,13 @@ class Room:
     def replace_l(self):
         self.drop_l()
         return self.add_l(self.tess, self.table_id, 60)
+
+    def regrade(self, may_lapse, may_refuse=()):
+        """Returns None if it's refused."""
+        changes = [{"regrade": {"from": "M", "to": "L", "steps_mm": {"chest": 60}}}]
+        body = {"changes": changes, "may_lapse": may_lapse}
+        answer = self.tess.call("POST", f"/tables/{self.table_id}/rework", body, may_refuse)
+        return answer and answer["lapsed_order_ids"]
 
     def statuses(self):
         chart = self.bo.call("GET", f"/styles/{self.style_id}")["sizes"]
@@ -139,6 +146,20 @@ def approvals_race_a_revision(room):
 def approvals_race_a_move(room):
     roomier = room.add_table(["M", "L"], [60])
     room.race_approvals(lambda: room.move(roomier), "measured")
+
+
+def approvals_race_a_regrade(room):
+    room.race_approvals(lambda: room.regrade(list(room.chests)), "measured")
+
+
+def an_approval_races_a_regrade_that_may_lapse_nothing(room):
+    misfit = next(order_id for order_id, chest in room.chests.items() if chest == FITS_ONLY_BEFORE)
+    lapsed, is_approved = at_once(
+        lambda: room.regrade([], ["would_lapse"]), lambda: room.approve(misfit, ["outside_tolerance"]))
+    assert lapsed == (None if is_approved else []), (lapsed, is_approved)
+    if is_approved:
+        lapsed = room.regrade([misfit])
+    room.expect_outcome([misfit] if is_approved else [], lapsed, "measured")
 
 
 def approvals_race_a_size_that_comes_back(room):
@@ -177,6 +198,8 @@ def a_move_races_a_size_that_comes_back(room):
 RACES = [
     approvals_race_a_revision,
     approvals_race_a_move,
+    approvals_race_a_regrade,
+    an_approval_races_a_regrade_that_may_lapse_nothing,
     approvals_race_a_size_that_comes_back,
     a_size_comes_back_in_the_middle_of_an_approval,
     a_revision_races_a_size_that_comes_back,
