@@ -101,14 +101,11 @@ pub fn changed_sizes(
     }
   })
 
-  by_point = after.points.map((point, _) => {
-    (before.in_each_size(old_grades, point), after.in_each_size(new_grades, point))
-  })
-
+  (was, now) = (before.in_each_size(old_grades), after.in_each_size(new_grades))
   var changed = List<Text>()
   for at, size in new_grades.sizes {
     old_at = old_grades.sizes.find(size) else continue
-    if by_point.any(((was, now)) => was[old_at] != now[at]) { changed.push(size) }
+    if now.any((point, along) => along[at] != was[point][old_at]) { changed.push(size) }
   }
 
   changed

@@ -84,7 +84,10 @@ pub fn add_size(grades: GradeTable, styles: [Spec], new: NewSize) -> GradeTable 
   }
 
   wider = grades.with_size(new)
-  for style in styles { style.check_size(wider, new.name) }
+  for style in styles {
+    for point, mm in style.measurements(wider, new.name) { specs.check_length(mm, new.name, point) }
+  }
+
   wider
 }
 

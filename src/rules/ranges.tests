@@ -33,11 +33,11 @@ test "a new size may measure 1 to 10,000 mm" {
 test "a regrade shifts the sizes beyond the step, seen from each style's own base" {
   regraded = regrade(tops(), [shirt()], chest_step("M", "L", 55))
   for base in ["S", "M"] {
-    expect shirt().rebased(tops(), base).in_each_size(regraded, "chest") == [480, 520, 575, 635]
+    expect shirt().rebased(tops(), base).in_each_size(regraded)["chest"] == [480, 520, 575, 635]
   }
 
   for base in ["L", "XL"] {
-    expect shirt().rebased(tops(), base).in_each_size(regraded, "chest") == [475, 515, 570, 630]
+    expect shirt().rebased(tops(), base).in_each_size(regraded)["chest"] == [475, 515, 570, 630]
   }
 }
 

@@ -1,7 +1,7 @@
 // A style's specification: its measurements in one base size, graded by a table's steps.
 import ./grading { GradeTable }
 import ./refusals { Refusal }
-import ./steps { difference }
+import ./steps { difference, running_totals }
 
 // A real measurement, which is at most 10 meters.
 pub const max_mm = 10_000
@@ -57,13 +57,17 @@ pub spec fn Spec.can_be_made(self, grades: GradeTable, size: Str) -> Bool {
   }
 }
 
-pub fn Spec.check_size(self, grades: GradeTable, size: Str) {
+fn Spec.check_size(self, grades: GradeTable, size: Str) {
   claim succeeds == @can_be_made(grades, size)
 
   for point, _ in @points {
     mm = @measurement(grades, size, point) else fail Refusal.unknown_point(point)
-    if Length.of(mm) is none { fail Refusal.impossible_measurement(size, point) }
+    check_length(mm, size, point)
   }
+}
+
+pub fn check_length(mm: Int, size: Str, point: Str) {
+  if Length.of(mm) is none { fail Refusal.impossible_measurement(size, point) }
 }
 
 // Like a `check_size` of each size, but far quicker, since it goes along each point's steps once.
@@ -71,23 +75,24 @@ pub fn Spec.check_all_sizes(self, grades: GradeTable) {
   require @is_graded_by(grades)
   claim succeeds == every size in grades.sizes { @can_be_made(grades, size) }
 
-  for point, _ in @points {
-    for at, mm in @in_each_size(grades, point) {
-      if Length.of(mm) is none { fail Refusal.impossible_measurement(grades.sizes[at], point) }
-    }
+  for point, along in @in_each_size(grades) {
+    for at, mm in along { check_length(mm, grades.sizes[at], point) }
   }
 }
 
-// One point's measurements, from the smallest size to the largest.
-pub fn Spec.in_each_size(self, grades: GradeTable, point: Str) -> List<Int> {
-  claim result.size == grades.sizes.size
-  claim every at, size in grades.sizes { @exact_measurement(grades, size, point) == result[at] }
+// Each point's measurements, from the smallest size to the largest.
+pub fn Spec.in_each_size(self, grades: GradeTable) -> Map<Text, List<Int>> {
+  claim every point: Text { result.has(point) == @points.has(point) }
+  claim every point, along in result {
+    along.size == grades.sizes.size
+      and every at, size in grades.sizes { @exact_measurement(grades, size, point) == along[at] }
+  }
 
-  var mm = @measurement(grades, grades.sizes[0], point) else panic("the table grades the point")
-  var found: List<Int> = [mm]
-  for step in grades.steps[point] {
-    mm += step
-    found.push(mm)
+  base = grades.sizes.find(@base_size) else panic("the base is one of the table's sizes")
+  var found = Map<Text, List<Int>>()
+  for name, point in @points {
+    row = grades.steps.get(name) else panic("the table grades every point")
+    found[name] = running_totals(row, point.base_mm + difference(row, base, 0))
   }
 
   found
@@ -113,11 +118,9 @@ pub fn Spec.rebased(self, grades: GradeTable, size: Str) -> Spec {
 
   if not grades.sizes.has(size) { fail Refusal.unknown_size(size) }
 
+  in_base = @measurements(grades, size)
   var points = Map<Text, Point>()
-  for name, point in @points {
-    base_mm = @measurement(grades, size, name) else panic("the table grades every point")
-    points[name] = Point { ..point, base_mm }
-  }
+  for name, point in @points { points[name] = Point { ..point, base_mm: in_base[name] } }
 
   Spec { table_id: @table_id, base_size: size, points }
 }

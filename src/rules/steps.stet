@@ -13,6 +13,16 @@ pub fn difference(steps: [Int], from: Size, to: Size) -> Int {
   if from <= to { steps[from..to].sum() } else { -steps[to..from].sum() }
 }
 
+// What each size measures, if the smallest measures `smallest`.
+pub fn running_totals(steps: [Int], smallest: Int) -> List<Int> {
+  claim result.size == steps.size + 1
+  claim every at, mm in result { mm == smallest + growth(steps, at) }
+
+  var totals = List.filled(steps.size + 1, smallest)
+  for at, step in steps { totals[at + 1] = totals[at] + step }
+  totals
+}
+
 // `fewer` grades the sizes of `more` just as it does, apart from size `at`, which it lacks.
 pub spec fn is_without(fewer: [Int], more: [Int], at: Int) -> Bool {
   smallest = if at == 0 { 1 } else { 0 }
@@ -60,6 +70,8 @@ pub fn with_step(steps: [Int], at: Size, step: Int) -> List<Int> {
 expect difference([40, 50, 60], 1, 3) == 110
 expect difference([40, 50, 60], 2, 0) == -90
 expect difference([], 0, 0) == 0
+
+expect running_totals([40, -50], 480) == [480, 520, 470]
 
 expect without([40, 50, 60], 0) == [50, 60]
 expect without([40, 50, 60], 1) == [90, 60]
