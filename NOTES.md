@@ -42,8 +42,8 @@
   the same name in the new one, and is linked again if the style moves back.
 - Names have 1 to 80 printable bytes with no outer spaces, and are matched exactly, so M isn't m.
   A name can't be `.` or `..`, or have either between slashes or semicolons.
-- A change to a table or a style, or its preview, that keeps conflicting with other writes makes them
-  all wait while it runs. That's a few seconds at the quotas, and at most 15.
+- A change to a table or a style that keeps conflicting with other writes makes them all wait while
+  it runs. That's a few seconds at the quotas, and at most 15. So can a move's or a revision's preview.
 - The quotas are 100 sizes, 100 points and 500 styles for a table, 2,000 orders for a style, and 50
   approved samples for each size of a style. A move that would go over one is refused. Approvals
   that a style has left with another table don't count toward a size of the same name.

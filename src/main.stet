@@ -22,7 +22,7 @@ import ./styles
 // lists the functions that have a statement which writes. The rest say that a table, a style or an
 // order is only changed by a function that's proved to keep those rules. So don't list a new route
 // here, but have it pass its rule to `saving.change_table`, `saving.change_spec` or
-// `orders.update`.
+// `orders.update`, or its changes to `saving.rework_table`.
 claim never uses Db.write except [
   accounts.add_account,
   accounts.replace_token,
@@ -35,31 +35,23 @@ claim never uses Db.write except [
   orders.mark_lapsed,
 ]
 
-claim never uses grade_tables.save except [saving.change_table, saving.rework_table]
+claim never uses grade_tables.save except [saving.change_table, saving.save_rework]
 claim never uses grade_tables.insert_sizes except [grade_tables.add_table, grade_tables.save]
 
 claim never uses styles.save except [
   saving.follow_table,
-  saving.follow_rework,
+  saving.save_rework,
   saving.change_spec,
   saving.change_base,
   saving.move_style,
 ]
 
 claim never uses saving.follow_table except [saving.change_table]
-claim never uses saving.follow_rework except [saving.rework_table]
+claim never uses saving.save_rework except [saving.rework_table]
 claim never uses orders.save except [orders.update, saving.follow_move]
 claim never uses saving.follow_move except [saving.move_style]
-claim never uses orders.mark_lapsed except [orders.recheck]
-
-claim never uses orders.recheck except [
-  saving.follow_table,
-  saving.follow_rework,
-  saving.change_spec,
-]
-
-// For rule 8, only this handler, which checks `may_lapse`, may rework a table.
-claim never uses saving.rework_table except [reworks.rework]
+claim never uses orders.mark_lapsed except [orders.recheck, saving.rework_table]
+claim never uses orders.recheck except [saving.follow_table, saving.change_spec]
 
 // For rule 7, only these two handlers, which take a Buyer, may use the rules that decide on a
 // sample. A rule that set the status by itself would only be caught by the tests.

@@ -186,15 +186,33 @@ pub fn recheck(
       and (result.is_empty() or mark_lapsed returned _)
   }
 
-  var lapsed = List<Int>()
+  lapsed = misfits(edit tx, technician, style_id, spec, grades, only_size)
+  if not lapsed.is_empty() { mark_lapsed(edit tx, technician, lapsed) }
+  lapsed
+}
+
+// The ids of the approvals that `recheck` would lapse.
+pub fn misfits(
+  edit tx: Tx,
+  technician: Technician,
+  style_id: Int,
+  spec: Spec,
+  grades: GradeTable,
+  only_size: Str? = none,
+) -> List<Int> {
+  claim if succeeds {
+    last approvals(style_id: style_id, table_id: spec.table_id, only_size: only_size) returned found
+      and result == lapsing(found, spec, grades)
+  }
+
+  var ids = List<Int>()
   for order in approvals(edit tx, technician, style_id, spec.table_id, only_size) {
     var sample = copy order.sample
     sample.recheck(spec, grades)
-    if sample.status != order.sample.status { lapsed.push(order.id) }
+    if sample.status != order.sample.status { ids.push(order.id) }
   }
 
-  if not lapsed.is_empty() { mark_lapsed(edit tx, technician, lapsed) }
-  lapsed
+  ids
 }
 
 // The ids of the approved orders that are outside tolerance.
@@ -258,7 +276,7 @@ fn approvals(
   tx.all<OrderRow>("select * from {rows} order by id").map(found => found.order())
 }
 
-fn mark_lapsed(edit tx: Tx, technician: Technician, ids: [Int]) {
+pub fn mark_lapsed(edit tx: Tx, technician: Technician, ids: [Int]) {
   tx.execute("update {access.orders(technician)} set status = 'lapsed' where id = any({ids})")
 }
 

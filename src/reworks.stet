@@ -37,8 +37,8 @@ data Reworked<T> { shown: Flat<T>, lapsed_order_ids: List<Int> }
 
 Reworked<T: Json> is Json
 
-// A preview does all that the real request does, so the two can't disagree, but its transaction
-// ends in a rollback. That also leaves its idempotency key unused.
+// A preview runs the real request's code, but its transaction ends in a rollback. That undoes what
+// it has written, and leaves its idempotency key unused.
 fn undo_if_preview(edit tx: Tx, is_preview: Bool) {
   if is_preview { tx.rollback() }
 }
@@ -98,23 +98,14 @@ data ReworkView is Json { table: Flat<TableView>, outcome: Flat<Outcome> }
 
 fn rework(technician: Technician, edit tx: Tx, id: Int, given: GivenRework) -> ReworkView {
   claim if given.preview { Tx.rollback called }
-  claim if succeeds and not given.preview {
-    last saving.rework_table returned done
-      and every lapsed in done.lapsed { given.may_lapse.has(lapsed) }
+  claim before saving.rework_table(_, _, _, _, may_lapse, is_preview) {
+    is_preview == given.preview and every order_id in may_lapse { given.may_lapse.has(order_id) }
   }
-
-  claim saving.rework_table.calls.size <= 1
 
   undo_if_preview(edit tx, given.preview)
-  done = saving.rework_table(edit tx, technician, id, given.changes.map(each => each.change()))
-
-  // Failing rolls back all that was saved.
-  allowed = Set.of(given.may_lapse)
-  if not given.preview
-      and done.lapsed.first_where(lapsed => not allowed.has(lapsed)) is some(lowest) {
-    fail errors.would_lapse(lowest)
-  }
-
+  wanted = given.changes.map(each => each.change())
+  done =
+    saving.rework_table(edit tx, technician, id, wanted, Set.of(given.may_lapse), given.preview)
   ReworkView { table: Flat(done.table.view()), outcome: Flat(outcomes.of(done)) }
 }
 

@@ -106,7 +106,9 @@ fn follow_table(
   lapsed
 }
 
-// A table before and after a rework. `specs` has what each of `old_styles` has become.
+// ## Reworks
+
+// A table before and after a rework. `specs` has what each of `old_styles` becomes.
 pub data Rework {
   old_grades: GradeTable,
   old_styles: List<Style>,
@@ -116,78 +118,132 @@ pub data Rework {
   lapsed: List<Int>,  // By rising id.
 }
 
-// Makes several changes to a table, and then rechecks all of its styles' approvals, once.
-pub fn rework_table(edit tx: Tx, technician: Technician, id: Int, wanted: [Change]) -> Rework {
-  // What's saved is just what the rule returned, so its claims hold of the saved rows.
-  claim grade_tables.save.calls.size <= 1
+// Makes several changes to a table, and then judges all of its styles' approvals, once. A preview
+// only reads, since at the quotas its writes would hold up the room for seconds.
+pub fn rework_table(
+  edit tx: Tx,
+  technician: Technician,
+  id: Int,
+  wanted: [Change],
+  may_lapse: Set<Int>,
+  is_preview: Bool,
+) -> Rework {
+  claim if is_preview { save_rework never called and orders.mark_lapsed never called }
+  claim before orders.mark_lapsed(_, _, ids) {
+    every lapsed in ids { may_lapse.has(lapsed) }
+  }
+
+  // A preview's result is worked out just as the real one's is.
   claim if succeeds {
     last grade_tables.load(id: id) returned was
       and last styles.sharing_table(table_id: id) returned sharing
-      and last grade_tables.save(stored: saved) returned _
-      and saved.id == id
-      and identical(saved, result.table)
+      and result.table.id == id
       and result.specs.size == sharing.size
       and every at, style in sharing {
-        changes.moves_only_by(wanted, style.spec, was.grades, result.specs[at], saved.grades)
-          and has_followed_rework(style, result.specs[at], saved.grades)
+        changes.moves_only_by(wanted, style.spec, was.grades, result.specs[at], result.table.grades)
       }
+      and last all_misfits(_, _, judged, new_specs, grades) returned ids
+      and identical(judged, sharing[..])
+      and identical(new_specs, result.specs[..])
+      and identical(grades, result.table.grades)
+      and ids == result.lapsed
   }
 
-  claim if succeeds {
-    every follow_rework(_, _, _, _, _) returned ids {
-      every lapsed in ids { result.lapsed.has(lapsed) }
-    }
+  // The real one saves just what it returns.
+  claim save_rework.calls.size <= 1
+  claim before orders.mark_lapsed(_, _, ids) { last all_misfits returned found and ids == found }
+  claim if succeeds and not is_preview {
+    last styles.sharing_table(table_id: id) returned sharing
+      and last save_rework(_, _, table, old_styles, new_specs) returned _
+      and identical(table, result.table)
+      and identical(old_styles, sharing[..])
+      and identical(new_specs, result.specs[..])
+      and last orders.mark_lapsed(_, _, ids) returned _
+      and ids == result.lapsed
   }
 
   was = grade_tables.load(edit tx, Viewer(technician), id)
   active = orders.active(edit tx, technician, id)
   open_sizes = Set.of(active.filter(order => order.is_open).map(order => copy order.size))
   sharing = styles.sharing_table(edit tx, technician, id)
-  (grades, specs) = changes.apply_all(
-    wanted,
-    was.grades,
-    sharing.map(style => style.spec),
-    open_sizes,
-  ) catch e {
+  old_specs = sharing.map(style => style.spec)
+  (grades, specs) = changes.apply_all(wanted, was.grades, old_specs, open_sizes) catch e {
     fail errors.of_change(e)
   }
 
+  // Saving before the slow part finds a conflict early. A refusal rolls it back.
   table = StoredTable { id, name: copy was.name, grades }
-  grade_tables.save(edit tx, technician, table)
+  if not is_preview { save_rework(edit tx, technician, table, sharing, specs) }
 
-  var lapsed = List<Int>()
-  for at, style in sharing {
-    lapsed += follow_rework(edit tx, technician, style, specs[at], table.grades)
+  lapsed = all_misfits(edit tx, technician, sharing, specs, table.grades)
+  if not is_preview {
+    for order_id in lapsed {
+      if not may_lapse.has(order_id) { fail errors.would_lapse(order_id) }
+    }
+
+    orders.mark_lapsed(edit tx, technician, lapsed)
   }
 
-  lapsed.sort()
   Rework { old_grades: was.grades, old_styles: sharing, active, table, specs, lapsed }
 }
 
-spec fn has_followed_rework(style: Style, spec: Spec, grades: GradeTable) -> Bool {
-  any follow_rework(_, _, followed, saved, to) returned _ {
-    identical(followed, style) and identical(saved, spec) and identical(to, grades)
+fn save_rework(
+  edit tx: Tx,
+  technician: Technician,
+  table: StoredTable,
+  old_styles: [Style],
+  specs: [Spec],
+) {
+  claim before grade_tables.save(_, _, saved) { identical(saved, table) }
+  claim before styles.save(_, _, id, saved) {
+    any at, style in old_styles { style.id == id and identical(saved, specs[at]) }
+  }
+
+  claim if succeeds {
+    grade_tables.save returned _ and every at, style in old_styles {
+      specs[at] == style.spec or styles.save(id: style.id) returned _
+    }
+  }
+
+  grade_tables.save(edit tx, technician, table)
+  for at, style in old_styles {
+    if specs[at] != style.spec { styles.save(edit tx, technician, style.id, specs[at]) }
   }
 }
 
-fn follow_rework(
+// The approvals that are outside their styles' new specifications, by rising id.
+fn all_misfits(
   edit tx: Tx,
   technician: Technician,
-  style: Style,
-  spec: Spec,
+  old_styles: [Style],
+  specs: [Spec],
   grades: GradeTable,
 ) -> List<Int> {
-  claim before styles.save(_, _, id, saved) { id == style.id and identical(saved, spec) }
-  claim if succeeds { spec == style.spec or styles.save returned _ }
-  claim before orders.recheck(_, _, id, checked, by, only_size) {
-    id == style.id and identical(checked, spec) and identical(by, grades) and only_size is none
+  claim before orders.misfits(_, _, id, spec, by, only_size) {
+    identical(by, grades)
+      and only_size is none
+      and any at, style in old_styles { style.id == id and identical(spec, specs[at]) }
   }
 
-  claim orders.recheck.calls.size <= 1
-  claim if succeeds { last orders.recheck returned lapsed and result == lapsed }
+  claim if succeeds {
+    every style in old_styles { orders.misfits(style_id: style.id) returned _ }
+  }
 
-  if spec != style.spec { styles.save(edit tx, technician, style.id, spec) }
-  orders.recheck(edit tx, technician, style.id, spec, grades)
+  claim every order_id: Int {
+    if succeeds {
+      result.has(order_id) == any orders.misfits returned ids { ids.has(order_id) }
+    }
+  }
+
+  claim if succeeds { result.is_sorted() }
+
+  // One style's samples at a time, since all of them might not fit in memory.
+  var found = List<Int>()
+  for at, style in old_styles {
+    found += orders.misfits(edit tx, technician, style.id, specs[at], grades)
+  }
+
+  found.sorted()
 }
 
 // ## Styles
