@@ -15,6 +15,7 @@ from support.service import server
 SIZES = [f"size{n:02}".rjust(80, "x") for n in range(100)]
 POINTS = [f"point{n:02}".rjust(80, "x") for n in range(100)]
 MAX_STYLES, MAX_ORDERS, MAX_APPROVALS = 500, 2000, 50
+MAX_CHANGES, MAX_ACTIVE_ORDERS = 20, 25_000
 
 
 def each_point(value):
@@ -26,6 +27,10 @@ def timed(client, method, path, body=None):
     answer = client.call(method, path, body)
     print(f"{time.monotonic() - start:6.2f} s  {method} {path[:30]}", flush=True)
     return answer
+
+
+def regrade(at, step):
+    return {"regrade": {"from": SIZES[at], "to": SIZES[at + 1], "steps_mm": each_point(step)}}
 
 
 def expect_full(client, path, body=None):
@@ -105,8 +110,7 @@ with server() as admin:
 
     # A page of orders costs most when each is for another style.
     busy = style_ids[0]
-    for style_id in style_ids[1:101]:
-        measured_order(style_id, SIZES[98])
+    open_ids = [measured_order(style_id, SIZES[98]) for style_id in style_ids[1:101]]
     assert len(timed(buyer, "GET", "/orders?limit=100")["items"]) == 100
 
     approved = [approved_order(busy, size) for size in SIZES[-MAX_ORDERS // MAX_APPROVALS :]]
@@ -120,7 +124,8 @@ with server() as admin:
 
     # Each rework has to get through while other samples are measured, on its table and on another.
     elsewhere = tess.call("POST", "/styles", dict(style, table_id=other_id))["id"]
-    with while_measuring(tess, [measured_order(each, SIZES[50]) for each in (style_ids[1], elsewhere)]):
+    being_measured = [measured_order(each, SIZES[50]) for each in (style_ids[1], elsewhere)]
+    with while_measuring(tess, being_measured):
         # Every style loses its base, and then the size comes back 10 mm larger.
         timed(tess, "DELETE", f"{sizes}/{SIZES[99]}")
         lapsed = timed(tess, "POST", sizes, largest)["lapsed_order_ids"]
@@ -128,12 +133,39 @@ with server() as admin:
 
         timed(tess, "PUT", f"/styles/{busy}/base", {"size": SIZES[97]})
         move = {"table_id": other_id, "size_map": {size: size for size in SIZES}}
-        assert timed(tess, "POST", f"/styles/{busy}/move", move)["lapsed_order_ids"] == []
+        for preview in [True, False]:
+            moved = timed(tess, "POST", f"/styles/{busy}/move", dict(move, preview=preview))
+            assert moved["lapsed_order_ids"] == []
         revision = {"base_size": SIZES[97], "points": each_point({"base_mm": 9000, "tolerance_mm": 5})}
-        lapsed = timed(tess, "PATCH", f"/styles/{busy}/points", revision)["lapsed_order_ids"]
-        assert len(lapsed) == MAX_ORDERS - MAX_APPROVALS
+        for preview in [True, False]:
+            revised = timed(tess, "PATCH", f"/styles/{busy}/points", dict(revision, preview=preview))
+            assert len(revised["lapsed_order_ids"]) == MAX_ORDERS - MAX_APPROVALS
 
     page = timed(buyer, "GET", "/orders?status=lapsed&limit=100")["items"]
     assert [len(order["deviations"]) for order in page] == [100] * 100
     chart = timed(buyer, "GET", f"/styles/{style_ids[-1]}")["sizes"]
     assert [row["measurements_mm"] for row in chart[:99]] == [each_point(5000 + 10 * n) for n in range(99)]
+
+    # The table is filled again, its largest size is corrected, and that size's samples are approved.
+    rework = f"/tables/{table_id}/rework"
+    copy_style(style_ids[1], 1)
+    tess.call("POST", rework, {"changes": [regrade(98, 10)]})
+    approved = sorted(run_sql(f"""
+        update sample_order set status = 'approved'
+        where table_id = {table_id} and status = 'lapsed' returning id"""))
+    run_sql("analyze sample_order")  # Postgres would have by now, had the orders come one by one.
+
+    # One order too many is refused before any change is looked at.
+    for order_id in open_ids[MAX_ACTIVE_ORDERS - len(approved) :]:
+        tess.call("POST", f"/orders/{order_id}/cancel")
+    expect_full(tess, rework, {"changes": [{"drop": {"size": "unknown"}}], "preview": True})
+    tess.call("POST", f"/orders/{open_ids[0]}/cancel")
+
+    with while_measuring(tess, being_measured):
+        # Regrades cost most, and these change every size but the base.
+        changes = [regrade(at, 16) for at in range(99 - MAX_CHANGES, 99)]
+        preview = timed(tess, "POST", rework, {"changes": changes, "preview": True})
+        assert preview["lapsed_order_ids"] == approved
+        assert [len(style["changed_sizes"]) for style in preview["changed_styles"]] == [99] * MAX_STYLES
+        assert len(preview["changed_open_order_ids"]) == 1
+        assert timed(tess, "POST", rework, {"changes": changes, "may_lapse": approved}) == preview
