@@ -133,7 +133,21 @@ pub fn rework_table(
     every lapsed in ids { may_lapse.has(lapsed) }
   }
 
-  // A preview's result is worked out just as the real one's is.
+  // No size is dropped that has an open order.
+  claim if succeeds {
+    last orders.active(table_id: id) returned found
+      and every order in found { not (order.is_open and changes.drops(wanted, order.size)) }
+  }
+
+  // The result is just what the rule returned, judged in the same way whether or not it's a
+  // preview.
+  claim if succeeds {
+    last changes.apply_all(changes: applied) returned (grades, new_specs)
+      and identical(applied, wanted)
+      and identical(grades, result.table.grades)
+      and identical(new_specs, result.specs)
+  }
+
   claim if succeeds {
     last grade_tables.load(id: id) returned was
       and last styles.sharing_table(table_id: id) returned sharing
@@ -194,6 +208,7 @@ fn save_rework(
   old_styles: [Style],
   specs: [Spec],
 ) {
+  proved require specs.size == old_styles.size
   claim before grade_tables.save(_, _, saved) { identical(saved, table) }
   claim before styles.save(_, _, id, saved) {
     any at, style in old_styles { style.id == id and identical(saved, specs[at]) }
@@ -219,6 +234,7 @@ fn all_misfits(
   specs: [Spec],
   grades: GradeTable,
 ) -> List<Int> {
+  proved require specs.size == old_styles.size
   claim before orders.misfits(_, _, id, spec, by, only_size) {
     identical(by, grades)
       and only_size is none

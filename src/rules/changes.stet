@@ -10,7 +10,7 @@ pub type Change = add(NewSize) | drop(Text) | regrade(Regrade)
 // The first change that's refused, counting from 0.
 pub data Refused { at: Int, refusal: Refusal }
 
-spec fn drops(changes: [Change], size: Str) -> Bool {
+pub spec fn drops(changes: [Change], size: Str) -> Bool {
   any change in changes { change is :drop(dropped) and dropped == size }
 }
 
@@ -60,6 +60,13 @@ pub fn apply_all(
 
   var table = copy grades, specs = copy styles
   for at, change in changes {
+    invariant specs.size == styles.size and every i in 0..styles.size {
+      moves_only_by(changes[..at], styles[i], grades, specs[i], table)
+    }
+
+    invariant every size in grades.sizes { drops(changes[..at], size) or table.sizes.has(size) }
+    invariant every size in open_sizes { not drops(changes[..at], size) }
+
     (table, specs) = change.apply(table, specs, open_sizes) catch refusal {
       fail Refused { at, refusal }
     }
@@ -74,6 +81,18 @@ fn Change.apply(
   styles: [Spec],
   open_sizes: Set<Text>,
 ) -> (GradeTable, List<Spec>) {
+  claim if succeeds {
+    result.1.size == styles.size and every at in 0..styles.size {
+      moves_only_by([self], styles[at], grades, result.1[at], result.0)
+    }
+  }
+
+  claim if succeeds {
+    every size in grades.sizes { drops([self], size) or result.0.sizes.has(size) }
+  }
+
+  claim if succeeds and self is :drop(size) { not open_sizes.has(size) }
+
   match self {
     :add(new) => {
       if grades.sizes.size >= max_sizes { fail Refusal.too_many_sizes }

@@ -159,13 +159,21 @@ pub spec fn GradeTable.has_steps_for(self, regrade: Regrade) -> Bool {
     and every point, _ in regrade.steps { @steps.has(point) }
 }
 
-// How much a regrade adds to the difference between two sizes. It's zero unless the step lies
-// between them.
-pub spec fn GradeTable.shift(self, regrade: Regrade, point: Str, from: Str, to: Str) -> Int {
-  new_step = regrade.steps.get(point) else return 0
-  old_step = @exact_difference(point, regrade.from, regrade.to) else return 0
-  if @is_above(from, regrade.from) == @is_above(to, regrade.from) { return 0 }
-  if @is_above(to, regrade.from) { new_step - old_step } else { old_step - new_step }
+// The difference between two sizes after a regrade. It's the same unless the step lies between
+// them.
+pub spec fn GradeTable.regraded_difference(
+  self,
+  regrade: Regrade,
+  point: Str,
+  from: Str,
+  to: Str,
+) -> Int? {
+  was = try @exact_difference(point, from, to)
+  new_step = regrade.steps.get(point) else return was
+  if @is_above(from, regrade.from) == @is_above(to, regrade.from) { return was }
+
+  more = new_step - try @exact_difference(point, regrade.from, regrade.to)
+  if @is_above(to, regrade.from) { was + more } else { was - more }
 }
 
 spec fn GradeTable.is_above(self, size: Str, other: Str) -> Bool {
@@ -181,8 +189,7 @@ pub fn GradeTable.regraded(self, regrade: Regrade) -> GradeTable {
 
   claim every point: Text, from: Text, to: Text {
     if succeeds {
-      result.exact_difference(point, from, to)
-        == @exact_difference(point, from, to).map(mm => mm + @shift(regrade, point, from, to))
+      result.exact_difference(point, from, to) == @regraded_difference(regrade, point, from, to)
     }
   }
 
@@ -196,6 +203,15 @@ pub fn GradeTable.regraded(self, regrade: Regrade) -> GradeTable {
   var rows = Map<Text, List<Int>>()
   for point, row in @steps {
     rows[point] = steps.with_step(row, at, regrade.steps.get(point) else row[at])
+  }
+
+  prove every point: Text { rows.has(point) == @steps.has(point) }
+  prove every point, row in @steps {
+    steps.is_with_step(rows[point], row, at, regrade.steps.get(point) else row[at])
+  }
+
+  prove every point, row in @steps {
+    @exact_difference(point, regrade.from, regrade.to) == row[at]
   }
 
   GradeTable { sizes: copy @sizes, steps: rows }

@@ -122,8 +122,8 @@ fn based_elsewhere(style: Spec, grades: GradeTable, dropped: Str) -> Spec {
 
 // What a style would measure after a regrade. Only the sizes beyond the step from its base shift.
 spec fn shifted(style: Spec, grades: GradeTable, new: Regrade, size: Str, point: Str) -> Int? {
-  (try style.exact_measurement(grades, size, point))
-    + grades.shift(new, point, style.base_size, size)
+  (try style.points.get(point)).base_mm
+    + try grades.regraded_difference(new, point, style.base_size, size)
 }
 
 spec fn would_all_fit(style: Spec, grades: GradeTable, new: Regrade) -> Bool {

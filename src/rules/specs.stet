@@ -75,8 +75,19 @@ pub fn Spec.check_all_sizes(self, grades: GradeTable) {
   require @is_graded_by(grades)
   claim succeeds == every size in grades.sizes { @can_be_made(grades, size) }
 
-  for point, along in @in_each_size(grades) {
+  by_point = @in_each_size(grades)
+  for point, along in by_point {
     for at, mm in along { check_length(mm, grades.sizes[at], point) }
+  }
+
+  prove every _, along in by_point {
+    every mm in along { 1 <= mm <= max_mm }
+  }
+
+  prove every at, size in grades.sizes {
+    every point, _ in @points {
+      @exact_measurement(grades, size, point) == by_point[point][at]
+    }
   }
 }
 

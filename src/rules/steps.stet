@@ -56,13 +56,16 @@ pub fn with_size(steps: [Int], at: Size, neighbor: Size, step: Int) -> List<Int>
   steps[..at - 1] + [lower, whole - lower] + steps[at..]
 }
 
-// The steps once the one from size `at` to the next is `step`. Only the sizes above it shift.
+// `new` has `step` from size `at` to the next, so only the sizes above that grow by another amount.
+pub spec fn is_with_step(new: [Int], was: [Int], at: Int, step: Int) -> Bool {
+  0 <= at < was.size and new.size == was.size and every i in 0..=was.size {
+    growth(new, i) == growth(was, i) + if i > at { step - was[at] } else { 0 }
+  }
+}
+
 pub fn with_step(steps: [Int], at: Size, step: Int) -> List<Int> {
   require at < steps.size
-  claim result.size == steps.size
-  claim every i in 0..=steps.size {
-    growth(result, i) == growth(steps, i) + if i > at { step - steps[at] } else { 0 }
-  }
+  claim is_with_step(result, steps, at, step)
 
   steps[..at] + [step] + steps[at + 1..]
 }
