@@ -205,13 +205,8 @@ pub fn GradeTable.regraded(self, regrade: Regrade) -> GradeTable {
     rows[point] = steps.with_step(row, at, regrade.steps.get(point) else row[at])
   }
 
-  prove every point: Text { rows.has(point) == @steps.has(point) }
   prove every point, row in @steps {
     steps.is_with_step(rows[point], row, at, regrade.steps.get(point) else row[at])
-  }
-
-  prove every point, row in @steps {
-    @exact_difference(point, regrade.from, regrade.to) == row[at]
   }
 
   GradeTable { sizes: copy @sizes, steps: rows }

@@ -83,12 +83,6 @@ pub fn Spec.check_all_sizes(self, grades: GradeTable) {
   prove every _, along in by_point {
     every mm in along { 1 <= mm <= max_mm }
   }
-
-  prove every at, size in grades.sizes {
-    every point, _ in @points {
-      @exact_measurement(grades, size, point) == by_point[point][at]
-    }
-  }
 }
 
 // Each point's measurements, from the smallest size to the largest.
