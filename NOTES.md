@@ -31,8 +31,9 @@
 - A table's points can't be edited. To change those, move its styles to a new table.
 - A regrade sets the step between two neighbors. Each style keeps its base measurements, so only the
   sizes beyond that step, seen from its own base, shift.
-- A rework's changes are each checked against what the earlier ones left, but its approvals are only
-  judged by the end result. It can't drop a size with an open order, even to add it again.
+- A rework's changes are each checked against what the earlier ones left, so it can't pass through an
+  impossible measurement or go over a quota. It can't drop a size with an open order, even to add it
+  again.
 - A rework is refused if the table's styles have over 25,000 open or approved orders in all. That
   counts unlinked approvals too, even those left with another table.
 - A style keeps the buyer and the points of measure that it was added with. Tables, styles and

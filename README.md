@@ -126,6 +126,11 @@ These hold in src/rules/, for every table, style and sample:
 - A new size lies the given steps from its neighbor, and changes no other measurement. It's accepted
   if and only if its name is free, its neighbor exists, it has steps for just the table's points,
   and every style would measure 1 to 10,000 mm in it.
+- A regrade sets the given steps. For each style, the sizes beyond that step from its base shift by
+  the difference, and nothing else moves. It's accepted if and only if its sizes are neighbors, its
+  points are the table's, and every style would measure 1 to 10,000 mm in every size.
+- A style's `changed_sizes` are just those that it has before and after, and that measure
+  differently, in the table's final order.
 - A revision applies the given points and leaves the others alone. It's accepted if and only if it
   names the present base and the style's own points, and every size would measure 1 to 10,000 mm.
 - A move keeps the base measurements under the base's counterpart, and keeps the tolerances. It
@@ -145,19 +150,24 @@ src/main.stet lists the only functions that may write, and the compiler holds an
 A saved table or style can be changed only through src/saving.stet, and an order only through that
 or `orders.update`. Of those it's proved, for each rule that a route passes:
 
-- Reworking a table or choosing a base changes no tolerance, and no measurement of a size that
-  stays, in any style that was loaded.
+- Adding a size, dropping one or choosing a base changes no tolerance, and no measurement of a size
+  that stays, in any style that was loaded.
+- A rework changes no tolerance, and moves no measurement but in a size that it drops or at a point
+  that it regrades. It never drops a size in which it found an open order, even midway, and it lapses
+  no approval that isn't in `may_lapse`.
 - Each approval that a change could put outside tolerance is rechecked against the specification
-  that's saved, and is saved as lapsed if and only if it's outside. When a size comes back, that's
-  done for each of the table's styles.
+  that's saved, and is saved as lapsed if and only if it's outside. When a size comes back, and after
+  a rework, that's done for each of the table's styles.
 - No sample is saved as approved while it's outside tolerance. An approval can only end by lapsing,
   and its measurements can't change.
 - Only a move changes which size and table a sample is for, and it saves just what its rule returned.
+- A preview always asks for its transaction to be rolled back. A rework's preview also saves nothing
+  in it, and finds the approvals that would lapse as the real one does.
 
 These proofs stop at the SQL. They take it that each statement loads or saves the rows that its
 function's name says, that the routes which add a table, a style or an order change no other row,
-and that transactions run as if one at a time. The database doesn't check tolerances itself, so
-another program that writes to it could break these rules.
+and that transactions run as if one at a time, and whole or not at all. The database doesn't check
+tolerances itself, so another program that writes to it could break these rules.
 
 ### Checked as it runs
 
@@ -167,9 +177,12 @@ style's table. That's what finally stops the drop of a size that has an open ord
 ### Only tested
 
 - **The SQL, and the way from a request to a rule and back to JSON.** Long random runs compare the
-  server with a plain model, on two styles, two points and every kind of rework.
+  server with a plain model, on two styles, two points and every kind of change.
+- **The rest of a rework.** That's making each of its changes in order, naming the one that's refused,
+  and listing the changed styles and the unlinked and changed open orders. The same runs check those,
+  and that each preview gets the reply of the real request that follows it.
 - **Races, crashes and retries.** They're simulated, and two real copies of the server race orders
-  against drops, and approvals against revisions, moves and sizes that come back.
+  against drops, and approvals against revisions, moves, regrades and sizes that come back.
 - **Who may do what.** Every route is called as every kind of caller. Another test finds that
   nothing a buyer is sent depends on a second buyer's revisions or decisions.
 - **The quotas,** with the largest reworks that they allow, while other samples are being measured.
