@@ -2,9 +2,11 @@
 
 ## Open questions about the spec
 
-- **Does a preview use up its `Idempotency-Key`?** No, since a preview has to change nothing, and to
-  tell what would happen at that moment. A repeat is worked out afresh, and the real request may use
-  the same key. A key that a real write has used still refuses a preview, with 409 `key_reused`.
+- **What if a size is renamed to the name of one that was dropped, and that still has orders?** It's
+  taken as that size coming back, just as when it's added again. Its orders are linked to the renamed
+  size, and follow it from then on. Their approvals are checked, and lapse if they don't fit, since
+  rule 6 has to hold. The reply is only the table, so it doesn't list them. Should it, or should such
+  a rename be refused? It matters most for a name that's only borrowed, to swap two others.
 
 ## Rules that must always hold
 
@@ -20,6 +22,8 @@
 9. A preview changes nothing, and tells exactly what the real request would do at that moment.
 10. A rework moves no remaining measurement, except by a regrade, or in a size that it drops and adds
     again.
+11. A rename changes no measurement, step or tolerance of any style.
+12. Every order in a renamed size follows it, with its status and measurements as they were.
 
 ## Other rules
 
@@ -36,6 +40,8 @@
   again.
 - A rework is refused if the table's styles have over 25,000 open or approved orders in all. That
   counts unlinked approvals too, even those left with another table.
+- A rename takes along every order in that size of that table, even one that a style left there when
+  it moved away. None of them belongs to a size that takes the old name later.
 - A style keeps the buyer and the points of measure that it was added with. Tables, styles and
   orders are never deleted.
 - A move is refused if the new table lacks the style's base size or one of its points.
@@ -46,8 +52,9 @@
 - A change to a table or a style that keeps conflicting with other writes makes them all wait while
   it runs. That's a few seconds at the quotas, and at most 15. So can a move's or a revision's preview.
 - The quotas are 100 sizes, 100 points and 500 styles for a table, 2,000 orders for a style, and 50
-  approved samples for each size of a style. A move that would go over one is refused. Approvals
-  that a style has left with another table don't count toward a size of the same name.
+  approved samples for each size of a style. A move that would go over one is refused, and so is a
+  rename that would link too many of a dropped size's approvals. Approvals that a style has left with
+  another table don't count toward a size of the same name, or against a rename.
 
 ### Settled by the owner
 
@@ -71,3 +78,6 @@
 - Each style has one buyer, who sees no other buyer's styles or samples. Ids count up across all
   buyers, though, so a buyer can tell how many styles and orders exist.
 - The database needn't check tolerances itself.
+- A preview doesn't use up its `Idempotency-Key`. A repeat is worked out afresh, and the real request
+  may use the same key. A key that a real write has used still refuses a preview, with 409
+  `key_reused`.
