@@ -211,3 +211,25 @@ pub fn GradeTable.regraded(self, regrade: Regrade) -> GradeTable {
 
   GradeTable { sizes: copy @sizes, steps: rows }
 }
+
+// What `size` is called once `from` has been renamed to `to`.
+pub spec fn name_after(size: Text, from: Text, to: Text) -> Text {
+  if size == from { to } else { size }
+}
+
+// Gives a size a name that's free. It keeps its place and its steps.
+pub fn GradeTable.renamed(self, from: Text, to: Text) -> GradeTable {
+  claim succeeds == (@sizes.has(from) and not @sizes.has(to))
+  claim if succeeds {
+    identical(result.steps, @steps)
+      and result.sizes.size == @sizes.size
+      and every at, size in @sizes { result.sizes[at] == name_after(size, from, to) }
+  }
+
+  at = @sizes.find(from) else fail Refusal.unknown_size(from)
+  if @sizes.has(to) { fail Refusal.duplicate_size(to) }
+
+  var sizes = copy @sizes
+  sizes[at] = to
+  GradeTable { sizes, steps: copy @steps }
+}

@@ -55,3 +55,11 @@ test "a regrade can't name a point that the table lacks" {
   regrade.steps["hem"] = 5
   expect tops().regraded(regrade) fails :unknown_point("hem")
 }
+
+test "a renamed size keeps its place and its steps" {
+  renamed = tops().renamed("M", "38")
+  expect renamed.sizes == ["S", "38", "L", "XL"] and renamed.steps == tops().steps
+}
+
+expect tops().renamed("m", "38") fails :unknown_size("m")
+expect tops().renamed("M", "L") fails :duplicate_size("L")

@@ -1,4 +1,5 @@
-// Adding a size, dropping one and regrading a step, for a table and all the styles that share it.
+// Adding, dropping or renaming a size, and regrading a step, for a table and all the styles that
+// share it.
 import ./grading { GradeTable, NewSize, Regrade }
 import ./samples { Sample }
 import ./specs { Spec, max_mm }
@@ -118,6 +119,24 @@ fn based_elsewhere(style: Spec, grades: GradeTable, dropped: Str) -> Spec {
   at = grades.sizes.find(dropped) else panic("the base is one of the table's sizes")
   neighbor = grades.sizes.get(at + 1) else grades.sizes[at - 1]
   style.rebased(grades, neighbor) catch _ { panic("any of the table's sizes can be the base") }
+}
+
+// Returns the table with the new name, and the styles in the order that they were given.
+pub fn rename_size(
+  grades: GradeTable,
+  styles: [Spec],
+  from: Text,
+  to: Text,
+) -> (GradeTable, List<Spec>) {
+  require styles.all(style => style.is_graded_by(grades))
+
+  renamed = grades.renamed(from, to)
+  var specs = copy styles
+  for edit style in specs {
+    if style.base_size == from { style.base_size = to }
+  }
+
+  (renamed, specs)
 }
 
 // What a style would measure after a regrade. Only the sizes beyond the step from its base shift.

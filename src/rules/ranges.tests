@@ -30,6 +30,15 @@ test "a new size may measure 1 to 10,000 mm" {
   ) fails :impossible_measurement("new", "chest")
 }
 
+test "a rename changes no measurement, and a style that's based on the size stays based on it" {
+  (base, size) = (each("S", "M", "L", "XL"), each("S", "M", "L", "XL"))
+  style = shirt().rebased(tops(), base)
+  (grades, styles) = rename_size(tops(), [style], size, "38")
+  expect styles[0].base_size == if base == size { "38" } else { base }
+  expect styles[0].points == style.points
+  expect styles[0].in_each_size(grades) == shirt().in_each_size(tops())
+}
+
 test "a regrade shifts the sizes beyond the step, seen from each style's own base" {
   regraded = regrade(tops(), [shirt()], chest_step("M", "L", 55))
   for base in ["S", "M"] {
