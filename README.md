@@ -54,6 +54,7 @@ everyone, a buyer sees only their own styles and orders.
 | `GET /tables`, `/tables/:id` | technician | Lists the tables, or shows one |
 | `POST /tables/:id/sizes` | technician | Adds a size `below` or `above` a neighbor. Its steps are added to the neighbor's measurements, so they're usually negative for a size below |
 | `DELETE /tables/:id/sizes/:size` | technician | Drops a size. Percent-encode its name, as in `S%2FM` |
+| `PATCH /tables/:id/sizes/:size` | technician | Renames a size: `{"name": "38"}`. Its styles and all of its orders follow, even open ones. If a dropped size had that name, its approvals are linked and checked again, and `GET /orders?status=lapsed` shows any that lapse |
 | `POST /tables/:id/rework` | technician | Adds, drops and regrades sizes in one go. See below |
 | `POST /styles` | technician | Adds a style, with some or all of its table's points |
 | `GET /styles?table_id=`, `/styles/:id` | everyone | Lists styles, or shows one with each size's neighbor, steps and measurements |

@@ -34,6 +34,8 @@ fn set_up_buyer(name: Str) -> Customer {
     expect tess.post("/tables/{table_ids[0]}/rework", body).status() == 200
   }
 
+  expect tess.patch("/tables/{table_ids[1]}/sizes/XL", `{"name":"XXL"}`).status() == 200
+
   people = room.People { tess, bo: buyer, cy: buyer }
   ids = [1, 2, 3, 4].map(_ => people.order(style_id, name).int_at("id"))
   for id in ids { _ = people.measure_shirt(id, 520) }

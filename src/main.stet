@@ -33,6 +33,7 @@ claim never uses Db.write except [
   orders.add_order,
   orders.save,
   orders.mark_lapsed,
+  orders.rename_size,
 ]
 
 claim never uses grade_tables.save except [saving.change_table, saving.save_rework]
@@ -50,6 +51,7 @@ claim never uses saving.follow_table except [saving.change_table]
 claim never uses saving.save_rework except [saving.rework_table]
 claim never uses orders.save except [orders.update, saving.follow_move]
 claim never uses saving.follow_move except [saving.move_style]
+claim never uses orders.rename_size except [saving.rename_size]
 claim never uses orders.mark_lapsed except [orders.recheck, saving.rework_table]
 claim never uses orders.recheck except [saving.follow_table, saving.change_spec]
 

@@ -289,6 +289,13 @@ pub fn save(edit tx: Tx, orders: WritableOrders, id: Int, sample: Sample) {
     """)
 }
 
+// This goes by the order's table and not by its style's, so it finds those that were left behind.
+pub fn rename_size(edit tx: Tx, technician: Technician, table_id: Int, from: Str, to: Str) {
+  tx.execute("""
+    update {access.orders(technician)} set size = {to} where table_id = {table_id} and size = {from}
+    """)
+}
+
 // Whether any of the styles that share the table has an open order in this size.
 pub fn has_open(edit tx: Tx, technician: Technician, table_id: Int, size: Str) -> Bool {
   found = tx.one<Int>("""

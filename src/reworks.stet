@@ -25,6 +25,7 @@ pub fn add_routes(edit router: http.Router<Text>) {
   router.with(http.Options { cpu: 20s, time_limit: 2m }, group => {
     group.change("POST /tables/:id/sizes", add_size)
     group.change("DELETE /tables/:id/sizes/:size*", drop_size)
+    group.change("PATCH /tables/:id/sizes/:size*", rename_size)
     group.change("POST /tables/:id/rework", rework)
     group.change("PUT /styles/:id/base", change_base)
     group.change("PATCH /styles/:id/points", revise_points)
@@ -77,6 +78,22 @@ fn drop_size(technician: Technician, edit tx: Tx, id: Int, size: http.WithSlashe
   })
 
   stored.view()
+}
+
+data NewName is Json { name: Name }
+
+fn rename_size(
+  technician: Technician,
+  edit tx: Tx,
+  id: Int,
+  size: http.WithSlashes,
+  new: NewName,
+) -> TableView {
+  stored = grade_tables.load(edit tx, Viewer(technician), id)
+  if not stored.grades.sizes.has(size.text) { fail error.not_found("there's no such size") }
+  if new.name == size.text { return stored.view() }
+
+  saving.rename_size(edit tx, technician, id, size.text, new.name).view()
 }
 
 data SizeToDrop { size: Name }

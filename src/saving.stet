@@ -106,6 +106,24 @@ fn follow_table(
   lapsed
 }
 
+// Renames a size in a table, its styles and its orders. If a dropped size had the new name, that
+// size's orders are linked again, and `change_table` rechecks them. The renamed orders only join
+// them afterward, so none of those is judged.
+pub fn rename_size(
+  edit tx: Tx,
+  technician: Technician,
+  id: Int,
+  from: Text,
+  to: Text,
+) -> StoredTable {
+  (stored, _) = change_table(edit tx, technician, id, (grades, specs) => {
+    ranges.rename_size(grades, specs, from, to) catch e { fail errors.of(e) }
+  })
+
+  orders.rename_size(edit tx, technician, id, from, to)
+  stored
+}
+
 // ## Reworks
 
 // A table before and after a rework. `specs` has what each of `old_styles` becomes.

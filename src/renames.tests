@@ -1,0 +1,247 @@
+// Renaming a size. Every scene starts from the same two tables, three styles and five orders.
+import json
+import server/scenarios { Reply }
+import ./room { People, chests, refusal }
+
+with scenarios
+
+const tops: Str = `{"name":"Tops","sizes":["S","M","L","XL"],"steps_mm":{"chest":[40,50,60]}}`
+
+fn add_style(people: People, table_id: Int, base_size: Str, chest: Int) {
+  point = json.object().put("base_mm", chest).put("tolerance_mm", 10)
+  style = json.object()
+    .put("name", "Vest")
+    .put("buyer_id", 3)
+    .put("table_id", table_id)
+    .put("base_size", base_size)
+    .object("points", json.object().object("chest", point))
+  expect people.tess.post("/styles", style.finish()).status() == 201
+}
+
+fn measure(people: People, order_id: Int, chest: Int) {
+  measured = json.object().object("measured_mm", json.object().put("chest", chest))
+  expect people.tess.put("/orders/{order_id}/measurements", measured.finish()).status() == 200
+}
+
+fn approve(people: People, style_id: Int, size: Str, chest: Int) {
+  id = people.order(style_id, size).int_at("id")
+  measure(people, id, chest)
+  expect people.bo.post("/orders/{id}/approve", "").text_at("status") == "approved"
+}
+
+// Styles 1 and 2 share table 1, and style 3 is on table 2. Bo buys them all.
+fn with_orders(scene: fn(People)) {
+  room.with_server(() => {
+    tess = room.add_account("tess", "technician").1
+    bo = room.add_account("bo", "buyer").1
+    people = People { tess, bo, cy: bo }
+    for _ in 0..2 { expect people.tess.post("/tables", tops).status() == 201 }
+    add_style(people, 1, "M", 520)
+    add_style(people, 1, "XL", 700)
+    add_style(people, 2, "M", 520)
+
+    approve(people, 1, "M", 528)
+    for _ in 0..2 { expect people.order(2, "M").status() == 201 }
+    expect people.tess.post("/orders/3/cancel", "").status() == 200
+    approve(people, 1, "L", 570)
+    expect people.order(3, "M").status() == 201
+    scene(people)
+  })
+}
+
+fn rename(people: People, size: Str, name: Str) -> Reply {
+  people.tess.patch("/tables/1/sizes/{size}", json.object().put("name", name).finish())
+}
+
+fn read(people: People, paths: [Str]) -> List<Text> {
+  var bodies = List<Text>()
+  for path in paths { bodies.push(people.tess.get(path).body) }
+  bodies
+}
+
+fn everything(people: People) -> List<Text> {
+  read(people, ["/tables/1", "/tables/2", "/styles/1", "/styles/2", "/styles/3", "/orders"])
+}
+
+// Bo's orders, as in "38=approved (L)=lapsed", where L is unlinked.
+fn orders(people: People) -> Text { people.shirt_orders() }
+
+const m_renamed: Str = "38=approved 38=ordered 38=canceled L=approved M=ordered"
+
+test "a renamed size keeps its place and its steps, and its styles and orders follow it" {
+  with_orders(people => {
+    (same, following) = (
+      ["/orders/4", "/orders/5", "/styles/3", "/tables/2"],
+      ["/orders/1", "/orders/2", "/orders/3", "/styles/1", "/styles/2"],
+    )
+    (same_before, following_before) = (read(people, same), read(people, following))
+
+    reply = rename(people, "M", "38")
+    expect reply.status() == 200
+    expect reply.body
+      == `{"id":1,"name":"Tops","sizes":["S","38","L","XL"],"steps_mm":{"chest":[40,50,60]}}`
+    expect people.tess.get("/tables/1").body == reply.body
+
+    (first, second) = (people.bo.get("/styles/1"), people.bo.get("/styles/2"))
+    expect chests(first) == "S=480 38=520 L=570 XL=630" and first.text_at("base_size") == "38"
+    expect first.text_at("sizes.0.neighbor") == "38" and first.text_at("sizes.2.neighbor") == "38"
+    expect chests(second) == "S=550 38=590 L=640 XL=700" and second.text_at("base_size") == "XL"
+    expect orders(people) == m_renamed
+    expect read(people, following) == following_before.map(body => body.replace(`"M"`, `"38"`))
+    expect read(people, same) == same_before
+  })
+}
+
+test "an open order stays open, and holds its size under the new name" {
+  with_orders(people => {
+    _ = rename(people, "M", "38")
+    expect refusal(people.tess.delete("/tables/1/sizes/38")) == "409 open_order 38"
+    expect refusal(people.order(1, "M")) == "422 unknown_size M"
+    measure(people, 2, 595)
+    expect people.bo.post("/orders/2/approve", "").text_at("status") == "approved"
+  })
+}
+
+test "two sizes can swap names by way of a third" {
+  with_orders(people => {
+    for (size, name) in [("M", "X"), ("L", "M"), ("X", "L")] {
+      expect rename(people, size, name).status() == 200
+    }
+
+    table = people.tess.get("/tables/1")
+    expect table.json_at("sizes") == `["S","L","M","XL"]`
+    expect table.json_at("steps_mm.chest") == "[40,50,60]"
+    style = people.bo.get("/styles/1")
+    expect style.text_at("base_size") == "L" and chests(style) == "S=480 L=520 M=570 XL=630"
+    expect orders(people) == "L=approved L=ordered L=canceled M=approved M=ordered"
+    for id in [1, 4] {
+      expect people.bo.get("/orders/{id}").json_at("deviations") == "[]"
+    }
+  })
+}
+
+test "a size that takes the old name gets none of the renamed orders" {
+  with_orders(people => {
+    _ = rename(people, "M", "38")
+    new_m = `{"name":"M","side":"above","neighbor":"38","steps_mm":{"chest":25}}`
+    added = people.tess.post("/tables/1/sizes", new_m)
+    expect added.json_at("sizes") == `["S","38","M","L","XL"]`
+    expect added.json_at("steps_mm.chest") == "[40,25,25,60]"
+    expect added.json_at("lapsed_order_ids") == "[]"
+    expect orders(people) == m_renamed
+    expect people.tess.delete("/tables/1/sizes/M").status() == 200
+  })
+}
+
+const leaving_l: Str = `{"table_id":2,"size_map":{"S":"S","M":"M","L":null,"XL":"XL"}}`
+
+test "an order that its style has left with the table is renamed too" {
+  with_orders(people => {
+    expect people.tess.post("/styles/1/move", leaving_l).status() == 200
+    expect rename(people, "L", "40").status() == 200
+    expect orders(people) == "M=approved M=ordered M=canceled (40)=approved M=ordered"
+    expect people.tess.post("/styles/1/move", `{"table_id":1}`).status() == 200
+    expect orders(people) == "M=approved M=ordered M=canceled 40=approved M=ordered"
+  })
+}
+
+test "an order that a style has left with another table keeps its name" {
+  with_orders(people => {
+    expect people.tess.post("/styles/1/move", leaving_l).status() == 200
+    expect people.tess.patch("/tables/2/sizes/L", `{"name":"40"}`).status() == 200
+    expect orders(people) == "M=approved M=ordered M=canceled (L)=approved M=ordered"
+  })
+}
+
+test "measured, rejected and lapsed orders follow too, and stay as they were" {
+  with_orders(people => {
+    measure(people, 2, 700)
+    measure(people, people.order(1, "M").int_at("id"), 520)
+    _ = people.bo.post("/orders/6/reject", "")
+    for tolerance in [5, 10] { _ = people.revise_shirt("M", 520, tolerance) }
+    paths = ["/orders/1", "/orders/2", "/orders/6"]
+    before = read(people, paths)
+
+    _ = rename(people, "M", "38")
+    expect orders(people) == "38=lapsed 38=measured 38=canceled L=approved M=ordered 38=rejected"
+    expect read(people, paths) == before.map(body => body.replace(`"M"`, `"38"`))
+  })
+}
+
+test "renaming a size back, or to its own name, leaves everything as it was" {
+  with_orders(people => {
+    before = everything(people)
+    expect rename(people, "M", "S/M").text_at("sizes.1") == "S/M"
+    expect rename(people, "S%2FM", "M").status() == 200
+    expect everything(people) == before
+
+    reply = rename(people, "M", "M")
+    expect reply.status() == 200 and reply.body == before[0]
+    expect everything(people) == before
+  })
+}
+
+test "a rename that's refused changes nothing" {
+  with_orders(people => {
+    before = everything(people)
+    expect refusal(rename(people, "M", "L")) == "409 duplicate_size L"
+    for name in ["38", "m", "L"] { expect rename(people, "m", name).status() == 404 }
+    expect people.tess.patch("/tables/99/sizes/M", `{"name":"38"}`).status() == 404
+    for name in ["", " 38", "..", "x".repeat(81)] {
+      expect rename(people, "M", name).status() == 400
+    }
+
+    expect people.tess.patch("/tables/1/sizes/M", `{"name":"38","preview":true}`).status() == 400
+    expect people.bo.patch("/tables/1/sizes/M", `{"name":"38"}`).status() == 403
+
+    rework = `{"changes":[{"rename":{"size":"M","name":"38"}}]}`
+    expect people.tess.post("/tables/1/rework", rework).status() == 400
+    expect everything(people) == before
+  })
+}
+
+test "a repeated rename gets its first reply, even once another size has the old name" {
+  with_orders(people => {
+    keyed = People { ..people, tess: people.tess.with_header("idempotency-key", "rename") }
+    first = rename(keyed, "M", "38")
+    expect rename(people, "L", "M").status() == 200
+
+    before = everything(people)
+    expect rename(keyed, "M", "38").body == first.body
+    expect rename(keyed, "M", "40").text_at("code") == "key_reused"
+    expect everything(people) == before
+  })
+}
+
+// ## The name of a dropped size
+
+test "a rename to a dropped size's name links its approvals, and lapses those that don't fit" {
+  with_orders(people => {
+    // XS is 10 mm below S, which is 480 in style 1 and 550 in style 2.
+    xs = `{"name":"XS","side":"below","neighbor":"S","steps_mm":{"chest":-10}}`
+    _ = people.tess.post("/tables/1/sizes", xs)
+    for (style_id, chest) in [(1, 469), (1, 470), (2, 539), (2, 540)] {
+      approve(people, style_id, "XS", chest)
+    }
+
+    approve(people, 1, "S", 490)
+    expect people.tess.delete("/tables/1/sizes/XS").status() == 200
+
+    expect rename(people, "S", "XS").body == people.tess.get("/tables/1").body
+    expect orders(people).ends_with(" XS=lapsed XS=approved XS=lapsed XS=approved XS=approved")
+    expect people.bo.get("/orders/6").int_at("deviations.0.specified_mm") == 480
+  })
+}
+
+test "a dropped size's approval that was left behind is only judged when its style returns" {
+  with_orders(people => {
+    expect people.tess.post("/styles/1/move", leaving_l).status() == 200
+    expect people.tess.delete("/tables/1/sizes/L").status() == 200
+    expect rename(people, "L", "40").status() == 404
+    expect rename(people, "XL", "L").status() == 200
+    expect orders(people) == "M=approved M=ordered M=canceled (L)=approved M=ordered"
+
+    back = people.tess.post("/styles/1/move", `{"table_id":1}`)
+    expect back.json_at("lapsed_order_ids") == "[4]"
+  })
+}
