@@ -245,3 +245,40 @@ test "a dropped size's approval that was left behind is only judged when its sty
     expect back.json_at("lapsed_order_ids") == "[4]"
   })
 }
+
+// Leaves style 1 with its quota of 50 approvals in L, which is 570, and one more in a dropped XL.
+fn crowd_l(people: People, chest: Int) {
+  xl_at_575 = `{"changes":[{"regrade":{"from":"L","to":"XL","steps_mm":{"chest":5}}}]}`
+  expect people.tess.post("/tables/1/rework", xl_at_575).status() == 200
+  for _ in 0..49 { approve(people, 1, "L", 570) }
+  approve(people, 1, "XL", chest)
+  expect people.tess.delete("/tables/1/sizes/XL").status() == 200
+}
+
+test "a rename can't bring a size more approvals than its quota" {
+  with_orders(people => {
+    crowd_l(people, 580)
+    before = everything(people)
+    refused = rename(people, "L", "XL")
+    expect refused.status() == 409 and refused.text_at("code") == "limit_reached"
+    expect everything(people) == before
+  })
+}
+
+test "neither an approval that a rename lapses nor another style's counts toward the quota" {
+  with_orders(people => {
+    crowd_l(people, 581)
+    approve(people, 2, "L", 695)
+    expect rename(people, "L", "XL").status() == 200
+    expect orders(people).ends_with(" XL=approved XL=lapsed XL=approved")
+  })
+}
+
+test "approvals that a style has left behind don't stop a rename, but count if it moves back" {
+  with_orders(people => {
+    crowd_l(people, 580)
+    expect people.tess.post("/styles/1/move", leaving_l.replace(`"XL"}`, "null}")).status() == 200
+    expect rename(people, "L", "XL").status() == 200
+    expect people.tess.post("/styles/1/move", `{"table_id":1}`).text_at("code") == "limit_reached"
+  })
+}

@@ -120,6 +120,7 @@ pub fn rename_size(
     ranges.rename_size(grades, specs, from, to) catch e { fail errors.of(e) }
   })
 
+  orders.check_room_to_merge(edit tx, technician, id, from, to)
   orders.rename_size(edit tx, technician, id, from, to)
   stored
 }
