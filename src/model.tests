@@ -134,9 +134,12 @@ fn Model.misfits(self) -> List<Int> {
 
 // Lapses the approvals that no longer fit, and expects the reply to have listed just those.
 fn Model.lapse(edit self, reply: Reply, cause: Str) {
-  ids = @misfits()
-  expect json.parse(reply.body).at("lapsed_order_ids").decode<List<Int>>().sorted() == ids
-  for id in ids {
+  expect json.parse(reply.body).at("lapsed_order_ids").decode<List<Int>>().sorted() == @misfits()
+  @lapse_misfits(cause)
+}
+
+fn Model.lapse_misfits(edit self, cause: Str) {
+  for id in @misfits() {
     @orders[id].status = "lapsed"
     @reached.add("{cause} lapses style {@orders[id].style_id}")
     if @points_outside(@orders[id]) == ["sleeve"] { @reached.add("a sleeve alone lapses") }
@@ -549,6 +552,46 @@ fn Model.rework(edit self, people: People, edit rng: random.Rng) {
   }
 }
 
+// ## Renames
+
+fn Chart.rename(edit self, from: Str, to: Str) {
+  for edit row in @rows {
+    if row.size == from { row.size = to }
+  }
+}
+
+// The new name is usually a free one, which a dropped size has often had.
+fn Model.rename(edit self, people: People, edit rng: random.Rng) {
+  id = 1 + rng.below(2)
+  free = size_names.filter(name => not @tables[id].has(name))
+  names = if free.is_empty() or rng.below(6) == 0 { copy size_names } else { free }
+  (from, to) = (size_names[rng.below(5)], names[rng.below(names.size)])
+  reply = people.tess.patch("/tables/{id}/sizes/{from}", json.object().put("name", to).finish())
+  refusal = unless(@tables[id].has(from), "not_found")
+    else unless(to == from or not @tables[id].has(to), "duplicate_size")
+  if not is_done(reply, refusal) or to == from { return }
+
+  @tables[id].rename(from, to)
+  for _, edit style in @styles {
+    if style.table_id != id { continue }
+    style.chart.rename(from, to)
+    if style.base == from { style.base = to }
+  }
+
+  var followed = List<Int>()
+  for order_id, edit order in @orders {
+    if order.table_id != id or order.size != from { continue }
+    order.size = to
+    followed.push(order_id)
+    if order.is_open() { @reached.add("a rename takes an open order") }
+    if @styles[order.style_id].table_id != id { @reached.add("a rename takes a left order") }
+  }
+
+  expect not @misfits().any(order_id => followed.has(order_id))
+  if not @misfits().is_empty() { @reached.add("a rename lapses a dropped size's approval") }
+  @lapse_misfits("a rename")
+}
+
 // ## Comparing
 
 data ShownPoint { base_mm: Int, tolerance_mm: Int }
@@ -676,5 +719,28 @@ test "reworks and their previews agree with the model too" {
     }
 
     expect rework_goals.filter(goal => not model.reached.has(goal)) == []
+  })
+}
+
+const rename_goals: List<Text> = [
+  "a rename takes an open order",
+  "a rename takes a left order",
+  "a rename lapses a dropped size's approval",
+]
+
+test "renames agree with the model too, among all the other changes" {
+  set_time_limit(5m)
+  with_room(people => {
+    var rng = random.new(each(1, 2, 3, 4)), model = Model.at_start()
+    expect people.tess.post("/tables", second_table).status() == 201
+    for step in 0..300 {
+      if step >= 60 and rename_goals.all(goal => model.reached.has(goal)) { break }
+      for _ in 0..3 { model.take_step(people, edit rng) }
+      if rng.below(4) == 0 { model.rework(people, edit rng) }
+      model.rename(people, edit rng)
+      model.check(people)
+    }
+
+    expect rename_goals.filter(goal => not model.reached.has(goal)) == []
   })
 }
