@@ -1,5 +1,6 @@
 // Renaming a size. Every scene starts from the same two tables, three styles and five orders.
 import json
+import tasks
 import server/scenarios { Reply }
 import ./room { People, chests, refusal }
 
@@ -280,5 +281,83 @@ test "approvals that a style has left behind don't stop a rename, but count if i
     expect people.tess.post("/styles/1/move", leaving_l.replace(`"XL"}`, "null}")).status() == 200
     expect rename(people, "L", "XL").status() == 200
     expect people.tess.post("/styles/1/move", `{"table_id":1}`).text_at("code") == "limit_reached"
+  })
+}
+
+// ## Races and failures
+
+test "an order that races a rename follows it, or is refused" {
+  with_orders(people => {
+    (order, reply) = simulate(only: [], () => {
+      tasks.all(() => people.order(1, "M"), () => rename(people, "M", "38"))
+    })
+
+    expect reply.status() == 200
+    if order.status() == 201 {
+      expect orders(people) == "{m_renamed} 38=ordered"
+    } else {
+      expect refusal(order) == "422 unknown_size M" and orders(people) == m_renamed
+    }
+  })
+}
+
+// An approval saves the whole order, and the database has no key on a closed one's size.
+test "an approval that races a rename doesn't bring the old name back" {
+  with_orders(people => {
+    measure(people, 2, 595)
+    statuses = simulate(only: [], () => {
+      tasks.all(
+        () => people.bo.post("/orders/2/approve", "").status(),
+        () => rename(people, "M", "38").status(),
+      )
+    })
+
+    expect statuses == (200, 200)
+    expect orders(people) == "38=approved 38=approved 38=canceled L=approved M=ordered"
+  })
+}
+
+test "a style that moves in during a rename has its approval renamed, or else unlinked" {
+  with_orders(people => {
+    approve(people, 3, "L", 570)
+    (move, reply) = simulate(only: [], () => {
+      tasks.all(
+        () => people.tess.post("/styles/3/move", `{"table_id":1}`),
+        () => rename(people, "L", "40"),
+      )
+    })
+
+    expect move.status() == 200 and reply.status() == 200
+    last = if move.text_at("sizes.2.size") == "L" { "40" } else { "(L)" }
+    expect orders(people) == "M=approved M=ordered M=canceled 40=approved M=ordered {last}=approved"
+  })
+}
+
+test "when two sizes are given one name at once, exactly one gets it" {
+  with_orders(people => {
+    statuses = simulate(only: [], () => {
+      tasks.all(() => rename(people, "M", "38").status(), () => rename(people, "L", "38").status())
+    })
+
+    if statuses == (200, 409) {
+      expect orders(people) == m_renamed
+    } else {
+      expect statuses == (409, 200)
+      expect orders(people) == "M=approved M=ordered M=canceled 38=approved M=ordered"
+    }
+  })
+}
+
+test "whatever fails, a rename is done whole or not at all, and can be retried" {
+  set_time_limit(5m)
+  with_orders(people => {
+    before = everything(people)
+    keyed = People { ..people, tess: people.tess.with_header("idempotency-key", "rename") }
+    _ = simulate(() => rename(keyed, "M", "38"))
+    seen = everything(people)
+
+    expect rename(keyed, "M", "38").status() == 200
+    expect orders(people) == m_renamed
+    expect seen == before or seen == everything(people)
   })
 }

@@ -89,6 +89,9 @@ class Room:
     def drop_l(self):
         self.tess.call("DELETE", f"/tables/{self.table_id}/sizes/L")
 
+    def rename(self, size, name):
+        self.tess.call("PATCH", f"/tables/{self.table_id}/sizes/{size}", {"name": name})
+
     # Each of these five returns the ids of the orders that it has lapsed.
 
     def revise(self, chest):
@@ -195,6 +198,38 @@ def a_move_races_a_size_that_comes_back(room):
     room.expect_outcome(list(room.chests), first + second)
 
 
+def approvals_race_a_rename_to_their_dropped_size(room):
+    room.lapse_all()
+    xl = {"name": "XL", "side": "above", "neighbor": "L", "steps_mm": {"chest": 10}}
+    room.tess.call("POST", f"/tables/{room.table_id}/sizes", xl)
+
+    def replace_l():
+        room.drop_l()
+        room.rename("XL", "L")
+
+    def approval(order_id):
+        misfit = ["outside_tolerance"] if room.chests[order_id] == FITS_ONLY_BEFORE else []
+        return lambda: room.approve(order_id, [*misfit, "unknown_size"])
+
+    # A rename's reply doesn't list what it lapses.
+    _, *answers = at_once(replace_l, *map(approval, room.chests))
+    assert room.statuses() == {
+        order_id: "approved" if is_approved and chest == FITS_THROUGHOUT else "lapsed"
+        for (order_id, chest), is_approved in zip(room.chests.items(), answers)
+    }
+
+
+def approvals_and_an_order_race_a_rename(room):
+    order = {"style_id": room.style_id, "size": "L"}
+    _, ordered, *_ = at_once(
+        lambda: room.rename("L", "40"),
+        lambda: room.tom.call("POST", "/orders", order, ["unknown_size"]),
+        room.approve_all)
+    orders = room.bo.call("GET", f"/orders?style_id={room.style_id}")["items"]
+    expected = [("40", "approved")] * len(SAMPLES) + ([("40", "ordered")] if ordered else [])
+    assert [(each["size"], each["status"]) for each in orders] == expected, orders
+
+
 RACES = [
     approvals_race_a_revision,
     approvals_race_a_move,
@@ -204,6 +239,8 @@ RACES = [
     a_size_comes_back_in_the_middle_of_an_approval,
     a_revision_races_a_size_that_comes_back,
     a_move_races_a_size_that_comes_back,
+    approvals_race_a_rename_to_their_dropped_size,
+    approvals_and_an_order_race_a_rename,
 ]
 
 with server(0) as first, server(1) as second:
