@@ -51,6 +51,8 @@
   A name can't be `.` or `..`, or have either between slashes or semicolons.
 - A change to a table or a style that keeps conflicting with other writes makes them all wait while
   it runs. That's a few seconds at the quotas, and at most 15. So can a move's or a revision's preview.
+- A rename has no limit on its orders. One that takes over 15 s, as with about 400,000 open orders in
+  the size, may get 503 and change nothing until the room is quiet.
 - The quotas are 100 sizes, 100 points and 500 styles for a table, 2,000 orders for a style, and 50
   approved samples for each size of a style. A move that would go over one is refused, and so is a
   rename that would link too many of a dropped size's approvals. Approvals that a style has left with

@@ -1,32 +1,16 @@
 #!/usr/bin/env python3
 """Fills a table and a style to their limits, and sends each route its largest request."""
 import contextlib
-import os
-import subprocess
 import sys
 import threading
-import time
 from concurrent.futures import ThreadPoolExecutor
 
 sys.dont_write_bytecode = True
+from support.bulk import MAX_APPROVALS, MAX_ORDERS, MAX_STYLES, SIZES
+from support.bulk import copy_orders, copy_style, each_point, run_sql, timed
 from support.service import server
 
-# Names that only differ at their ends take longest to compare, and the last size longest to find.
-SIZES = [f"size{n:02}".rjust(80, "x") for n in range(100)]
-POINTS = [f"point{n:02}".rjust(80, "x") for n in range(100)]
-MAX_STYLES, MAX_ORDERS, MAX_APPROVALS = 500, 2000, 50
 MAX_CHANGES, MAX_ACTIVE_ORDERS = 20, 25_000
-
-
-def each_point(value):
-    return {point: value for point in POINTS}
-
-
-def timed(client, method, path, body=None):
-    start = time.monotonic()
-    answer = client.call(method, path, body)
-    print(f"{time.monotonic() - start:6.2f} s  {method} {path[:30]}", flush=True)
-    return answer
 
 
 def regrade(at, step):
@@ -55,29 +39,6 @@ def while_measuring(technician, order_ids):
         finally:
             stop.set()
         measuring.result()
-
-
-def run_sql(statement):
-    """Returns the numbers that a statement gives."""
-    command = ["psql", "-XqAt", os.environ["DATABASE_URL"], "-c", statement]
-    return [int(word) for word in subprocess.check_output(command).split()]
-
-
-def copy_style(style_id, times):
-    """Returns the copies' ids. The route would send back 1.7 MB for each."""
-    return run_sql(f"""
-        insert into style (name, buyer_id, table_id, base_size, points)
-        select name, buyer_id, table_id, base_size, points from style, generate_series(1, {times})
-        where id = {style_id} returning id""")
-
-
-def copy_orders(order_ids, style_ids, times):
-    """Copies orders in the database, since making 27,000 through the routes takes minutes."""
-    run_sql(f"""
-        insert into sample_order (style_id, table_id, size, status, measured)
-        select copy_style_id, table_id, size, status, measured
-        from sample_order, unnest(array{style_ids}) copy_style_id, generate_series(1, {times})
-        where id = any(array{order_ids})""")
 
 
 with server() as admin:
@@ -122,10 +83,18 @@ with server() as admin:
     expect_full(buyer, f"/orders/{extra}/approve")
     tess.call("POST", f"/orders/{extra}/cancel")
 
+    mistyped = "y" * 80
+    timed(tess, "PATCH", f"{sizes}/{SIZES[99]}", {"name": mistyped})
+
     # Each rework has to get through while other samples are measured, on its table and on another.
     elsewhere = tess.call("POST", "/styles", dict(style, table_id=other_id))["id"]
     being_measured = [measured_order(each, SIZES[50]) for each in (style_ids[1], elsewhere)]
     with while_measuring(tess, being_measured):
+        # Every style's base gets its name back, along with all the approvals that a size can have.
+        timed(tess, "PATCH", f"{sizes}/{mistyped}", {"name": SIZES[99]})
+        renamed = f"select count(*) from sample_order where size = '{SIZES[99]}' and status = 'approved'"
+        assert run_sql(renamed) == [MAX_STYLES * MAX_APPROVALS]
+
         # Every style loses its base, and then the size comes back 10 mm larger.
         timed(tess, "DELETE", f"{sizes}/{SIZES[99]}")
         lapsed = timed(tess, "POST", sizes, largest)["lapsed_order_ids"]
