@@ -93,7 +93,7 @@ fn update(
       and samples.keeps_approvals(was.sample, sample, style.spec, grades)
   }
 
-  // Only a move may relink a sample, since one that's unlinked is outside no tolerance.
+  // These rules mustn't relink a sample, since one that's unlinked is outside no tolerance.
   claim before save(_, _, _, sample) {
     last load(id: id) returned was
       and sample.table_id == was.sample.table_id

@@ -116,6 +116,25 @@ pub fn rename_size(
   from: Text,
   to: Text,
 ) -> StoredTable {
+  // The orders take the name that the table was saved with, and nothing lapses after that.
+  claim orders.rename_size.calls.size <= 1
+  claim before orders.rename_size(_, _, table_id, old_name, new_name) {
+    table_id == id and old_name == from and new_name == to and change_table(id: id) returned _
+  }
+
+  claim before orders.mark_lapsed(_, _, _) { orders.rename_size never called }
+  claim if succeeds { orders.rename_size returned _ }
+
+  // The table and its styles are saved as the rule left them.
+  claim before grade_tables.save(_, _, saved) {
+    last grade_tables.load(id: id) returned was
+      and identical(saved.grades, was.grades.renamed(from, to))
+  }
+
+  claim before follow_table(_, _, style, spec, old_grades, new_grades) {
+    ranges.is_only_renamed(style.spec, old_grades, spec, new_grades, from, to)
+  }
+
   (stored, _) = change_table(edit tx, technician, id, (grades, specs) => {
     ranges.rename_size(grades, specs, from, to) catch e { fail errors.of(e) }
   })

@@ -226,6 +226,17 @@ pub fn GradeTable.renamed(self, from: Text, to: Text) -> GradeTable {
       and every at, size in @sizes { result.sizes[at] == name_after(size, from, to) }
   }
 
+  claim every point: Text {
+    if succeeds {
+      every a in @sizes {
+        every b in @sizes {
+          result.exact_difference(point, name_after(a, from, to), name_after(b, from, to))
+            == @exact_difference(point, a, b)
+        }
+      }
+    }
+  }
+
   at = @sizes.find(from) else fail Refusal.unknown_size(from)
   if @sizes.has(to) { fail Refusal.duplicate_size(to) }
 

@@ -1,6 +1,6 @@
 // Adding, dropping or renaming a size, and regrading a step, for a table and all the styles that
 // share it.
-import ./grading { GradeTable, NewSize, Regrade }
+import ./grading { GradeTable, NewSize, Regrade, name_after }
 import ./samples { Sample }
 import ./specs { Spec, max_mm }
 
@@ -121,6 +121,43 @@ fn based_elsewhere(style: Spec, grades: GradeTable, dropped: Str) -> Spec {
   style.rebased(grades, neighbor) catch _ { panic("any of the table's sizes can be the base") }
 }
 
+// A style has the same base, base measurements and tolerances as before a rename, and measures the
+// same in each size, by whatever name that now has.
+pub spec fn is_only_renamed(
+  before: Spec,
+  old_grades: GradeTable,
+  after: Spec,
+  new_grades: GradeTable,
+  from: Text,
+  to: Text,
+) -> Bool {
+  after.table_id == before.table_id
+    and after.base_size == name_after(before.base_size, from, to)
+    and identical(after.points, before.points)
+    and every size: Text, point: Text {
+      if old_grades.sizes.has(size) {
+        after.exact_measurement(new_grades, name_after(size, from, to), point)
+          == before.exact_measurement(old_grades, size, point)
+      }
+    }
+}
+
+// So a sample that follows its size needs no recheck. It's as far inside or outside tolerance as it
+// was.
+pub proof fn fits_as_before(
+  sample: Sample,
+  before: Spec,
+  old_grades: GradeTable,
+  after: Spec,
+  new_grades: GradeTable,
+  to: Text,
+) {
+  require old_grades.sizes.has(sample.size)
+  require is_only_renamed(before, old_grades, after, new_grades, sample.size, to)
+  claim Sample { ..sample, size: to }.is_outside(after, new_grades)
+    == sample.is_outside(before, old_grades)
+}
+
 // Returns the table with the new name, and the styles in the order that they were given.
 pub fn rename_size(
   grades: GradeTable,
@@ -129,6 +166,16 @@ pub fn rename_size(
   to: Text,
 ) -> (GradeTable, List<Spec>) {
   require styles.all(style => style.is_graded_by(grades))
+  claim succeeds == (grades.sizes.has(from) and not grades.sizes.has(to))
+  claim if succeeds {
+    identical(result.0, grades.renamed(from, to)) and result.1.size == styles.size
+  }
+
+  claim if succeeds {
+    every at in 0..styles.size {
+      is_only_renamed(styles[at], grades, result.1[at], result.0, from, to)
+    }
+  }
 
   renamed = grades.renamed(from, to)
   var specs = copy styles
