@@ -1,9 +1,9 @@
 # Size ranges
 
 A garment specification service, as an HTTP API on Postgres. A style is measured in one base size,
-and its other sizes follow from a table of steps that several styles can share. Technicians add and
-drop sizes, correct steps, choose a new base and move styles between tables. The service rewrites the
-steps and relinks the sample orders, and buyers see which of their approvals have lapsed.
+and its other sizes follow from a table of steps that several styles can share. Technicians add,
+drop and rename sizes, correct steps, choose a new base and move styles between tables. The service
+rewrites the steps and relinks the sample orders, and buyers see which of their approvals have lapsed.
 
 ## Running it
 
@@ -127,6 +127,9 @@ These hold in src/rules/, for every table, style and sample:
 - A new size lies the given steps from its neighbor, and changes no other measurement. It's accepted
   if and only if its name is free, its neighbor exists, it has steps for just the table's points,
   and every style would measure 1 to 10,000 mm in it.
+- A rename changes no step, tolerance or measurement. The size keeps its place, a style that's based
+  on it stays so, and a sample that follows it is within tolerance just if it was before. A new name
+  is accepted if and only if the size exists and no size has that name.
 - A regrade sets the given steps. For each style, the sizes beyond that step from its base shift by
   the difference, and nothing else moves. It's accepted if and only if its sizes are neighbors, its
   points are the table's, and every style would measure 1 to 10,000 mm in every size.
@@ -153,15 +156,18 @@ or `orders.update`. Of those it's proved, for each rule that a route passes:
 
 - Adding a size, dropping one or choosing a base changes no tolerance, and no measurement of a size
   that stays, in any style that was loaded.
+- A rename changes no step, and no tolerance or measurement of any style that was loaded. It always
+  has the size's orders renamed too, and lapses nothing once it has.
 - A rework changes no tolerance, and moves no measurement but in a size that it drops or at a point
   that it regrades. It never drops a size in which it found an open order, even midway, and it lapses
   no approval that isn't in `may_lapse`.
 - Each approval that a change could put outside tolerance is rechecked against the specification
-  that's saved, and is saved as lapsed if and only if it's outside. When a size comes back, and after
-  a rework, that's done for each of the table's styles.
+  that's saved, and is saved as lapsed if and only if it's outside. When a size comes back, whether
+  it's added or another takes its name, and after a rework, that's done for each of the table's styles.
 - No sample is saved as approved while it's outside tolerance. An approval can only end by lapsing,
   and its measurements can't change.
-- Only a move changes which size and table a sample is for, and it saves just what its rule returned.
+- Only a rename or a move changes the size that a sample names, and only a move changes its table. A
+  move saves just what its rule returned.
 - A preview always asks for its transaction to be rolled back. A rework's preview also saves nothing
   in it, and finds the approvals that would lapse as the real one does.
 
@@ -182,8 +188,12 @@ style's table. That's what finally stops the drop of a size that has an open ord
 - **The rest of a rework.** That's making each of its changes in order, naming the one that's refused,
   and listing the changed styles and the unlinked and changed open orders. The same runs check those,
   and that each preview gets the reply of the real request that follows it.
+- **That a rename takes along just its size's orders, with their status and measurements.** One SQL
+  statement does that. The same runs check it, and that renaming a size to its own name changes nothing.
 - **Races, crashes and retries.** They're simulated, and two real copies of the server race orders
-  against drops, and approvals against revisions, moves, regrades and sizes that come back.
+  against drops and renames, and approvals against revisions, moves, regrades, renames and sizes that
+  come back.
 - **Who may do what.** Every route is called as every kind of caller. Another test finds that
   nothing a buyer is sent depends on a second buyer's revisions or decisions.
 - **The quotas,** with the largest reworks that they allow, while other samples are being measured.
+  slow/largest_rename.py renames a size with nearly a million orders, in a quiet room.
