@@ -83,18 +83,19 @@ with server() as admin:
     expect_full(buyer, f"/orders/{extra}/approve")
     tess.call("POST", f"/orders/{extra}/cancel")
 
-    mistyped = "y" * 80
-    timed(tess, "PATCH", f"{sizes}/{SIZES[99]}", {"name": mistyped})
+    def rename(size, name, status):
+        """Returns the ids of the orders that then have the name and this status."""
+        timed(tess, "PATCH", f"{sizes}/{size}", {"name": name})
+        return run_sql(f"select id from sample_order where size = '{name}' and status = '{status}' order by id")
+
+    # Every style's base is renamed and back, along with all the approvals that a size can have.
+    for size, name in [(SIZES[99], "y" * 80), ("y" * 80, SIZES[99])]:
+        assert len(rename(size, name, "approved")) == MAX_STYLES * MAX_APPROVALS
 
     # Each rework has to get through while other samples are measured, on its table and on another.
     elsewhere = tess.call("POST", "/styles", dict(style, table_id=other_id))["id"]
     being_measured = [measured_order(each, SIZES[50]) for each in (style_ids[1], elsewhere)]
     with while_measuring(tess, being_measured):
-        # Every style's base gets its name back, along with all the approvals that a size can have.
-        timed(tess, "PATCH", f"{sizes}/{mistyped}", {"name": SIZES[99]})
-        renamed = f"select count(*) from sample_order where size = '{SIZES[99]}' and status = 'approved'"
-        assert run_sql(renamed) == [MAX_STYLES * MAX_APPROVALS]
-
         # Every style loses its base, and then the size comes back 10 mm larger.
         timed(tess, "DELETE", f"{sizes}/{SIZES[99]}")
         lapsed = timed(tess, "POST", sizes, largest)["lapsed_order_ids"]
@@ -138,3 +139,6 @@ with server() as admin:
         assert [len(style["changed_sizes"]) for style in preview["changed_styles"]] == [99] * MAX_STYLES
         assert len(preview["changed_open_order_ids"]) == 1
         assert timed(tess, "POST", rework, {"changes": changes, "may_lapse": approved}) == preview
+
+        # This comes last, since a change that pauses the other writes makes the next such one wait.
+        assert rename(SIZES[99], "y" * 80, "lapsed") == approved
