@@ -128,8 +128,8 @@ These hold in src/rules/, for every table, style and sample:
   if and only if its name is free, its neighbor exists, it has steps for just the table's points,
   and every style would measure 1 to 10,000 mm in it.
 - A rename changes no step, tolerance or measurement. The size keeps its place, a style that's based
-  on it stays so, and a sample that follows it is within tolerance just if it was before. A new name
-  is accepted if and only if the size exists and no size has that name.
+  on it stays so, and its samples fit or don't fit as they did before. A new name is accepted if and
+  only if the size exists and none of the table's sizes has that name.
 - A regrade sets the given steps. For each style, the sizes beyond that step from its base shift by
   the difference, and nothing else moves. It's accepted if and only if its sizes are neighbors, its
   points are the table's, and every style would measure 1 to 10,000 mm in every size.
@@ -147,34 +147,35 @@ These hold in src/rules/, for every table, style and sample:
   if it's within tolerance.
 
 "Accepted" there is by the rule. A route may still refuse for a quota, a name or the caller's role.
+Which statuses count as open, or as awaiting a decision, is only tested.
 
 ### Proved of every route
 
-src/main.stet lists the only functions that may write, and the compiler holds any new route to that.
 A saved table or style can be changed only through src/saving.stet, and an order only through that
-or `orders.update`. Of those it's proved, for each rule that a route passes:
+or `orders.update`. The compiler holds any new route to that too, by the lists in src/main.stet. This
+is proved of those changes:
 
 - Adding a size, dropping one or choosing a base changes no tolerance, and no measurement of a size
-  that stays, in any style that was loaded.
-- A rename changes no step, and no tolerance or measurement of any style that was loaded. It always
-  has the size's orders renamed too, and lapses nothing once it has.
+  that stays, in any style.
+- A rename changes no step, tolerance or measurement. The size's own orders are renamed with it, and
+  none of them lapses. But if a dropped size had the new name, that size's approvals can lapse.
 - A rework changes no tolerance, and moves no measurement but in a size that it drops or at a point
-  that it regrades. It never drops a size in which it found an open order, even midway, and it lapses
-  no approval that isn't in `may_lapse`.
-- Each approval that a change could put outside tolerance is rechecked against the specification
-  that's saved, and is saved as lapsed if and only if it's outside. When a size comes back, whether
-  it's added or another takes its name, and after a rework, that's done for each of the table's styles.
+  that it regrades. It never drops a size that has an open order, even midway, and it lapses no
+  approval that isn't in `may_lapse`.
+- Each approval that a change could put outside tolerance is rechecked against the new
+  specification, and lapses if and only if it's outside. That's done for all of a table's styles after
+  a rework, and when a dropped size's name is used again, by a new size or by a rename.
 - No sample is saved as approved while it's outside tolerance. An approval can only end by lapsing,
   and its measurements can't change.
-- Only a rename or a move changes the size that a sample names, and only a move changes its table. A
-  move saves just what its rule returned.
-- A preview always asks for its transaction to be rolled back. A rework's preview also saves nothing
-  in it, and finds the approvals that would lapse as the real one does.
+- Only a rename or a move changes a sample's size, and only a move changes its table. A move saves
+  the style and its samples just as the rules above say.
+- A preview of a rework, a revision or a move always tells the database to undo its changes. A
+  rework's preview makes none, and finds the approvals that would lapse as the real one does.
 
-These proofs stop at the SQL. They take it that each statement loads or saves the rows that its
-function's name says, that the routes which add a table, a style or an order change no other row,
-and that transactions run as if one at a time, and whole or not at all. The database doesn't check
-tolerances itself, so another program that writes to it could break these rules.
+These proofs stop at the SQL. So it's only tested that the right styles and orders are found and
+saved, and that adding a table, a style or an order changes nothing else. They also rely on Postgres
+to run changes as if one at a time, and whole or not at all. The database doesn't check tolerances
+itself, so another program that writes to it could break these rules.
 
 ### Checked as it runs
 
