@@ -1,8 +1,9 @@
-// Renaming a size. Every scene starts from the same two tables, three styles and five orders.
+// Renaming a size. Most scenes start from the same two tables, three styles and five orders.
 import json
 import tasks
 import server/scenarios { Reply }
 import ./room { People, chests, refusal }
+import ./vest
 
 with scenarios
 
@@ -215,6 +216,58 @@ test "a repeated rename gets its first reply, even once another size has the old
 }
 
 // ## The name of a dropped size
+
+test "a size can't take a name that a dropped size's order still has" {
+  status = each("approved", "canceled")
+  vest.with_orders(is_first_canceled: status == "canceled", people => {
+    expect people.tess.delete("/tables/1/sizes/S").status() == 200
+    before = vest.everything(people)
+    expect refusal(rename(people, "M", "S")) == "409 name_in_use S"
+    expect refusal(rename(people, "M", "L")) == "409 duplicate_size L"
+    expect rename(people, "M", "M").status() == 200
+    expect vest.everything(people) == before
+    expect orders(people) == "(S)={status} L=ordered XL=approved M=measured"
+
+    expect people.tess.delete("/tables/2/sizes/S").status() == 200
+    expect people.tess.patch("/tables/2/sizes/M", `{"name":"S"}`).status() == 200
+  })
+}
+
+test "a name is freed by adding its size, renaming that and dropping it" {
+  vest.with_orders(people => {
+    expect people.tess.delete("/tables/1/sizes/S").status() == 200
+    small = `{"name":"S","side":"below","neighbor":"M","steps_mm":{"chest":-40}}`
+    expect people.tess.post("/tables/1/sizes", small).status() == 201
+    expect rename(people, "S", "old S").status() == 200
+    expect people.tess.delete("/tables/1/sizes/old%20S").status() == 200
+
+    expect rename(people, "M", "S").status() == 200
+    expect orders(people) == "(old S)=approved L=ordered XL=approved S=measured"
+  })
+}
+
+test "an order that a style left behind holds its name in that table, and in no other" {
+  vest.with_orders(people => {
+    leaving_s = `{"table_id":2,"size_map":{"S":null,"M":"M","L":"L","XL":"XL"}}`
+    expect people.tess.post("/styles/1/move", leaving_s).status() == 200
+    for id in [1, 2] {
+      expect people.tess.delete("/tables/{id}/sizes/S").status() == 200
+    }
+
+    expect refusal(rename(people, "M", "S")) == "409 name_in_use S"
+    expect rename(people, "M", "38").status() == 200
+    expect people.tess.patch("/tables/2/sizes/M", `{"name":"S"}`).status() == 200
+    expect orders(people) == "(S)=approved L=ordered XL=approved S=measured"
+  })
+}
+
+test "an order that came with its style holds a name that the new table lacks" {
+  vest.with_orders(people => {
+    expect people.tess.delete("/tables/2/sizes/S").status() == 200
+    expect people.tess.post("/styles/1/move", `{"table_id":2}`).status() == 200
+    expect refusal(people.tess.patch("/tables/2/sizes/M", `{"name":"S"}`)) == "409 name_in_use S"
+  })
+}
 
 test "a rename to a dropped size's name links its approvals, and lapses those that don't fit" {
   with_orders(people => {
