@@ -560,13 +560,17 @@ fn Chart.rename(edit self, from: Str, to: Str) {
   }
 }
 
+fn send_rename(people: People, id: Int, from: Str, to: Str) -> Reply {
+  people.tess.patch("/tables/{id}/sizes/{from}", json.object().put("name", to).finish())
+}
+
 // The new name is usually a free one, which a dropped size has often had.
 fn Model.rename(edit self, people: People, edit rng: random.Rng) {
   id = 1 + rng.below(2)
   free = size_names.filter(name => not @tables[id].has(name))
   names = if free.is_empty() or rng.below(6) == 0 { copy size_names } else { free }
   (from, to) = (size_names[rng.below(5)], names[rng.below(names.size)])
-  reply = people.tess.patch("/tables/{id}/sizes/{from}", json.object().put("name", to).finish())
+  reply = send_rename(people, id, from, to)
   refusal = unless(@tables[id].has(from), "not_found")
     else unless(to == from or not @tables[id].has(to), "duplicate_size")
   if not is_done(reply, refusal) or to == from { return }
@@ -590,6 +594,27 @@ fn Model.rename(edit self, people: People, edit rng: random.Rng) {
   expect not @misfits().any(order_id => followed.has(order_id))
   if not @misfits().is_empty() { @reached.add("a rename lapses a dropped size's approval") }
   @lapse_misfits("a rename")
+}
+
+fn statuses(people: People) -> List<Text> {
+  listed = json.parse(people.tess.get("/orders").body)
+  listed.at("items").items().map(order => "{order.at("status").text()}")
+}
+
+// Tries each free name on one size. This doesn't say which of them should be refused, only that
+// one which is accepted does no harm.
+fn Model.rename_and_undo(self, people: People, edit rng: random.Rng) {
+  id = 1 + rng.below(2)
+  from = @tables[id].rows[rng.below(@tables[id].rows.size)].size
+  before = statuses(people)
+  for to in size_names.filter(name => not @tables[id].has(name)) {
+    if send_rename(people, id, from, to).status() == 200 {
+      expect statuses(people) == before
+      expect send_rename(people, id, to, from).status() == 200
+    }
+
+    @check(people)
+  }
 }
 
 // ## Comparing
@@ -742,5 +767,17 @@ test "renames agree with the model too, among all the other changes" {
     }
 
     expect rename_goals.filter(goal => not model.reached.has(goal)) == []
+  })
+}
+
+test "a rename changes no order's status, and renaming straight back leaves all as it was" {
+  set_time_limit(5m)
+  with_room(people => {
+    var rng = random.new(each(1, 2, 3, 4)), model = Model.at_start()
+    expect people.tess.post("/tables", second_table).status() == 201
+    for _ in 0..40 {
+      for _ in 0..4 { model.take_step(people, edit rng) }
+      model.rename_and_undo(people, edit rng)
+    }
   })
 }

@@ -116,6 +116,9 @@ pub fn rename_size(
   from: Text,
   to: Text,
 ) -> StoredTable {
+  // No order's status changes.
+  claim orders.mark_lapsed never called and orders.save never called
+
   // The orders take the name that the table was saved with, and nothing lapses after that.
   claim orders.rename_size.calls.size <= 1
   claim before orders.rename_size(_, _, table_id, old_name, new_name) {
