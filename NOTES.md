@@ -2,11 +2,7 @@
 
 ## Open questions about the spec
 
-- **What if a size is renamed to the name of one that was dropped, and that still has orders?** It's
-  taken as that size coming back, just as when it's added again. Its orders are linked to the renamed
-  size, and follow it from then on. Their approvals are checked, and lapse if they don't fit, since
-  rule 6 has to hold. The reply is only the table, so it doesn't list them. Should it, or should such
-  a rename be refused? It matters most for a name that's only borrowed, to swap two others.
+None.
 
 ## Rules that must always hold
 
@@ -24,6 +20,7 @@
     again.
 11. A rename changes no measurement, step or tolerance of any style.
 12. Every order in a renamed size follows it, with its status and measurements as they were.
+13. A rename changes no order's status, and renaming straight back leaves everything as it was.
 
 ## Other rules
 
@@ -54,9 +51,8 @@
 - A rename has no limit on its orders. One that takes over 15 s, as with about 400,000 open orders in
   the size, may get 503 and change nothing until the room is quiet.
 - The quotas are 100 sizes, 100 points and 500 styles for a table, 2,000 orders for a style, and 50
-  approved samples for each size of a style. A move that would go over one is refused, and so is a
-  rename that would link too many of a dropped size's approvals. Approvals that a style has left with
-  another table don't count toward a size of the same name, or against a rename.
+  approved samples for each size of a style. A move that would go over one is refused. Approvals that
+  a style has left with another table don't count toward a size of the same name.
 
 ### Settled by the owner
 

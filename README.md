@@ -54,7 +54,7 @@ everyone, a buyer sees only their own styles and orders.
 | `GET /tables`, `/tables/:id` | technician | Lists the tables, or shows one |
 | `POST /tables/:id/sizes` | technician | Adds a size `below` or `above` a neighbor. Its steps are added to the neighbor's measurements, so they're usually negative for a size below |
 | `DELETE /tables/:id/sizes/:size` | technician | Drops a size. Percent-encode its name, as in `S%2FM` |
-| `PATCH /tables/:id/sizes/:size` | technician | Renames a size: `{"name": "38"}`. Its styles and all of its orders follow, even open ones. If a dropped size had that name, its approvals are linked and checked again, and `GET /orders?status=lapsed` shows any that lapse |
+| `PATCH /tables/:id/sizes/:size` | technician | Renames a size: `{"name": "38"}`. Its styles and all of its orders follow, even open ones. A name that one of the table's orders still has is refused. See below |
 | `POST /tables/:id/rework` | technician | Adds, drops and regrades sizes in one go. See below |
 | `POST /styles` | technician | Adds a style, with some or all of its table's points |
 | `GET /styles?table_id=`, `/styles/:id` | everyone | Lists styles, or shows one with each size's neighbor, steps and measurements |
@@ -80,6 +80,14 @@ preview leaves its key unused, so a repeat is worked out afresh.
 A refusal looks like
 `{"error": "L: has an open sample order", "code": "open_order", "field": "L"}`, and src/errors.stet
 has the rules' codes. NOTES.md has the quotas, and the choices that SPEC.md left open.
+
+### Freeing a name
+
+A rename gets 409 `name_in_use` if the table lacks the new name, but one of its orders still has it.
+Any order counts, whatever its status, even one that a style left behind when it moved away.
+
+To free the name, add the size, rename it, as to `old S`, and drop it. Its orders then have that other
+name. Adding the size checks its approvals again, so give it the steps that it had.
 
 ### Reworks and previews
 
@@ -158,13 +166,14 @@ is proved of those changes:
 - Adding a size, dropping one or choosing a base changes no tolerance, and no measurement of a size
   that stays, in any style.
 - A rename changes no step, tolerance or measurement. The size's own orders are renamed with it, and
-  none of them lapses. But if a dropped size had the new name, that size's approvals can lapse.
+  no approval lapses. It's refused if an order is found under the new name.
 - A rework changes no tolerance, and moves no measurement but in a size that it drops or at a point
   that it regrades. It never drops a size that has an open order, even midway, and it lapses no
   approval that isn't in `may_lapse`.
 - Each approval that a change could put outside tolerance is rechecked against the new
   specification, and lapses if and only if it's outside. That's done for all of a table's styles after
-  a rework, and when a dropped size's name is used again, by a new size or by a rename.
+  a rework, and when a size is added under a dropped one's name. A rename rechecks none, and relies on
+  finding any order that has the new name, which is only tested.
 - No sample is saved as approved while it's outside tolerance. An approval can only end by lapsing,
   and its measurements can't change.
 - Only a rename or a move changes a sample's size, and only a move changes its table. A move saves
@@ -190,7 +199,8 @@ style's table. That's what finally stops the drop of a size that has an open ord
   and listing the changed styles and the unlinked and changed open orders. The same runs check those,
   and that each preview gets the reply of the real request that follows it.
 - **That a rename takes along just its size's orders, with their status and measurements.** One SQL
-  statement does that. The same runs check it, and that renaming a size to its own name changes nothing.
+  statement does that. The same runs check it, that a name in use is refused, and that renaming a
+  size straight back, or to its own name, leaves everything as it was.
 - **Races, crashes and retries.** They're simulated, and two real copies of the server race orders
   against drops and renames, and approvals against revisions, moves, regrades, renames and sizes that
   come back.

@@ -1,5 +1,5 @@
 #!/usr/bin/env python3
-"""Renames a size that has nearly a million open orders, to a dropped one with 25,000 approvals.
+"""Renames a size that has nearly a million open orders, beside a dropped one with 25,000 approvals.
 
 It takes over a minute. To run it, copy it to test/ for a
 `stet test --thorough --scripts --only largest_rename`.
@@ -38,8 +38,11 @@ with server() as admin:
     run_sql("analyze")  # Postgres would have by now, had the orders come one by one.
 
     tess.call("DELETE", f"/tables/{table_id}/sizes/{SIZES[98]}")
-    renamed = timed(tess, "PATCH", f"/tables/{table_id}/sizes/{SIZES[99]}", {"name": SIZES[98]})
-    assert renamed["sizes"] == SIZES[:99]
-    for status, count in [("lapsed", MAX_APPROVALS), ("measured", MAX_ORDERS - MAX_APPROVALS)]:
-        found = f"select count(*) from sample_order where size = '{SIZES[98]}' and status = '{status}'"
+    largest, name = f"/tables/{table_id}/sizes/{SIZES[99]}", "y" * 80
+    assert tess.call("PATCH", largest, {"name": SIZES[98]}, ["name_in_use"]) is None
+    assert timed(tess, "PATCH", largest, {"name": name})["sizes"] == SIZES[:98] + [name]
+    for size, status, count in [
+        (SIZES[98], "approved", MAX_APPROVALS), (name, "measured", MAX_ORDERS - MAX_APPROVALS),
+    ]:
+        found = f"select count(*) from sample_order where size = '{size}' and status = '{status}'"
         assert run_sql(found) == [MAX_STYLES * count], status

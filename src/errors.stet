@@ -46,6 +46,10 @@ pub fn would_lapse(order_id: Int) -> error.Error {
   about("{order_id}", 409, "would lapse, and isn't in may_lapse", "would_lapse")
 }
 
+pub fn name_in_use(size: Str) -> error.Error {
+  about(size, 409, "is still the size of one of the table's orders", "name_in_use")
+}
+
 fn about(name: Str, status: u16, reason: error.Sentence, code: error.Sentence) -> error.Error {
   error.with_field(error.new(status, reason, code), name)
 }

@@ -36,19 +36,19 @@ claim never uses Db.write except [
   orders.rename_size,
 ]
 
-claim never uses grade_tables.save except [saving.change_table, saving.save_rework]
+claim never uses grade_tables.save except [saving.change_table, saving.save_with_styles]
 claim never uses grade_tables.insert_sizes except [grade_tables.add_table, grade_tables.save]
 
 claim never uses styles.save except [
   saving.follow_table,
-  saving.save_rework,
+  saving.save_with_styles,
   saving.change_spec,
   saving.change_base,
   saving.move_style,
 ]
 
 claim never uses saving.follow_table except [saving.change_table]
-claim never uses saving.save_rework except [saving.rework_table]
+claim never uses saving.save_with_styles except [saving.rework_table, saving.rename_size]
 claim never uses orders.save except [orders.update, saving.follow_move]
 claim never uses saving.follow_move except [saving.move_style]
 claim never uses orders.rename_size except [saving.rename_size]

@@ -135,10 +135,6 @@ fn Model.misfits(self) -> List<Int> {
 // Lapses the approvals that no longer fit, and expects the reply to have listed just those.
 fn Model.lapse(edit self, reply: Reply, cause: Str) {
   expect json.parse(reply.body).at("lapsed_order_ids").decode<List<Int>>().sorted() == @misfits()
-  @lapse_misfits(cause)
-}
-
-fn Model.lapse_misfits(edit self, cause: Str) {
   for id in @misfits() {
     @orders[id].status = "lapsed"
     @reached.add("{cause} lapses style {@orders[id].style_id}")
@@ -571,8 +567,11 @@ fn Model.rename(edit self, people: People, edit rng: random.Rng) {
   names = if free.is_empty() or rng.below(6) == 0 { copy size_names } else { free }
   (from, to) = (size_names[rng.below(5)], names[rng.below(names.size)])
   reply = send_rename(people, id, from, to)
+  is_in_use = @orders.any((_, order) => order.table_id == id and order.size == to)
   refusal = unless(@tables[id].has(from), "not_found")
     else unless(to == from or not @tables[id].has(to), "duplicate_size")
+    else unless(to == from or not is_in_use, "name_in_use")
+  if refusal == "name_in_use" { @reached.add("a rename's name is in use") }
   if not is_done(reply, refusal) or to == from { return }
 
   @tables[id].rename(from, to)
@@ -582,18 +581,14 @@ fn Model.rename(edit self, people: People, edit rng: random.Rng) {
     if style.base == from { style.base = to }
   }
 
-  var followed = List<Int>()
-  for order_id, edit order in @orders {
+  for _, edit order in @orders {
     if order.table_id != id or order.size != from { continue }
     order.size = to
-    followed.push(order_id)
     if order.is_open() { @reached.add("a rename takes an open order") }
     if @styles[order.style_id].table_id != id { @reached.add("a rename takes a left order") }
   }
 
-  expect not @misfits().any(order_id => followed.has(order_id))
-  if not @misfits().is_empty() { @reached.add("a rename lapses a dropped size's approval") }
-  @lapse_misfits("a rename")
+  expect @misfits() == []
 }
 
 fn statuses(people: People) -> List<Text> {
@@ -750,7 +745,7 @@ test "reworks and their previews agree with the model too" {
 const rename_goals: List<Text> = [
   "a rename takes an open order",
   "a rename takes a left order",
-  "a rename lapses a dropped size's approval",
+  "a rename's name is in use",
 ]
 
 test "renames agree with the model too, among all the other changes" {

@@ -289,23 +289,19 @@ pub fn save(edit tx: Tx, orders: WritableOrders, id: Int, sample: Sample) {
     """)
 }
 
-// Fails with 409 if one of the table's styles has too many approvals under the two names together.
-// A style that has moved away is checked if it moves back.
-pub fn check_room_to_merge(edit tx: Tx, technician: Technician, table_id: Int, from: Str, to: Str) {
-  crowded = tx.one<Int>("""
-    select style_id from {access.orders(technician)}
-    where table_id = {table_id} and size in ({from}, {to}) and status = 'approved'
-      and style_id in (select style.id from {access.styles(technician)} where style.table_id = {table_id})
-    group by style_id having count(*) > {limits.max_approvals_per_size} limit 1
-    """)
-  if crowded is not none { fail limits.reached(limits.max_approvals_per_size) }
-}
-
 // This goes by the order's table and not by its style's, so it finds those that were left behind.
 pub fn rename_size(edit tx: Tx, technician: Technician, table_id: Int, from: Str, to: Str) {
   tx.execute("""
     update {access.orders(technician)} set size = {to} where table_id = {table_id} and size = {from}
     """)
+}
+
+// Whether `rename_size` would find an order in this size, whatever its status.
+pub fn has_any(edit tx: Tx, technician: Technician, table_id: Int, size: Str) -> Bool {
+  found = tx.one<Int>("""
+    select id from {access.orders(technician)} where table_id = {table_id} and size = {size} limit 1
+    """)
+  found is not none
 }
 
 // Whether any of the styles that share the table has an open order in this size.

@@ -257,7 +257,7 @@ test "an order that a style left behind holds its name in that table, and in no 
     expect refusal(rename(people, "M", "S")) == "409 name_in_use S"
     expect rename(people, "M", "38").status() == 200
     expect people.tess.patch("/tables/2/sizes/M", `{"name":"S"}`).status() == 200
-    expect orders(people) == "(S)=approved L=ordered XL=approved S=measured"
+    expect orders(people) == "(S)=approved L=ordered XL=lapsed S=measured"
   })
 }
 
@@ -269,21 +269,19 @@ test "an order that came with its style holds a name that the new table lacks" {
   })
 }
 
-test "a rename to a dropped size's name links its approvals, and lapses those that don't fit" {
+test "any style's order holds a name, whatever became of it" {
   with_orders(people => {
-    // XS is 10 mm below S, which is 480 in style 1 and 550 in style 2.
-    xs = `{"name":"XS","side":"below","neighbor":"S","steps_mm":{"chest":-10}}`
-    _ = people.tess.post("/tables/1/sizes", xs)
-    for (style_id, chest) in [(1, 469), (1, 470), (2, 539), (2, 540)] {
-      approve(people, style_id, "XS", chest)
+    measure(people, people.order(2, "S").int_at("id"), 560)
+    status = each("approved", "lapsed", "rejected")
+    _ = people.bo.post("/orders/6/{if status == "rejected" { "reject" } else { "approve" }}", "")
+    if status == "lapsed" {
+      tighter = `{"base_size":"XL","points":{"chest":{"base_mm":700,"tolerance_mm":5}}}`
+      _ = people.tess.patch("/styles/2/points", tighter)
     }
 
-    approve(people, 1, "S", 490)
-    expect people.tess.delete("/tables/1/sizes/XS").status() == 200
-
-    expect rename(people, "S", "XS").body == people.tess.get("/tables/1").body
-    expect orders(people).ends_with(" XS=lapsed XS=approved XS=lapsed XS=approved XS=approved")
-    expect people.bo.get("/orders/6").int_at("deviations.0.specified_mm") == 480
+    expect people.tess.delete("/tables/1/sizes/S").status() == 200
+    expect refusal(rename(people, "M", "S")) == "409 name_in_use S"
+    expect orders(people).ends_with(" (S)={status}")
   })
 }
 
@@ -292,7 +290,9 @@ test "a dropped size's approval that was left behind is only judged when its sty
     expect people.tess.post("/styles/1/move", leaving_l).status() == 200
     expect people.tess.delete("/tables/1/sizes/L").status() == 200
     expect rename(people, "L", "40").status() == 404
-    expect rename(people, "XL", "L").status() == 200
+    expect refusal(rename(people, "XL", "L")) == "409 name_in_use L"
+    larger_l = `{"name":"L","side":"above","neighbor":"XL","steps_mm":{"chest":0}}`
+    expect people.tess.post("/tables/1/sizes", larger_l).json_at("lapsed_order_ids") == "[]"
     expect orders(people) == "M=approved M=ordered M=canceled (L)=approved M=ordered"
 
     back = people.tess.post("/styles/1/move", `{"table_id":1}`)
@@ -300,40 +300,16 @@ test "a dropped size's approval that was left behind is only judged when its sty
   })
 }
 
-// Leaves style 1 with its quota of 50 approvals in L, which is 570, and one more in a dropped XL.
-fn crowd_l(people: People, chest: Int) {
-  xl_at_575 = `{"changes":[{"regrade":{"from":"L","to":"XL","steps_mm":{"chest":5}}}]}`
-  expect people.tess.post("/tables/1/rework", xl_at_575).status() == 200
-  for _ in 0..49 { approve(people, 1, "L", 570) }
-  approve(people, 1, "XL", chest)
-  expect people.tess.delete("/tables/1/sizes/XL").status() == 200
-}
-
-test "a rename can't bring a size more approvals than its quota" {
+test "a size with its whole quota of approvals can be renamed, but can't take on any more" {
   with_orders(people => {
-    crowd_l(people, 580)
+    for _ in 0..49 { approve(people, 1, "L", 570) }
+    approve(people, 1, "XL", 630)
+    expect people.tess.delete("/tables/1/sizes/XL").status() == 200
+
     before = everything(people)
-    refused = rename(people, "L", "XL")
-    expect refused.status() == 409 and refused.text_at("code") == "limit_reached"
+    expect refusal(rename(people, "L", "XL")) == "409 name_in_use XL"
     expect everything(people) == before
-  })
-}
-
-test "neither an approval that a rename lapses nor another style's counts toward the quota" {
-  with_orders(people => {
-    crowd_l(people, 581)
-    approve(people, 2, "L", 695)
-    expect rename(people, "L", "XL").status() == 200
-    expect orders(people).ends_with(" XL=approved XL=lapsed XL=approved")
-  })
-}
-
-test "approvals that a style has left behind don't stop a rename, but count if it moves back" {
-  with_orders(people => {
-    crowd_l(people, 580)
-    expect people.tess.post("/styles/1/move", leaving_l.replace(`"XL"}`, "null}")).status() == 200
-    expect rename(people, "L", "XL").status() == 200
-    expect people.tess.post("/styles/1/move", `{"table_id":1}`).text_at("code") == "limit_reached"
+    expect rename(people, "L", "40").status() == 200
   })
 }
 
@@ -383,6 +359,27 @@ test "a style that moves in during a rename has its approval renamed, or else un
     expect move.status() == 200 and reply.status() == 200
     last = if move.text_at("sizes.2.size") == "L" { "40" } else { "(L)" }
     expect orders(people) == "M=approved M=ordered M=canceled 40=approved M=ordered {last}=approved"
+  })
+}
+
+test "a rename that races a move which brings its name is refused, or else comes first" {
+  with_orders(people => {
+    approve(people, 3, "S", 480)
+    expect people.tess.delete("/tables/1/sizes/S").status() == 200
+    (move, reply) = simulate(only: [], () => {
+      tasks.all(
+        () => people.tess.post("/styles/3/move", `{"table_id":1}`),
+        () => rename(people, "L", "S"),
+      )
+    })
+
+    if reply.status() == 200 {
+      expect move.json_at("lapsed_order_ids") == "[6]"
+      expect orders(people) == "M=approved M=ordered M=canceled S=approved M=ordered S=lapsed"
+    } else {
+      expect refusal(reply) == "409 name_in_use S" and move.json_at("lapsed_order_ids") == "[]"
+      expect orders(people) == "M=approved M=ordered M=canceled L=approved M=ordered (S)=approved"
+    }
   })
 }
 

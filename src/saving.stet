@@ -106,9 +106,8 @@ fn follow_table(
   lapsed
 }
 
-// Renames a size in a table, its styles and its orders. If a dropped size had the new name, that
-// size's orders are linked again, and `change_table` rechecks them. The renamed orders only join
-// them afterward, so none of those is judged.
+// Renames a size in a table, its styles and its orders. No order may have the new name already, so
+// none is linked that wasn't before, and no approval needs a recheck.
 pub fn rename_size(
   edit tx: Tx,
   technician: Technician,
@@ -119,30 +118,43 @@ pub fn rename_size(
   // No order's status changes.
   claim orders.mark_lapsed never called and orders.save never called
 
-  // The orders take the name that the table was saved with, and nothing lapses after that.
+  // The orders take the name that the table was saved with, and no other order had it.
   claim orders.rename_size.calls.size <= 1
   claim before orders.rename_size(_, _, table_id, old_name, new_name) {
-    table_id == id and old_name == from and new_name == to and change_table(id: id) returned _
+    table_id == id
+      and old_name == from
+      and new_name == to
+      and orders.has_any(table_id: id, size: to) returned false
+      and save_with_styles returned _
   }
 
-  claim before orders.mark_lapsed(_, _, _) { orders.rename_size never called }
   claim if succeeds { orders.rename_size returned _ }
 
-  // The table and its styles are saved as the rule left them.
-  claim before grade_tables.save(_, _, saved) {
+  // The table and all of its styles are saved as the rule left them.
+  claim save_with_styles.calls.size <= 1
+  claim before save_with_styles(_, _, saved, old_styles, specs) {
     last grade_tables.load(id: id) returned was
+      and last styles.sharing_table(table_id: id) returned sharing
+      and saved.id == id
       and identical(saved.grades, was.grades.renamed(from, to))
+      and identical(old_styles, sharing[..])
+      and specs.size == sharing.size
+      and every at, style in sharing {
+        ranges.is_only_renamed(style.spec, was.grades, specs[at], saved.grades, from, to)
+      }
   }
 
-  claim before follow_table(_, _, style, spec, old_grades, new_grades) {
-    ranges.is_only_renamed(style.spec, old_grades, spec, new_grades, from, to)
+  was = grade_tables.load(edit tx, Viewer(technician), id)
+  sharing = styles.sharing_table(edit tx, technician, id)
+  old_specs = sharing.map(style => style.spec)
+  (grades, specs) = ranges.rename_size(was.grades, old_specs, from, to) catch e {
+    fail errors.of(e)
   }
 
-  (stored, _) = change_table(edit tx, technician, id, (grades, specs) => {
-    ranges.rename_size(grades, specs, from, to) catch e { fail errors.of(e) }
-  })
+  if orders.has_any(edit tx, technician, id, to) { fail errors.name_in_use(to) }
 
-  orders.check_room_to_merge(edit tx, technician, id, from, to)
+  stored = StoredTable { id, name: copy was.name, grades }
+  save_with_styles(edit tx, technician, stored, sharing, specs)
   orders.rename_size(edit tx, technician, id, from, to)
   stored
 }
@@ -169,7 +181,10 @@ pub fn rework_table(
   may_lapse: Set<Int>,
   is_preview: Bool,
 ) -> Rework {
-  claim if is_preview { save_rework never called and orders.mark_lapsed never called }
+  claim if is_preview {
+    save_with_styles never called and orders.mark_lapsed never called
+  }
+
   claim before orders.mark_lapsed(_, _, ids) {
     every lapsed in ids { may_lapse.has(lapsed) }
   }
@@ -205,11 +220,11 @@ pub fn rework_table(
   }
 
   // The real one saves just what it returns.
-  claim save_rework.calls.size <= 1
+  claim save_with_styles.calls.size <= 1
   claim before orders.mark_lapsed(_, _, ids) { last all_misfits returned found and ids == found }
   claim if succeeds and not is_preview {
     last styles.sharing_table(table_id: id) returned sharing
-      and last save_rework(_, _, table, old_styles, new_specs) returned _
+      and last save_with_styles(_, _, table, old_styles, new_specs) returned _
       and identical(table, result.table)
       and identical(old_styles, sharing[..])
       and identical(new_specs, result.specs[..])
@@ -228,7 +243,7 @@ pub fn rework_table(
 
   // Saving before the slow part finds a conflict early. A refusal rolls it back.
   table = StoredTable { id, name: copy was.name, grades }
-  if not is_preview { save_rework(edit tx, technician, table, sharing, specs) }
+  if not is_preview { save_with_styles(edit tx, technician, table, sharing, specs) }
 
   lapsed = all_misfits(edit tx, technician, sharing, specs, table.grades)
   if not is_preview {
@@ -242,7 +257,8 @@ pub fn rework_table(
   Rework { old_grades: was.grades, old_styles: sharing, active, table, specs, lapsed }
 }
 
-fn save_rework(
+// `specs` has what each of `old_styles` becomes. No approval is rechecked.
+fn save_with_styles(
   edit tx: Tx,
   technician: Technician,
   table: StoredTable,

@@ -47,7 +47,9 @@ pub fn with_orders(is_first_canceled: Bool = false, scene: fn(People)) {
 // All that Tess and Bo can read.
 pub fn everything(people: People) -> List<Text> {
   var bodies: List<Text> = [people.bo.get("/orders").body]
-  for path in ["/buyers", "/tables", "/tables/1", "/tables/2", "/tables/3", "/styles", "/styles/1"] {
+  for path in [
+    "/buyers", "/tables", "/tables/1", "/tables/2", "/tables/3", "/styles", "/styles/1",
+  ] {
     bodies.push(people.tess.get(path).body)
   }
 

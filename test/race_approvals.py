@@ -89,8 +89,8 @@ class Room:
     def drop_l(self):
         self.tess.call("DELETE", f"/tables/{self.table_id}/sizes/L")
 
-    def rename(self, size, name):
-        self.tess.call("PATCH", f"/tables/{self.table_id}/sizes/{size}", {"name": name})
+    def rename(self, size, name, may_refuse=()):
+        return self.tess.call("PATCH", f"/tables/{self.table_id}/sizes/{size}", {"name": name}, may_refuse)
 
     # Each of these five returns the ids of the orders that it has lapsed.
 
@@ -203,20 +203,30 @@ def approvals_race_a_rename_to_their_dropped_size(room):
     xl = {"name": "XL", "side": "above", "neighbor": "L", "steps_mm": {"chest": 10}}
     room.tess.call("POST", f"/tables/{room.table_id}/sizes", xl)
 
-    def replace_l():
+    def try_to_replace_l():
         room.drop_l()
-        room.rename("XL", "L")
+        assert room.rename("XL", "L", ["name_in_use"]) is None
 
     def approval(order_id):
-        misfit = ["outside_tolerance"] if room.chests[order_id] == FITS_ONLY_BEFORE else []
-        return lambda: room.approve(order_id, [*misfit, "unknown_size"])
+        return lambda: room.approve(order_id, ["unknown_size"])
 
-    # A rename's reply doesn't list what it lapses.
-    _, *answers = at_once(replace_l, *map(approval, room.chests))
+    _, *answers = at_once(try_to_replace_l, *map(approval, room.chests))
     assert room.statuses() == {
-        order_id: "approved" if is_approved and chest == FITS_THROUGHOUT else "lapsed"
-        for (order_id, chest), is_approved in zip(room.chests.items(), answers)
+        order_id: "approved" if is_approved else "lapsed" for order_id, is_approved in zip(room.chests, answers)
     }
+
+
+def a_move_races_a_rename_to_its_samples_size(room):
+    # If the rename is first, the move judges the samples. Otherwise adding their size does.
+    room.approve_all()
+    other = room.add_table(["M", "XL"], [60])
+    sizes = f"/tables/{other}/sizes"
+    lapsed, renamed = at_once(
+        lambda: room.move(other), lambda: room.tom.call("PATCH", f"{sizes}/XL", {"name": "L"}, ["name_in_use"]))
+    if renamed is None:
+        assert lapsed == [], lapsed
+        lapsed = room.add_l(room.tom, other, 60)
+    room.expect_outcome(list(room.chests), lapsed)
 
 
 def approvals_and_an_order_race_a_rename(room):
@@ -240,6 +250,7 @@ RACES = [
     a_revision_races_a_size_that_comes_back,
     a_move_races_a_size_that_comes_back,
     approvals_race_a_rename_to_their_dropped_size,
+    a_move_races_a_rename_to_its_samples_size,
     approvals_and_an_order_race_a_rename,
 ]
 
