@@ -1,5 +1,6 @@
 // A write refuses whatever it wouldn't read, since that may be a request for a preview.
-import server/scenarios
+import server/scenarios { served_routes }
+import server/test_db
 import ./vest
 import ./room
 
@@ -41,6 +42,93 @@ test "a read still ignores a query parameter that it doesn't know" {
     for path in ["/tables/1", "/styles", "/orders", "/healthz"] {
       reply = people.tess.get("{path}?preview=true")
       expect reply.status() == 200 and reply.body == people.tess.get(path).body
+    }
+  })
+}
+
+// ## Every write
+
+// Each route that writes, with a path and a body that work if they are sent in this order.
+const requests: List<(Text, Text, Text)> = [
+  ("POST /accounts", "/accounts", `{"name":"Cy","role":"buyer"}`),
+  ("POST /accounts/:id/token", "/accounts/4/token", ""),
+  ("POST /tables", "/tables", `{"name":"One","sizes":["M"],"steps_mm":{"chest":[]}}`),
+  ("POST /styles", "/styles", vest.style),
+  ("POST /orders", "/orders", `{"style_id":1,"size":"M"}`),
+  ("PUT /orders/:id/measurements", "/orders/5/measurements", `{"measured_mm":{"chest":520}}`),
+  ("POST /orders/:id/cancel", "/orders/2/cancel", ""),
+  ("POST /orders/:id/approve", "/orders/4/approve", ""),
+  ("POST /orders/:id/reject", "/orders/5/reject", ""),
+  ("POST /tables/:id/rework", "/tables/1/rework", drop_s),
+  ("POST /tables/:id/sizes", "/tables/1/sizes", add_xs),
+  ("PATCH /tables/:id/sizes/:size*", "/tables/1/sizes/XS", `{"name":"XXS"}`),
+  ("DELETE /tables/:id/sizes/:size*", "/tables/1/sizes/XXS", ""),
+  ("PATCH /styles/:id/points", "/styles/1/points", revision),
+  ("PUT /styles/:id/base", "/styles/1/base", `{"size":"L"}`),
+  ("POST /styles/:id/move", "/styles/1/move", `{"table_id":2}`),
+]
+
+const add_xs: Str = `{"name":"XS","side":"below","neighbor":"M","steps_mm":{"chest":-80}}`
+
+const has_preview: List<Text> = [
+  "POST /tables/:id/rework",
+  "PATCH /styles/:id/points",
+  "POST /styles/:id/move",
+]
+
+fn with_field(body: Str, field: Str) -> Text {
+  if body.is_empty() { "\{{field}\}" } else { "\{{field},{body[1..]}" }
+}
+
+fn all_rows() -> List<List<Text?>> {
+  test_db.rows("""
+    select account::text from account
+    union all select grade_table::text from grade_table
+    union all select table_size::text from table_size
+    union all select style::text from style
+    union all select sample_order::text from sample_order
+    order by 1
+    """)
+}
+
+// A route that's added later fails this until it has a line in `requests`.
+test "however a preview is asked for, and of whichever write, nothing changes" {
+  vest.with_orders(people => {
+    writes = served_routes().filter(route => route.0 != "GET").map(route => "{route.0} {route.1}")
+    expect writes.sorted() == requests.map(request => copy request.0).sorted()
+
+    for (route, path, body) in requests {
+      method = route.cut(' ').0
+      is_decision = path.ends_with("/approve") or path.ends_with("/reject")
+      client = if is_decision { people.bo } else { room.admin() }
+      before = all_rows()
+
+      var refused = List<(Text, Text)>()
+      for query in [
+        "preview=true", "preview=false", "preview", "dry_run=1", "limit=1", "=1", "&a",
+      ] {
+        refused.push(("{path}?{query}", body))
+      }
+
+      refused.push(("{path}?preview=true", with_field(body, `"preview":true`)))
+      for field in [`"Preview":true`, `"preview":"true"`, `"preview":null`, `"dry_run":true`] {
+        refused.push((path, with_field(body, field)))
+      }
+
+      for other in ["preview=true", `"preview"`, `[{"preview":true}]`, `{}{"preview":true}`] {
+        refused.push((path, other))
+      }
+
+      for (target, sent) in refused {
+        expect (target, sent, client.call(method, target, sent).status()) == (target, sent, 400)
+      }
+
+      preview_reply = client.call(method, path, with_field(body, `"preview":true`))
+      expect preview_reply.status() == if has_preview.has(route) { 200 } else { 400 }
+      expect all_rows() == before
+
+      expect client.call(method, path, body).status() is 200 | 201
+      expect all_rows() != before
     }
   })
 }
