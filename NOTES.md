@@ -21,6 +21,7 @@ None.
 11. A rename changes no measurement, step or tolerance of any style.
 12. Every order in a renamed size follows it, with its status and measurements as they were.
 13. A rename changes no order's status, and renaming straight back leaves everything as it was.
+14. A request that asks for a preview never changes anything.
 
 ## Other rules
 
@@ -46,6 +47,8 @@ None.
   the same name in the new one, and is linked again if the style moves back.
 - Names have 1 to 80 printable bytes with no outer spaces, and are matched exactly, so M isn't m.
   A name can't be `.` or `..`, or have either between slashes or semicolons.
+- A write with a query parameter still gets 401 with no token, and 403 from too low a role. A bare `?`
+  isn't a parameter.
 - A change to a table or a style that keeps conflicting with other writes makes them all wait while
   it runs. That's a few seconds at the quotas, and at most 15. So can a move's or a revision's preview.
 - A rename has no limit on its orders. One that takes over 15 s, as with about 400,000 open orders in

@@ -77,6 +77,9 @@ exceptions. An approval shows the order as it now is. A reply that had a token, 
 becomes 409 `already_done`. Replacing a token ignores the header, so each try makes a new one. And a
 preview leaves its key unused, so a repeat is worked out afresh.
 
+A write gets 400, and changes nothing, if it has any query parameter, or a field that it doesn't take.
+One that takes no body accepts none, or `{}`. So a preview that a route doesn't offer is refused.
+
 A refusal looks like
 `{"error": "L: has an open sample order", "code": "open_order", "field": "L"}`, and src/errors.stet
 has the rules' codes. NOTES.md has the quotas, and the choices that SPEC.md left open.
@@ -201,6 +204,8 @@ style's table. That's what finally stops the drop of a size that has an open ord
 - **That a rename takes along just its size's orders, with their status and measurements.** One SQL
   statement does that. The same runs check it, that a name in use is refused, and that renaming a
   size straight back, or to its own name, leaves everything as it was.
+- **That a write refuses a preview which it doesn't offer.** Every write that the server lists is asked
+  for one, in its query and in its body, and every saved row is compared.
 - **Races, crashes and retries.** They're simulated, and two real copies of the server race orders
   against drops and renames, and approvals against revisions, moves, regrades, renames and sizes that
   come back.

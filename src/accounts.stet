@@ -10,6 +10,7 @@ import server/row
 import server/verbs { Verbs }
 import ./access { Admin, Role, Technician }
 import ./names { Name }
+import ./writes { NoBody }
 
 pub fn add_routes(edit router: http.Router<Text>) {
   router.change("POST /accounts", add_account)
@@ -31,7 +32,7 @@ fn add_account(admin: Admin, edit tx: Tx, new: NewAccount) -> http.Response {
 }
 
 // The account's last token stops working.
-fn replace_token(admin: Admin, edit tx: Tx, id: Int) -> http.Response {
+fn replace_token(admin: Admin, edit tx: Tx, id: Int, _: NoBody) -> http.Response {
   if id == access.first_admin_id {
     fail error.conflict("change the ADMIN_TOKEN setting instead", code: "token_is_a_setting")
   }

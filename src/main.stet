@@ -17,6 +17,7 @@ import ./reworks
 import ./rules/samples
 import ./saving
 import ./styles
+import ./writes
 
 // These hold every route, including any that's added later, to rules 5 and 6 of NOTES.md. The first
 // lists the functions that have a statement which writes. The rest say that a table, a style or an
@@ -102,6 +103,7 @@ fn main() {
         request => access.sign_in(request, admin_token),
         http.json_errors,
         add_routes,
+        order: writes.RefusingQueries {},
       )
     }
   })

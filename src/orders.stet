@@ -17,6 +17,7 @@ import ./rules/refusals { Refusal }
 import ./rules/samples { Deviation, Sample, Status }
 import ./rules/specs { Length, Spec }
 import ./styles { Style }
+import ./writes { NoBody }
 
 pub fn add_routes(edit router: http.Router<Text>) {
   router.change("POST /orders", add_order)
@@ -55,13 +56,13 @@ fn measure(technician: Technician, edit tx: Tx, id: Int, given: Measurements) ->
   })
 }
 
-fn cancel(technician: Technician, edit tx: Tx, id: Int) -> OrderView {
+fn cancel(technician: Technician, edit tx: Tx, id: Int, _: NoBody) -> OrderView {
   update(edit tx, Viewer(technician), access.orders(technician), id, (sample, _, _) => {
     sample.cancel()
   })
 }
 
-fn approve(buyer: Buyer, edit tx: Tx, id: Int) -> http.Noted<db.NoNote, Int> {
+fn approve(buyer: Buyer, edit tx: Tx, id: Int, _: NoBody) -> http.Noted<db.NoNote, Int> {
   _ = update(edit tx, buyer.viewer(), buyer.orders(), id, Sample.approve)
   order = load(edit tx, buyer.viewer(), id)
   alike = approved_rows(buyer.orders(), order.style_id, order.sample.table_id, order.sample.size)
@@ -74,7 +75,7 @@ fn show_approval(buyer: Buyer, edit tx: Tx, id: Int) -> OrderView? {
   show_order(buyer.viewer(), edit tx, id)
 }
 
-fn reject(buyer: Buyer, edit tx: Tx, id: Int) -> OrderView {
+fn reject(buyer: Buyer, edit tx: Tx, id: Int, _: NoBody) -> OrderView {
   update(edit tx, buyer.viewer(), buyer.orders(), id, (sample, _, _) => sample.reject())
 }
 

@@ -18,6 +18,7 @@ import ./rules/moves { Move }
 import ./rules/ranges
 import ./saving
 import ./styles { GivenPoint, StyleView }
+import ./writes { NoBody }
 
 pub fn add_routes(edit router: http.Router<Text>) {
   // At the quotas, a rework checks thousands of samples, which can take over the usual 250 ms. In a
@@ -68,7 +69,13 @@ fn add_size(
   Created(Reworked { shown: Flat(stored.view()), lapsed_order_ids })
 }
 
-fn drop_size(technician: Technician, edit tx: Tx, id: Int, size: http.WithSlashes) -> TableView {
+fn drop_size(
+  technician: Technician,
+  edit tx: Tx,
+  id: Int,
+  size: http.WithSlashes,
+  _: NoBody,
+) -> TableView {
   sizes = grade_tables.load(edit tx, Viewer(technician), id).grades.sizes
   if not sizes.has(size.text) { fail error.not_found("there's no such size") }
   if orders.has_open(edit tx, technician, id, size.text) { fail errors.of(:open_order(size.text)) }

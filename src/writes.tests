@@ -1,5 +1,5 @@
 // A write refuses whatever it wouldn't read, since that may be a request for a preview.
-import server/scenarios { served_routes }
+import server/scenarios { anonymous, served_routes }
 import server/test_db
 import ./vest
 import ./room
@@ -43,6 +43,16 @@ test "a read still ignores a query parameter that it doesn't know" {
       reply = people.tess.get("{path}?preview=true")
       expect reply.status() == 200 and reply.body == people.tess.get(path).body
     }
+  })
+}
+
+test "a write's route, token and rank are still checked before its query and its body" {
+  vest.with_orders(people => {
+    expect anonymous().delete("/tables/1/sizes/S?preview=true").status() == 401
+    expect people.tess.post("/nowhere?preview=true", "").status() == 404
+    expect people.tess.delete("/tables/1?preview=true").status() == 405
+    expect people.bo.delete("/tables/1/sizes/S?preview=true").status() == 403
+    expect people.bo.call("DELETE", "/tables/1/sizes/S", preview).status() == 403
   })
 }
 
@@ -93,6 +103,7 @@ fn all_rows() -> List<List<Text?>> {
 
 // A route that's added later fails this until it has a line in `requests`.
 test "however a preview is asked for, and of whichever write, nothing changes" {
+  empty_body: Text = each("", `{}`)
   vest.with_orders(people => {
     writes = served_routes().filter(route => route.0 != "GET").map(route => "{route.0} {route.1}")
     expect writes.sorted() == requests.map(request => copy request.0).sorted()
@@ -127,7 +138,8 @@ test "however a preview is asked for, and of whichever write, nothing changes" {
       expect preview_reply.status() == if has_preview.has(route) { 200 } else { 400 }
       expect all_rows() == before
 
-      expect client.call(method, path, body).status() is 200 | 201
+      plain = if body.is_empty() { empty_body } else { body }
+      expect client.call(method, path, plain).status() is 200 | 201
       expect all_rows() != before
     }
   })
