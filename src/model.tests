@@ -229,20 +229,32 @@ fn Model.change_base(edit self, people: People, id: Int, size: Str) {
   if is_done(reply, unless(@styles[id].chart.has(size), "unknown_size")) { @styles[id].base = size }
 }
 
-// Revises one point.
+// Revises any of a style's figures, and sends only those.
 fn Model.revise(edit self, people: People, id: Int, edit rng: random.Rng) {
   edit style = @styles[id]
-  point = copy style.tolerances.keys()[rng.below(style.tolerances.size)]
-  shift = rng.below(5) - 2
-  style.tolerances[point] = 4 + rng.below(8)
-  for edit row in style.chart.rows { row.measurements_mm[point] += shift }
+  var given = Map<Text, Map<Text, Int>>()
+  while given.is_empty() {
+    for point in style.tolerances.keys() {
+      if rng.below(2) == 0 {
+        shift = rng.below(5) - 2
+        for edit row in style.chart.rows { row.measurements_mm[point] += shift }
+        given.get_or_insert(point, Map())["base_mm"] = style.chart.at(style.base)[point]
+      }
 
-  given = json.object()
-    .put("base_mm", style.chart.at(style.base)[point])
-    .put("tolerance_mm", style.tolerances[point])
-  body =
-    json.object().put("base_size", style.base).object("points", json.object().object(point, given))
+      if rng.below(2) == 0 {
+        style.tolerances[point] = 4 + rng.below(8)
+        given.get_or_insert(point, Map())["tolerance_mm"] = style.tolerances[point]
+      }
+    }
+  }
+
+  for _, figures in given {
+    @reached.add("a revision gives {figures.keys().join(" and ")}")
+  }
+
+  body = json.object().put("base_size", style.base).put("points", given)
   reply = after_preview(body.finish(), sent => people.tess.patch("/styles/{id}/points", sent))
+  expect reply.status() == 200
   @lapse(reply, "a revision")
 }
 
@@ -690,6 +702,9 @@ const goals: List<Text> = [
   "a size lapses style 2",
   "a revision lapses style 1",
   "a revision lapses style 2",
+  "a revision gives base_mm",
+  "a revision gives tolerance_mm",
+  "a revision gives base_mm and tolerance_mm",
   "a move lapses style 1",
   "a move lapses style 2",
   "a sleeve alone lapses",
