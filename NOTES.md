@@ -22,6 +22,7 @@ None.
 12. Every order in a renamed size follows it, with its status and measurements as they were.
 13. A rename changes no order's status, and renaming straight back leaves everything as it was.
 14. A request that asks for a preview never changes anything.
+15. A revision changes no base measurement or tolerance that it doesn't give.
 
 ## Other rules
 
@@ -29,6 +30,7 @@ None.
 - A buyer can't withdraw an approval, and a closed order can't be measured again.
 - Every size of every style has to measure 1 to 10,000 mm at each point. A step may be zero or
   negative, and a step or a tolerance that's sent is at most 10,000 mm long.
+- To keep a figure, a revision leaves it out. A null gets 400.
 - A table's last size can't be dropped.
 - A table's points can't be edited. To change those, move its styles to a new table.
 - A regrade sets the step between two neighbors. Each style keeps its base measurements, so only the

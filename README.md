@@ -36,7 +36,7 @@ api DELETE /tables/1/sizes/M
 api GET /styles/1
 
 # A tighter tolerance lapses it.
-api PATCH /styles/1/points '{"base_size": "L", "points": {"chest": {"base_mm": 570, "tolerance_mm": 5}}}'
+api PATCH /styles/1/points '{"base_size": "L", "points": {"chest": {"tolerance_mm": 5}}}'
 (TOKEN=$BUYER; api GET '/orders?status=lapsed')
 ```
 
@@ -59,7 +59,7 @@ everyone, a buyer sees only their own styles and orders.
 | `POST /styles` | technician | Adds a style, with some or all of its table's points |
 | `GET /styles?table_id=`, `/styles/:id` | everyone | Lists styles, or shows one with each size's neighbor, steps and measurements |
 | `PUT /styles/:id/base` | technician | Chooses a new base: `{"size": "S"}` |
-| `PATCH /styles/:id/points` | technician | Revises some points. `base_size` has to be the present base |
+| `PATCH /styles/:id/points` | technician | Revises some points. Each gives `base_mm`, `tolerance_mm` or both, and keeps what it leaves out. `base_size` has to be the present base |
 | `POST /styles/:id/move` | technician | Moves a style: `{"table_id": 2}`. Sizes are matched by name, unless a `size_map` gives every old size a new one or null: `{"S": "38", "M": "40", "L": null}`. That includes a size that the table lacks, if the style has an approved or lapsed sample in it |
 | `POST /orders` | technician | Orders a sample |
 | `PUT /orders/:id/measurements` | technician | Records a sample's measurement at each of its style's points |
@@ -146,8 +146,9 @@ These hold in src/rules/, for every table, style and sample:
   points are the table's, and every style would measure 1 to 10,000 mm in every size.
 - A style's `changed_sizes` are just those that it has before and after, and that measure
   differently, in the table's final order.
-- A revision applies the given points and leaves the others alone. It's accepted if and only if it
-  names the present base and the style's own points, and every size would measure 1 to 10,000 mm.
+- A revision sets the base measurements and tolerances that it gives, and no other. It's accepted if
+  and only if it names the present base and the style's own points, and every size would measure 1 to
+  10,000 mm.
 - A move keeps the base measurements under the base's counterpart, and keeps the tolerances. It
   rechecks every sample, and leaves each open order open, in its size's counterpart. It's accepted
   if and only if the table is another one, any `size_map` is valid, the style can be made in all the
@@ -173,6 +174,7 @@ is proved of those changes:
 - A rework changes no tolerance, and moves no measurement but in a size that it drops or at a point
   that it regrades. It never drops a size that has an open order, even midway, and it lapses no
   approval that isn't in `may_lapse`.
+- A revision saves the figures that it gives, and every other as it was just loaded.
 - Each approval that a change could put outside tolerance is rechecked against the new
   specification, and lapses if and only if it's outside. That's done for all of a table's styles after
   a rework, and when a size is added under a dropped one's name. A rename rechecks none, and relies on

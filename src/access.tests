@@ -22,7 +22,10 @@ fn set_up_buyer(name: Str) -> Customer {
   style_id = tess.post("/styles", style).int_at("id")
 
   revision = `{"base_size"` + (room.shirt.cut_text(`"base_size"`).1 else panic("it has a base"))
-  expect tess.patch("/styles/{style_id}/points", revision).status() == 200
+  for start in [`{`, `{"preview":true,`, `{"preview":false,`] {
+    expect tess.patch("/styles/{style_id}/points", "{start}{revision[1..]}").status() == 200
+  }
+
   size_map = json.object().put("S", "S").put("M", name).put("L", "L").put("XL", "XL")
   move = json.object().put("table_id", table_ids[1]).object("size_map", size_map)
   expect tess.post("/styles/{style_id}/move", move.finish()).status() == 200

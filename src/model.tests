@@ -413,7 +413,10 @@ fn Model.take_step(edit self, people: People, edit rng: random.Rng) {
       @add_size(people, table_id, size, edit rng)
     }
     6 => @change_base(people, id, size)
-    7 | 8 => @move(people, id, edit rng)
+    7 | 8 => {  // A move with an unlinked approval is rare by chance too.
+      if rng.below(4) == 0 { @drop_size(people, @styles[id].table_id, size) }
+      @move(people, id, edit rng)
+    }
     9 | 10 => @revise(people, id, edit rng)
     11..=16 => @order(people, id, size, edit rng)
     else => @work_on_order(people, edit rng)

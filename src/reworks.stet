@@ -16,8 +16,9 @@ import ./rules/changes { Change }
 import ./rules/grading { NewSize, Regrade, Side }
 import ./rules/moves { Move }
 import ./rules/ranges
+import ./rules/specs { PointChange }
 import ./saving
-import ./styles { GivenPoint, StyleView }
+import ./styles { StyleView }
 import ./writes { NoBody }
 
 pub fn add_routes(edit router: http.Router<Text>) {
@@ -140,7 +141,7 @@ fn change_base(technician: Technician, edit tx: Tx, id: Int, new: NewBase) -> St
   changed.style.view(changed.grades)
 }
 
-data Revision is Json { base_size: Name, points: ByPoint<GivenPoint>, preview: Bool = false }
+data Revision is Json { base_size: Name, points: ByPoint<PointChange>, preview: Bool = false }
 
 fn revise_points(
   technician: Technician,
@@ -149,11 +150,14 @@ fn revise_points(
   revision: Revision,
 ) -> Reworked<StyleView> {
   claim if revision.preview { Tx.rollback called }
+  claim before styles.save(_, _, _, saved) {
+    last styles.load(id: id) returned (was, _)
+      and specs.is_revised(was.spec.points, saved.points, revision.points)
+  }
 
   undo_if_preview(edit tx, revision.preview)
-  changes = styles.points_of(revision.points)
   reply_to(saving.change_spec(edit tx, technician, id, (spec, grades) => {
-    spec.revised(grades, revision.base_size, changes)
+    spec.revised(grades, revision.base_size, revision.points)
   }))
 }
 

@@ -14,7 +14,7 @@ import ./grade_tables
 import ./limits
 import ./names { ByPoint, Name }
 import ./rules/grading { GradeTable }
-import ./rules/specs { ChartRow, Length, Point, Spec, max_mm }
+import ./rules/specs { ChartRow, Length, Point, Spec, Tolerance }
 
 pub fn add_routes(edit router: http.Router<Text>) {
   router.change("POST /styles", add_style)
@@ -22,10 +22,9 @@ pub fn add_routes(edit router: http.Router<Text>) {
   router.query("GET /styles/:id", show_style)
 }
 
-type Tolerance = Int where 0 <= it <= max_mm
-pub data GivenPoint { base_mm: Length, tolerance_mm: Tolerance }
+data GivenPoint { base_mm: Length, tolerance_mm: Tolerance }
 
-pub fn points_of(given: ByPoint<GivenPoint>) -> Map<Text, Point> {
+fn points_of(given: ByPoint<GivenPoint>) -> Map<Text, Point> {
   names.map_values(given, point => Point {
     base_mm: point.base_mm,
     tolerance_mm: point.tolerance_mm,

@@ -1,4 +1,5 @@
 // A style's specification: its measurements in one base size, graded by a table's steps.
+import json { Json }
 import ./grading { GradeTable }
 import ./refusals { Refusal }
 import ./steps { difference, running_totals }
@@ -6,6 +7,7 @@ import ./steps { difference, running_totals }
 // A real measurement, which is at most 10 meters.
 pub const max_mm = 10_000
 pub type Length = Int where 1 <= it <= max_mm
+pub type Tolerance = Int where 0 <= it <= max_mm
 
 pub data Point { base_mm: Int, tolerance_mm: Int }
 
@@ -130,24 +132,37 @@ pub fn Spec.rebased(self, grades: GradeTable, size: Str) -> Spec {
   Spec { table_id: @table_id, base_size: size, points }
 }
 
-// Replaces some points' base measurements and tolerances. The caller says which size they measured,
+// What a revision gives for one point. A figure that's left out stays as it is.
+pub data PointChange { base_mm: Length? = none, tolerance_mm: Tolerance? = none }
+  where base_mm is not none or tolerance_mm is not none, "needs base_mm or tolerance_mm"
+
+pub PointChange is Json { null_is_none = false }
+
+// Each figure is the one that's given, or else the one that was there, and no point comes or goes.
+pub spec fn is_revised(
+  before: Map<Text, Point>,
+  after: Map<Text, Point>,
+  changes: Map<Text, PointChange>,
+) -> Bool {
+  every name: Text { after.has(name) == before.has(name) } and every name, was in before {
+    after[name].base_mm == (changes.get(name)?.base_mm else was.base_mm)
+      and after[name].tolerance_mm == (changes.get(name)?.tolerance_mm else was.tolerance_mm)
+  }
+}
+
+// Replaces some base measurements and tolerances. The caller says which size they measured,
 // since the base may have changed since they looked, as when another style's technician drops it.
-pub fn Spec.revised(self, grades: GradeTable, base_size: Str, changes: Map<Text, Point>) -> Spec {
+pub fn Spec.revised(
+  self,
+  grades: GradeTable,
+  base_size: Str,
+  changes: Map<Text, PointChange>,
+) -> Spec {
   claim if succeeds {
     result.table_id == @table_id and result.base_size == @base_size
   }
 
-  // The given points are applied, and the others are left alone.
-  claim every name: Text {
-    if succeeds {
-      result.points.get(name) == (changes.get(name) else @points.get(name))
-    }
-  }
-
-  claim every name: Text {
-    if succeeds { result.points.has(name) == @points.has(name) }
-  }
-
+  claim if succeeds { is_revised(@points, result.points, changes) }
   claim if succeeds {
     every size in grades.sizes { result.can_be_made(grades, size) }
   }
@@ -155,24 +170,31 @@ pub fn Spec.revised(self, grades: GradeTable, base_size: Str, changes: Map<Text,
   claim succeeds == (base_size == @base_size and @can_take(grades, changes))
 
   if base_size != @base_size { fail Refusal.not_the_base(base_size) }
-  var revised = copy self
-  for name, point in changes {
+  for name, _ in changes {
     if not @points.has(name) { fail Refusal.unknown_point(name) }
-    revised.points[name] = point
   }
 
+  var points = Map<Text, Point>()
+  for name, was in @points {
+    points[name] = Point {
+      base_mm: changes.get(name)?.base_mm else was.base_mm,
+      tolerance_mm: changes.get(name)?.tolerance_mm else was.tolerance_mm,
+    }
+  }
+
+  revised = Spec { ..self, points }
   revised.check(grades)
   revised
 }
 
 // The changes name only the style's own points, and leave a real measurement in every size.
-spec fn Spec.can_take(self, grades: GradeTable, changes: Map<Text, Point>) -> Bool {
+spec fn Spec.can_take(self, grades: GradeTable, changes: Map<Text, PointChange>) -> Bool {
   grades.sizes.has(@base_size)
     and every name, _ in changes { @points.has(name) }
     and every size in grades.sizes {
       every name, point in @points {
         grades.exact_difference(name, @base_size, size) is some(difference)
-          and 1 <= (changes.get(name) else point).base_mm + difference <= max_mm
+          and 1 <= (changes.get(name)?.base_mm else point.base_mm) + difference <= max_mm
       }
     }
 }

@@ -33,8 +33,8 @@ test "a style may leave out some of its table's points, but can't have others" {
   expect style.check(tops()) fails :unknown_point("hem")
 }
 
-fn revise(point: Str, base_mm: Int, base_size: Str = "M") -> Spec {
-  changes = Map<Text, Point>.of_pairs([(point, Point { base_mm, tolerance_mm: 3 })])
+fn revise(point: Str, base_mm: Length, base_size: Str = "M") -> Spec {
+  changes = Map<Text, PointChange>.of_pairs([(point, PointChange { base_mm, tolerance_mm: 3 })])
   shirt().revised(tops(), base_size, changes)
 }
 
