@@ -1,6 +1,6 @@
-// Revising one figure of a point.
+// Revising one figure of a point, and the orders that a revision or a move lists.
 import server/scenarios { Reply }
-import ./room { People, refusal }
+import ./room { People, chests, refusal }
 import ./vest
 
 with scenarios
@@ -12,18 +12,23 @@ fn revise_chest(people: People, chest: Str, base_size: Str = "M") -> Reply {
   )
 }
 
+// The lapsed and the changed open orders.
+fn order_lists(reply: Reply) -> Text {
+  "{reply.json_at("lapsed_order_ids")} {reply.json_at("changed_open_order_ids")}"
+}
+
 test "a tolerance is widened without undoing a revision of the base measurement" {
   vest.with_orders(people => {
     larger = revise_chest(people, `{"base_mm":540}`)
     expect larger.status() == 200
     expect larger.json_at("points.chest") == `{"base_mm":540,"tolerance_mm":10}`
-    expect larger.json_at("lapsed_order_ids") == "[1,3]"
+    expect order_lists(larger) == "[1,3] [2,4]"
 
     _ = vest.measure(people, 4, 540)
     expect people.bo.post("/orders/4/approve", "").status() == 200
     wider = revise_chest(people, `{"tolerance_mm":12}`)
     expect wider.json_at("points.chest") == `{"base_mm":540,"tolerance_mm":12}`
-    expect wider.json_at("lapsed_order_ids") == "[]"
+    expect order_lists(wider) == "[] []"
     expect people.bo.get("/orders/4").text_at("status") == "approved"
   })
 }
@@ -58,5 +63,35 @@ test "a new style still needs both figures" {
     for figure in [`"base_mm":520,`, `,"tolerance_mm":10`] {
       expect people.tess.post("/styles", vest.style.replace(figure, "")).status() == 400
     }
+  })
+}
+
+test "a move and its preview list the open orders whose size measures differently" {
+  vest.with_orders(people => {
+    for body in [`{"table_id":2,"preview":true}`, `{"table_id":2}`] {
+      reply = people.tess.post("/styles/1/move", body)
+      expect chests(reply) == "S=480 M=520 L=610 XL=670" and order_lists(reply) == "[3] [2]"
+    }
+  })
+}
+
+test "a move compares each size with its counterpart, so a new name alone isn't a change" {
+  vest.with_orders(people => {
+    away = `{"table_id":3,"size_map":{"S":"36","M":"38","L":"40","XL":"42"}}`
+    expect order_lists(people.tess.post("/styles/1/move", away)) == "[] []"
+
+    back = `{"table_id":1,"size_map":{"36":"S","38":"M","40":"XL","42":"L"}}`
+    expect order_lists(people.tess.post("/styles/1/move", back)) == "[3] [2]"
+    expect people.shirt_orders() == "S=approved XL=ordered L=lapsed M=measured"
+    expect people.bo.get("/orders/3").int_at("deviations.0.specified_mm") == 570
+  })
+}
+
+test "a revision lists no other style's orders, and none if it repeats the present figures" {
+  vest.with_orders(people => {
+    expect people.tess.post("/styles", vest.style).status() == 201
+    expect people.order(2, "L").status() == 201
+    expect order_lists(revise_chest(people, `{"base_mm":520,"tolerance_mm":9}`)) == "[] []"
+    expect order_lists(revise_chest(people, `{"base_mm":521}`)) == "[] [2,4]"
   })
 }
