@@ -73,7 +73,8 @@ data Model {
   tables: Map<Int, Chart>,
   styles: Map<Int, Style>,
   orders: Map<Int, Order> = Map(),
-  reached: Set<Text> = Set(),  // The rarer things that have happened in this run.
+  told: Map<Int, Lengths> = Map(),  // What the factory was last told to make, by order.
+  reached: Set<Text> = Set(),       // The rarer things that have happened in this run.
 }
 
 const second_table: Str =
@@ -141,6 +142,22 @@ fn Model.lapse(edit self, reply: Reply, cause: Str) {
     if @points_outside(@orders[id]) == ["sleeve"] { @reached.add("a sleeve alone lapses") }
   }
 }
+
+// The open orders whose specification isn't what the factory was last told.
+fn Model.out_of_date(self) -> List<Int> {
+  @orders.keys().filter(id => @orders[id].is_open() and @specified(@orders[id]) != @told[id])
+}
+
+// The factory only hears of the orders that a reply lists, and none may be listed for nothing.
+fn Model.tell_factory(edit self, reply: Reply, cause: Str) {
+  for id in json.decode<Listed>(reply.body).changed_open_order_ids {
+    expect @out_of_date().first() == id
+    @told[id] = @specified(@orders[id]) else panic("an open order is linked")
+    @reached.add("{cause} changes an open order")
+  }
+}
+
+data Listed is Json { changed_open_order_ids: List<Int> = [] }
 
 // ## Requests
 
@@ -256,6 +273,7 @@ fn Model.revise(edit self, people: People, id: Int, edit rng: random.Rng) {
   reply = after_preview(body.finish(), sent => people.tess.patch("/styles/{id}/points", sent))
   expect reply.status() == 200
   @lapse(reply, "a revision")
+  @tell_factory(reply, "a revision")
 }
 
 type SizeMap = Map<Text, Text?>
@@ -339,6 +357,7 @@ fn Model.move(edit self, people: People, id: Int, edit rng: random.Rng) {
   }
 
   @lapse(reply, "a move")
+  @tell_factory(reply, "a move")
 }
 
 fn Model.order(edit self, people: People, style_id: Int, size: Str, edit rng: random.Rng) {
@@ -347,6 +366,7 @@ fn Model.order(edit self, people: People, style_id: Int, size: Str, edit rng: ra
 
   id = reply.int_at("id")
   @orders[id] = Order { style_id, table_id: @styles[style_id].table_id, size, status: "ordered" }
+  @told[id] = @styles[style_id].chart.at(size)
   if rng.below(8) > 0 { @measure(people, id, edit rng) }
   if rng.below(8) > 0 { @decide(people, id, "approve") }
 }
@@ -558,9 +578,7 @@ fn Model.rework(edit self, people: People, edit rng: random.Rng) {
   (@tables, @styles) = (after.tables, after.styles)
   @lapse(reply, "a rework")
   if not expected.unlinked_order_ids.is_empty() { @reached.add("a rework unlinks") }
-  if not expected.changed_open_order_ids.is_empty() {
-    @reached.add("a rework changes an open order")
-  }
+  @tell_factory(reply, "a rework")
 }
 
 // ## Renames
@@ -683,8 +701,9 @@ fn Model.shown_order(self, id: Int) -> ShownOrder {
   }
 }
 
-// Compares all that each buyer sees.
+// Compares all that each buyer sees. Whatever the last step was, the factory has to be up to date.
 fn Model.check(self, people: People) {
+  expect @out_of_date() == []
   for style_id, style in @styles {
     client = buyer(people, style_id)
     expect json.decode<ShownStyle>(client.get("/styles/{style_id}").body) == style.shown()
@@ -710,6 +729,8 @@ const goals: List<Text> = [
   "a revision gives base_mm and tolerance_mm",
   "a move lapses style 1",
   "a move lapses style 2",
+  "a revision changes an open order",
+  "a move changes an open order",
   "a sleeve alone lapses",
   "a base is renamed",
   "an open order is renamed",
