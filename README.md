@@ -69,7 +69,10 @@ everyone, a buyer sees only their own styles and orders.
 | `GET /healthz` | no token | Says whether the server is ready |
 
 An order is open while it's `ordered` or `measured`, and then is `approved`, `lapsed`, `rejected` or
-`canceled`. Adding a size, revising and moving each reply with `lapsed_order_ids`.
+`canceled`. Adding a size, revising and moving each reply with `lapsed_order_ids`. Revising and moving
+also give `changed_open_order_ids`, of which the factory must be told. Those are the style's open
+orders whose size now measures differently at any point, by rising id. A move compares each size with
+its counterpart, and a new name or tolerance alone isn't a change.
 
 A list takes `limit`, and `after` with the last page's `next`. A write that's repeated with the same
 `Idempotency-Key` header within a day isn't done twice, and gets its first reply. There are four
@@ -153,6 +156,7 @@ These hold in src/rules/, for every table, style and sample:
   rechecks every sample, and leaves each open order open, in its size's counterpart. It's accepted
   if and only if the table is another one, any `size_map` is valid, the style can be made in all the
   new sizes, and the base and every open order have a counterpart there.
+- The sizes that a move counts as changed are just those whose counterparts measure differently.
 - A move leaves an approved or lapsed sample with the old table only if its size is mapped to null.
 - When a sample is rechecked, its approval lapses if and only if it's outside tolerance.
 - A sample that awaits a decision, and whose size is still its style's, can be approved if and only
@@ -203,6 +207,8 @@ style's table. That's what finally stops the drop of a size that has an open ord
 - **The rest of a rework.** That's making each of its changes in order, naming the one that's refused,
   and listing the changed styles and the unlinked and changed open orders. The same runs check those,
   and that each preview gets the reply of the real request that follows it.
+- **Listing the open orders in the sizes that a revision or a move has changed.** The same runs check
+  that no step of any kind changes an open order's measurements without listing it, or lists another.
 - **That a rename takes along just its size's orders, with their status and measurements.** One SQL
   statement does that. The same runs check it, that a name in use is refused, and that renaming a
   size straight back, or to its own name, leaves everything as it was.

@@ -314,6 +314,14 @@ pub fn has_open(edit tx: Tx, technician: Technician, table_id: Int, size: Str) -
   found is not none
 }
 
+// The ids of a style's open orders in any of these sizes, in rising order.
+pub fn open_ids(edit tx: Tx, technician: Technician, style_id: Int, sizes: [Text]) -> List<Int> {
+  tx.all<Int>("""
+    select id from {access.orders(technician)}
+    where style_id = {style_id} and open_table_id is not null and size = any({sizes}) order by id
+    """)
+}
+
 // An order that's open or approved, without its measurements, which can be large.
 pub data ActiveOrder { id: Int, style_id: Int, table_id: Int, size: Text, is_open: Bool }
 ActiveOrder is Row

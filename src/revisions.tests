@@ -1,4 +1,5 @@
 // Revising one figure of a point, and the orders that a revision or a move lists.
+import tasks
 import server/scenarios { Reply }
 import ./room { People, chests, refusal }
 import ./vest
@@ -93,5 +94,16 @@ test "a revision lists no other style's orders, and none if it repeats the prese
     expect people.order(2, "L").status() == 201
     expect order_lists(revise_chest(people, `{"base_mm":520,"tolerance_mm":9}`)) == "[] []"
     expect order_lists(revise_chest(people, `{"base_mm":521}`)) == "[] [2,4]"
+  })
+}
+
+test "an order that races a move is listed, or else refused" {
+  vest.with_orders(people => {
+    crossed = `{"table_id":3,"size_map":{"S":"36","M":"38","L":"42","XL":"40"}}`
+    (order, move) = simulate(only: [], () => {
+      tasks.all(() => people.order(1, "L"), () => people.tess.post("/styles/1/move", crossed))
+    })
+
+    expect (order.status(), order_lists(move)) is (201, "[3] [2,5]") | (422, "[3] [2]")
   })
 }

@@ -35,11 +35,6 @@ pub fn add_routes(edit router: http.Router<Text>) {
   })
 }
 
-// The reply to a change that can lapse approvals: a table or a style, with one more field.
-data Reworked<T> { shown: Flat<T>, lapsed_order_ids: List<Int> }
-
-Reworked<T: Json> is Json
-
 // A preview runs the real request's code, but its transaction ends in a rollback. That undoes what
 // it has written, and leaves its idempotency key unused.
 fn undo_if_preview(edit tx: Tx, is_preview: Bool) {
@@ -54,12 +49,9 @@ fn SizeToAdd.new_size(self) -> NewSize {
 
 fn steps_of(given: ByPoint<Step>) -> Map<Text, Int> { names.map_values(given, step => Int(step)) }
 
-fn add_size(
-  technician: Technician,
-  edit tx: Tx,
-  id: Int,
-  given: SizeToAdd,
-) -> Created<Reworked<TableView>> {
+data WiderTable is Json { table: Flat<TableView>, lapsed_order_ids: List<Int> }
+
+fn add_size(technician: Technician, edit tx: Tx, id: Int, given: SizeToAdd) -> Created<WiderTable> {
   new = given.new_size()
   (stored, lapsed_order_ids) = saving.change_table(edit tx, technician, id, (grades, specs) => {
     limits.check_room(grades.sizes.size, limits.max_sizes)
@@ -67,7 +59,7 @@ fn add_size(
     (wider, copy specs)
   })
 
-  Created(Reworked { shown: Flat(stored.view()), lapsed_order_ids })
+  Created(WiderTable { table: Flat(stored.view()), lapsed_order_ids })
 }
 
 fn drop_size(
@@ -148,7 +140,7 @@ fn revise_points(
   edit tx: Tx,
   id: Int,
   revision: Revision,
-) -> Reworked<StyleView> {
+) -> ChangedStyleView {
   claim if revision.preview { Tx.rollback called }
   claim before styles.save(_, _, _, saved) {
     last styles.load(id: id) returned (was, _)
@@ -163,12 +155,7 @@ fn revise_points(
 
 data GivenMove is Json { table_id: Int, size_map: Map<Text, Text?>? = none, preview: Bool = false }
 
-fn move_style(
-  technician: Technician,
-  edit tx: Tx,
-  id: Int,
-  given: GivenMove,
-) -> Reworked<StyleView> {
+fn move_style(technician: Technician, edit tx: Tx, id: Int, given: GivenMove) -> ChangedStyleView {
   claim if given.preview { Tx.rollback called }
 
   undo_if_preview(edit tx, given.preview)
@@ -176,6 +163,17 @@ fn move_style(
   reply_to(saving.move_style(edit tx, technician, id, move))
 }
 
-fn reply_to(changed: saving.Changed) -> Reworked<StyleView> {
-  Reworked { shown: Flat(changed.style.view(changed.grades)), lapsed_order_ids: changed.lapsed }
+// The reply to a revision or a move.
+data ChangedStyleView is Json {
+  style: Flat<StyleView>,
+  lapsed_order_ids: List<Int>,
+  changed_open_order_ids: List<Int>,
+}
+
+fn reply_to(changed: saving.Changed) -> ChangedStyleView {
+  ChangedStyleView {
+    style: Flat(changed.style.view(changed.grades)),
+    lapsed_order_ids: changed.lapsed,
+    changed_open_order_ids: changed.changed_open,
+  }
 }

@@ -321,8 +321,13 @@ fn all_misfits(
 
 // ## Styles
 
-// A style as it's now saved, with its table and the orders that the change has lapsed.
-pub data Changed { style: Style, grades: GradeTable, lapsed: List<Int> = [] }
+// A style as it's now saved, with its table and the orders that the change has affected.
+pub data Changed {
+  style: Style,
+  grades: GradeTable,
+  lapsed: List<Int> = [],
+  changed_open: List<Int> = [],  // The open orders whose size now measures differently.
+}
 
 // Changes a style's specification within its table, and rechecks all of its approvals.
 pub fn change_spec(
@@ -345,10 +350,13 @@ pub fn change_spec(
   claim if succeeds { orders.recheck returned _ }
 
   var (style, grades) = styles.load(edit tx, Viewer(technician), id)
-  style.spec = rule(style.spec, grades) catch e { fail errors.of(e) }
+  spec = rule(style.spec, grades) catch e { fail errors.of(e) }
+  changed_sizes = changes.changed_sizes(style.spec, grades, spec, grades)
+  changed_open = orders.open_ids(edit tx, technician, id, changed_sizes)
+  style.spec = spec
   styles.save(edit tx, technician, id, style.spec)
   lapsed = orders.recheck(edit tx, technician, id, style.spec, grades)
-  Changed { style, grades, lapsed }
+  Changed { style, grades, lapsed, changed_open }
 }
 
 // A new base changes no measurement, so it needs no recheck.
@@ -399,10 +407,14 @@ pub fn move_style(edit tx: Tx, technician: Technician, id: Int, move: Move) -> C
 
   styles.check_room_in_table(edit tx, technician, move.table_id)
   check_room_for_approvals(moved.samples, move.table_id)
+  changed_sizes = move.changed_sizes(style.spec, from, moved.spec, to)
+  changed_open = before
+    .filter(order => order.sample.is_open() and changed_sizes.has(order.sample.size))
+    .map(order => order.id)
   style.spec = moved.spec
   styles.save(edit tx, technician, id, style.spec)
   lapsed = follow_move(edit tx, technician, before, moved.samples, style.spec, to)
-  Changed { style, grades: to, lapsed }
+  Changed { style, grades: to, lapsed, changed_open }
 }
 
 // A style that moves back can bring approvals to a size in which it left others behind.

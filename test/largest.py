@@ -6,7 +6,7 @@ import threading
 from concurrent.futures import ThreadPoolExecutor
 
 sys.dont_write_bytecode = True
-from support.bulk import MAX_APPROVALS, MAX_ORDERS, MAX_STYLES, SIZES
+from support.bulk import MAX_APPROVALS, MAX_ORDERS, MAX_STYLES, POINTS, SIZES
 from support.bulk import copy_orders, copy_style, each_point, run_sql, timed
 from support.service import server
 
@@ -110,6 +110,18 @@ with server() as admin:
         for preview in [True, False]:
             revised = timed(tess, "PATCH", f"/styles/{busy}/points", dict(revision, preview=preview))
             assert len(revised["lapsed_order_ids"]) == MAX_ORDERS - MAX_APPROVALS
+
+    # A style with all the open orders that it can have, in every size, is revised and moved.
+    all_open = tess.call("POST", "/styles", dict(style, table_id=other_id))["id"]
+    firsts = [measured_order(all_open, size) for size in SIZES]
+    copy_orders(firsts, [all_open], MAX_ORDERS // len(SIZES) - 1)
+    its_orders = run_sql(f"select id from sample_order where style_id = {all_open} order by id")
+    in_base = run_sql(f"select id from sample_order where style_id = {all_open} and size = '{SIZES[99]}'")
+    revision = {"base_size": SIZES[99], "points": {POINTS[99]: {"base_mm": 5991}}}
+    assert timed(tess, "PATCH", f"/styles/{all_open}/points", revision)["changed_open_order_ids"] == its_orders
+    backward = {"table_id": table_id, "size_map": dict(zip(SIZES, reversed(SIZES))), "preview": True}
+    assert timed(tess, "POST", f"/styles/{all_open}/move", backward)["changed_open_order_ids"] == [
+        order_id for order_id in its_orders if order_id not in in_base]
 
     page = timed(buyer, "GET", "/orders?status=lapsed&limit=100")["items"]
     assert [len(order["deviations"]) for order in page] == [100] * 100
