@@ -33,3 +33,24 @@ test "only an admin replaces a token, and that ends the last one" {
     expect room.admin().post("/accounts/1/token", "").text_at("code") == "token_is_a_setting"
   })
 }
+
+test "only an admin lists the accounts, and is shown no token" {
+  with_server(() => {
+    (_, tess) = room.add_account("Tess", "technician")
+    (_, bo) = room.add_account("Bo", "buyer")
+    listed = room.admin().get("/accounts")
+    expect listed.status() == 200
+    expect listed.json_at("items")
+      == `[{"id":1,"name":"admin","role":"admin"},{"id":2,"name":"Tess","role":"technician"},`
+        + `{"id":3,"name":"Bo","role":"buyer"}]`
+
+    first = room.admin().get("/accounts?limit=2")
+    expect first.int_at("items.size") == 2
+    expect first.int_at("items.0.id") == 1 and first.int_at("items.1.id") == 2
+    second = room.admin().get("/accounts?limit=2&after={first.text_at("next")}")
+    expect second.json_at("items") == `[{"id":3,"name":"Bo","role":"buyer"}]`
+
+    expect tess.get("/accounts").status() == 403 and bo.get("/accounts").status() == 403
+    expect anonymous().get("/accounts").status() == 401
+  })
+}
