@@ -1,4 +1,5 @@
-import server/scenarios { anonymous }
+import json
+import server/scenarios { TestClient, anonymous }
 import ./room { with_server }
 
 with scenarios
@@ -52,5 +53,35 @@ test "only an admin lists the accounts, and is shown no token" {
 
     expect tess.get("/accounts").status() == 403 and bo.get("/accounts").status() == 403
     expect anonymous().get("/accounts").status() == 401
+  })
+}
+
+// The admin starts with nothing but their own token, and reads the list a page at a time.
+fn listed_ids(name: Str, limit: Int) -> List<Int> {
+  var ids = List<Int>(), after = ""
+  loop {
+    reply = room.admin().get("/accounts?limit={limit}&after={after}")
+    expect reply.status() == 200
+    page = json.parse(reply.body)
+    for account in page.at("items").items() {
+      if account.at("name").text() == name { ids.push(account.at("id").int()) }
+    }
+
+    after = page.at("next").opt_text() else return ids
+  }
+}
+
+test "whatever their role, someone who has left can be found by name and shut out" {
+  with_server(() => {
+    roles = access.Role.all.map(role => role.name)
+    var clients = List<TestClient>()
+    for role in roles { clients.push(room.add_account("a {role}", role).1) }
+
+    (leaver, limit) = (each(0..roles.size), each(1, 2, 100))
+    [id] = listed_ids("a {roles[leaver]}", limit) else panic("they're listed exactly once")
+    expect room.admin().post("/accounts/{id}/token", "").status() == 201
+    for at, client in clients {
+      expect client.get("/styles").status() == if at == leaver { 401 } else { 200 }
+    }
   })
 }
