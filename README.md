@@ -48,7 +48,8 @@ everyone, a buyer sees only their own styles and orders.
 | Route | Who | What it does |
 |-|-|-|
 | `POST /accounts` | admin | Adds a `buyer`, `technician` or `admin`, and shows their token once |
-| `POST /accounts/:id/token` | admin | Replaces a token, other than `ADMIN_TOKEN` |
+| `GET /accounts` | admin | Lists every account's `id`, `name` and `role` |
+| `POST /accounts/:id/token` | admin | Replaces a token, other than `ADMIN_TOKEN`. That also shuts out someone who has left |
 | `GET /buyers` | technician | Lists the buyers |
 | `POST /tables` | technician | Adds a table. Sizes go smallest first, and each step leads to the next size up |
 | `GET /tables`, `/tables/:id` | technician | Lists the tables, or shows one |

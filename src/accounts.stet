@@ -1,4 +1,4 @@
-// Admins add accounts, and hand out their tokens.
+// Admins add and list accounts, and hand out their tokens.
 import error
 import json { Json }
 import sql { Row }
@@ -14,6 +14,7 @@ import ./writes { NoBody }
 
 pub fn add_routes(edit router: http.Router<Text>) {
   router.change("POST /accounts", add_account)
+  router.read("GET /accounts", list_accounts)
   router.read("GET /buyers", list_buyers)
 
   // A token is never stored, so a retry can't be sent the same one. It gets a new one.
@@ -40,6 +41,12 @@ fn replace_token(admin: Admin, edit tx: Tx, id: Int, _: NoBody) -> http.Response
   token = auth.new_token()
   tx.must_change("update {access.accounts(admin)} set token_hash = {token.hash} where id = {id}")
   http.json_with_token(201, "token", token)
+}
+
+data ListedAccount is Json, Row { id: Int, name: Text, role: Role }
+
+fn list_accounts(admin: Admin, paging: owned.Wanted<100>) -> Page<ListedAccount> {
+  db.page<ListedAccount>(access.accounts(admin), "id", paging.page())
 }
 
 data ListedBuyer is Json, Row { id: Int, name: Text }
