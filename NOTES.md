@@ -84,3 +84,9 @@ None.
 - A preview doesn't use up its `Idempotency-Key`. A repeat is worked out afresh, and the real request
   may use the same key. A key that a real write has used still refuses a preview, with 409
   `key_reused`.
+- In a move with no size map, a sample whose size the new table lacks goes with its style, unlinked.
+  It misses a later rename in the old table, and a size map on the way back links it again.
+- Admins are trusted with buyers' tokens.
+- The quotas stand, and canceled orders count toward them.
+- Very large changes may make others wait, or get 503 and be retried. Preview a very large rework to
+  keep its lists.
