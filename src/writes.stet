@@ -25,7 +25,7 @@ fn has_query(target: Str) -> Bool { target.cut('?').1 is some(query) and not que
 expect has_query("/orders?preview") and not has_query("/orders?") and not has_query("/sizes/M%3Fa")
 
 // A write that needs no body takes one of these. The body may be left out, or be `{}`.
-pub type NoBody = http.Body where has_no_fields(it.bytes), "must be empty or \{}"
+pub type NoBody = http.Body where has_no_fields(it.bytes)
 
 data NoFields is Json {}
 
