@@ -19,11 +19,11 @@ import ./saving
 import ./styles
 import ./writes
 
-// These hold every route, including any that's added later, to rules 5 and 6 of NOTES.md. The first
-// lists the functions that have a statement which writes. The rest say that a table, a style or an
-// order is only changed by a function that's proved to keep those rules. So don't list a new route
-// here, but have it pass its rule to `saving.change_table`, `saving.change_spec` or
-// `orders.update`, or its changes to `saving.rework_table`.
+// These hold every route, including any that's added later, to rule 3 of NOTES.md. The first lists
+// the functions that have a statement which writes. The rest say that a table, a style or an order
+// is only changed by a function that's proved to keep that rule. So don't list a new route here,
+// but have it pass its rule to `saving.change_table`, `saving.change_spec` or `orders.update`, or
+// its changes to `saving.rework_table`.
 claim never uses Db.write except [
   accounts.add_account,
   accounts.replace_token,
@@ -56,7 +56,7 @@ claim never uses orders.rename_size except [saving.rename_size]
 claim never uses orders.mark_lapsed except [orders.recheck, saving.rework_table]
 claim never uses orders.recheck except [saving.follow_table, saving.change_spec]
 
-// For rule 7, only these two handlers, which take a Buyer, may use the rules that decide on a
+// For rule 4, only these two handlers, which take a Buyer, may use the rules that decide on a
 // sample. A rule that set the status by itself would only be caught by the tests.
 claim never uses samples.Sample.approve except [orders.approve]
 claim never uses samples.Sample.reject except [orders.reject]

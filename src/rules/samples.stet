@@ -95,8 +95,8 @@ pub spec fn is_rechecked(before: Sample, after: Sample, style: Spec, grades: Gra
   identical(after, Sample { ..before, status: if lapses { :lapsed } else { before.status } })
 }
 
-// What rules 5 and 6 of NOTES.md ask of any change to a sample, under the specification that's
-// saved with it. An approval can only end by lapsing, and its measurements are final.
+// What rule 3 of NOTES.md asks of any change to a sample, under the specification that's saved with
+// it. An approval can only end by lapsing, and its measurements are final.
 pub spec fn keeps_approvals(
   before: Sample,
   after: Sample,
