@@ -39,9 +39,12 @@ fn set_up_buyer(name: Str) -> Customer {
 
   expect tess.patch("/tables/{table_ids[1]}/sizes/XL", `{"name":"XXL"}`).status() == 200
 
-  people = room.People { tess, bo: buyer, cy: buyer }
-  ids = [1, 2, 3, 4].map(_ => people.order(style_id, name).int_at("id"))
-  for id in ids { _ = people.measure_shirt(id, 520) }
+  order = json.object().put("style_id", style_id).put("size", name).finish()
+  ids = [1, 2, 3, 4].map(_ => tess.post("/orders", order).int_at("id"))
+  for id in ids {
+    _ = tess.put("/orders/{id}/measurements", `{"measured_mm":{"chest":520,"sleeve":597}}`)
+  }
+
   _ = buyer.get("/orders?after={buyer.get("/orders?limit=1").text_at("next")}")
   expect buyer.post("/orders/{ids[0]}/approve", "").status() == 200
   expect buyer.post("/orders/{ids[1]}/reject", "").status() == 200
@@ -75,12 +78,8 @@ test "a buyer can't tell what another's specification says, or what became of th
   is_decision = each(true, false)
   two_worlds.run(room.with_server, worlds => {
     people = room.furnish()
-    _ = people.order(1, "L")
-    _ = people.measure_shirt(1, 578)
-    for id in [2, 3] {
-      _ = people.order(2, "L")
-      _ = people.tess.put("/orders/{id}/measurements", `{"measured_mm":{"chest":650}}`)
-    }
+    _ = people.add_measured(1, "L", 578)
+    for _ in 0..2 { _ = people.add_measured(2, "L", 650) }
 
     _ = worlds.secretly_either(
       owner: people.bo,
@@ -88,12 +87,12 @@ test "a buyer can't tell what another's specification says, or what became of th
       () => if is_decision {
         people.bo.post("/orders/1/approve", "")
       } else {
-        people.revise_shirt("M", 525, 5)
+        people.revise_chest(1, "M", 525, 5)
       },
       () => if is_decision {
         people.bo.post("/orders/1/reject", "")
       } else {
-        people.revise_shirt("M", 515, 9)
+        people.revise_chest(1, "M", 515, 9)
       },
     )
 

@@ -2,7 +2,7 @@ import tasks
 import server/db
 import server/scenarios
 import server/test_db
-import ./room { refusal, with_room }
+import ./room { orders_seen, refusal, with_room }
 
 with scenarios
 
@@ -13,9 +13,9 @@ test "a sample is ordered in one of its style's sizes, and measured at each of i
 
     partly = people.tess.put("/orders/1/measurements", `{"measured_mm":{"chest":570}}`)
     expect refusal(partly) == "422 missing_point sleeve"
-    expect people.measure_shirt(1, 581).json_at("deviations")
+    expect people.measure(1, 581).json_at("deviations")
       == `[{"point":"chest","measured_mm":581,"specified_mm":570,"tolerance_mm":10}]`
-    expect people.measure_shirt(1, 580).int_at("deviations.size") == 0
+    expect people.measure(1, 580).int_at("deviations.size") == 0
     expect people.bo.get("/orders/1").int_at("measured_mm.chest") == 580
   })
 }
@@ -35,7 +35,7 @@ test "orders are listed by style and status, and a buyer sees only their own" {
 test "a size can't be dropped until every style's orders in it are closed" {
   with_room(people => {
     for style_id in [1, 2] { _ = people.order(style_id, "XL") }
-    _ = people.measure_shirt(1, 630)
+    _ = people.measure(1, 630)
     expect people.tess.delete("/tables/1/sizes/S").status() == 200
 
     for id in each([1, 2], [2, 1]) {
@@ -51,7 +51,7 @@ test "a size can't be dropped until every style's orders in it are closed" {
 test "the database itself refuses to part an open order from its size" {
   with_room(people => {
     _ = people.order(1, "XL")
-    _ = people.tess.post("/tables", room.tops)
+    people.add_table(room.tops)
     with db.Pool = db.new_pool(), db.Db = test_db.of_scene() {
       expect db.execute("delete from table_size where name = 'XL'") fails e
         and e.cause is :foreign_key("open_order_has_size")
@@ -81,40 +81,38 @@ test "only the style's own buyer decides on a sample" {
     _ = people.order(1, "L")
     expect people.bo.post(path, "").text_at("code") == "nothing_to_decide"
 
-    _ = people.measure_shirt(1, 570)
+    _ = people.measure(1, 570)
     expect people.tess.post(path, "").status() == 403
     expect room.admin().post(path, "").status() == 403
     expect people.cy.post(path, "").status() == 404
     expect people.bo.post(path, "").text_at("status") == status
-    expect people.measure_shirt(1, 600).text_at("code") == "not_open"
+    expect people.measure(1, 600).text_at("code") == "not_open"
     expect people.bo.post("/orders/1/reject", "").text_at("code") == "nothing_to_decide"
   })
 }
 
 test "a sample outside tolerance can't be approved" {
   with_room(people => {
-    _ = people.order(1, "L")
-    _ = people.measure_shirt(1, 559)
+    _ = people.add_measured(1, "L", 559)
     expect refusal(people.bo.post("/orders/1/approve", "")) == "409 outside_tolerance chest"
-    expect people.shirt_orders() == "L=measured"
+    expect orders_seen(people.bo) == "L=measured"
   })
 }
 
 test "a repeated approval doesn't show as approved a sample that has lapsed since" {
   with_room(people => {
-    _ = people.order(1, "L")
-    _ = people.measure_shirt(1, 580)
+    _ = people.add_measured(1, "L", 580)
     bo = people.bo.with_header("idempotency-key", "approve")
     for _ in 0..2 {
       expect bo.post("/orders/1/approve", "").text_at("status") == "approved"
     }
 
-    _ = people.revise_shirt("M", 520, 5)
+    _ = people.revise_chest(1, "M", 520, 5)
     expect bo.post("/orders/1/approve", "").text_at("status") == "lapsed"
 
     // It's still a repeat, and not a new decision, once the sample fits again.
-    _ = people.revise_shirt("M", 520, 10)
+    _ = people.revise_chest(1, "M", 520, 10)
     expect bo.post("/orders/1/approve", "").text_at("status") == "lapsed"
-    expect people.shirt_orders() == "L=lapsed"
+    expect orders_seen(people.bo) == "L=lapsed"
   })
 }

@@ -2,7 +2,7 @@
 import json
 import tasks
 import server/scenarios { Reply }
-import ./room { People, chests, refusal }
+import ./room { People, chests, orders_seen, refusal }
 import ./vest
 
 with scenarios
@@ -66,7 +66,7 @@ fn everything(people: People) -> List<Text> {
 }
 
 // Bo's orders, as in "38=approved (L)=lapsed", where L is unlinked.
-fn orders(people: People) -> Text { people.shirt_orders() }
+fn orders(people: People) -> Text { orders_seen(people.bo) }
 
 const m_renamed: Str = "38=approved 38=ordered 38=canceled L=approved M=ordered"
 
@@ -160,7 +160,7 @@ test "measured, rejected and lapsed orders follow too, and stay as they were" {
     measure(people, 2, 700)
     measure(people, people.order(1, "M").int_at("id"), 520)
     _ = people.bo.post("/orders/6/reject", "")
-    for tolerance in [5, 10] { _ = people.revise_shirt("M", 520, tolerance) }
+    for tolerance in [5, 10] { _ = people.revise_chest(1, "M", 520, tolerance) }
     paths = ["/orders/1", "/orders/2", "/orders/6"]
     before = read(people, paths)
 

@@ -1,7 +1,7 @@
 // Revising one figure of a point, and the orders that a revision or a move lists.
 import tasks
 import server/scenarios { Reply }
-import ./room { People, chests, refusal }
+import ./room { People, chests, orders_seen, refusal }
 import ./vest
 
 with scenarios
@@ -83,7 +83,7 @@ test "a move compares each size with its counterpart, so a new name alone isn't 
 
     back = `{"table_id":1,"size_map":{"36":"S","38":"M","40":"XL","42":"L"}}`
     expect order_lists(people.tess.post("/styles/1/move", back)) == "[3] [2]"
-    expect people.shirt_orders() == "S=approved XL=ordered L=lapsed M=measured"
+    expect orders_seen(people.bo) == "S=approved XL=ordered L=lapsed M=measured"
     expect people.bo.get("/orders/3").int_at("deviations.0.specified_mm") == 570
   })
 }

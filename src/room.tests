@@ -1,10 +1,13 @@
-// What the scenes share: a server beside an empty database, and the people of a sampling room.
+// What the scenes share: a server beside an empty database, a sampling room to start from, and what
+// its people do. A scene goes in the file of its subject, with that subject's previews and races.
 import json
 import server/db { Schema }
 import server/scenarios { Reply, TestClient, as_user }
 import server/test_db
 import ./database
 import ./main
+
+// ## The server
 
 const admin_token: Str = "the admin's token for tests"
 
@@ -24,33 +27,94 @@ pub fn add_account(name: Str, role: Str) -> (Int, TestClient) {
   (added.int_at("id"), with_token(name, added.text_at("token")))
 }
 
+// ## The room
+
 pub const tops: Str =
   `{"name":"Tops","sizes":["S","M","L","XL"],"steps_mm":{"chest":[40,50,60],"sleeve":[7,0,-3]}}`
 
-// A refusal's status and code, and the size or the point that it names.
-pub fn refusal(reply: Reply) -> Text {
-  "{reply.status()} {reply.text_at("code")} {reply.text_at("field")}"
-}
-
+// In the tops, its chest measures 480, 520, 570 and 630, and its sleeve 593, 600, 600 and 597.
 pub const shirt: Str = `{"name":"Shirt","buyer_id":3,"table_id":1,"base_size":"M","points":`
   + `{"chest":{"base_mm":520,"tolerance_mm":10},"sleeve":{"base_mm":600,"tolerance_mm":5}}}`
 
+// In the tops, its chest measures 560, 600, 650 and 710. It has no sleeve.
 const vest: Str = `{"name":"Vest","buyer_id":4,"table_id":1,"base_size":"L","points":`
   + `{"chest":{"base_mm":650,"tolerance_mm":15}}}`
 
-// Tess is a technician. Bo buys the shirt, which is style 1, and Cy buys the vest, style 2.
+const vest_id = 2
+
+// Tess is a technician. Bo buys the shirt, which is style 1, and Cy buys the vest, style 2. Any
+// style that a scene adds is another of Bo's shirts.
 pub data People { tess: TestClient, bo: TestClient, cy: TestClient }
 
 // Adds the people, and the shirt and the vest, which share table 1, the tops.
 pub fn furnish() -> People {
   tess = add_account("tess", "technician").1
   people = People { tess, bo: add_account("bo", "buyer").1, cy: add_account("cy", "buyer").1 }
-  expect people.tess.post("/tables", tops).status() == 201
-  for style in [shirt, vest] { expect people.tess.post("/styles", style).status() == 201 }
+  people.add_table(tops)
+  for style in [shirt, vest] { people.add_style(style) }
   people
 }
 
 pub fn with_room(scene: fn(People)) { with_server(() => scene(furnish())) }
+
+// ## More tables
+
+// The tops with other chest steps, such as "[40,90,60]".
+pub fn tops_with(chest_steps: Str) -> Text { tops.replace("[40,50,60]", chest_steps) }
+
+// Its 42 is 10 mm further from 40 than the tops' L is from M.
+pub const numbered: Str =
+  `{"name":"Numbered","sizes":["38","40","42"],"steps_mm":{"chest":[40,60],"sleeve":[5,0]}}`
+
+pub const to_numbered: Str = `{"table_id":2,"size_map":{"S":"38","M":"40","L":"42","XL":null}}`
+
+// ## What people do
+
+pub fn People.add_table(self, table: Str) { expect @tess.post("/tables", table).status() == 201 }
+pub fn People.add_style(self, style: Str) { expect @tess.post("/styles", style).status() == 201 }
+
+pub fn People.order(self, style_id: Int, size: Str) -> Reply {
+  @tess.post("/orders", json.object().put("style_id", style_id).put("size", size).finish())
+}
+
+// This is within the shirt's tolerance in each of the tops' sizes.
+const usual_sleeve = 597
+
+// Pass none as a vest's sleeve.
+pub fn People.measure(self, order_id: Int, chest: Int, sleeve: Int? = usual_sleeve) -> Reply {
+  var measured = json.object().put("chest", chest)
+  if sleeve is some(mm) { measured = measured.put("sleeve", mm) }
+  body = json.object().object("measured_mm", measured).finish()
+  @tess.put("/orders/{order_id}/measurements", body)
+}
+
+// Orders a sample and measures it, and returns its id.
+pub fn People.add_measured(self, style_id: Int, size: Str, chest: Int) -> Int {
+  id = @order(style_id, size).int_at("id")
+  expect @measure(id, chest, if style_id == vest_id { none } else { usual_sleeve }).status() == 200
+  id
+}
+
+// The same, and then the style's buyer approves it.
+pub fn People.add_approved(self, style_id: Int, size: Str, chest: Int) {
+  id = @add_measured(style_id, size, chest)
+  buyer = if style_id == vest_id { @cy } else { @bo }
+  expect buyer.post("/orders/{id}/approve", "").text_at("status") == "approved"
+}
+
+pub fn People.revise_chest(self, style_id: Int, base_size: Str, mm: Int, tolerance: Int) -> Reply {
+  point = json.object().put("base_mm", mm).put("tolerance_mm", tolerance)
+  points = json.object().object("chest", point)
+  revision = json.object().put("base_size", base_size).object("points", points)
+  @tess.patch("/styles/{style_id}/points", revision.finish())
+}
+
+// ## What people see
+
+// A refusal's status and code, and the size or the point that it names.
+pub fn refusal(reply: Reply) -> Text {
+  "{reply.status()} {reply.text_at("code")} {reply.text_at("field")}"
+}
 
 // The chest of each size in a reply that shows a style, as in "S=480 M=520".
 pub fn chests(style: Reply) -> Text {
@@ -61,35 +125,9 @@ pub fn chests(style: Reply) -> Text {
     .join(" ")
 }
 
-pub fn People.order(self, style_id: Int, size: Str) -> Reply {
-  @tess.post("/orders", json.object().put("style_id", style_id).put("size", size).finish())
-}
-
-// The sleeve is within tolerance in each of the tops' sizes.
-pub fn People.measure_shirt(self, order_id: Int, chest: Int) -> Reply {
-  measured = json.object().put("chest", chest).put("sleeve", 597)
-  @tess.put(
-    "/orders/{order_id}/measurements",
-    json.object().object("measured_mm", measured).finish(),
-  )
-}
-
-pub fn People.approve_shirt(self, size: Str, chest: Int) {
-  id = @order(1, size).int_at("id")
-  _ = @measure_shirt(id, chest)
-  expect @bo.post("/orders/{id}/approve", "").text_at("status") == "approved"
-}
-
-pub fn People.approve_vest(self, size: Str, chest: Int) {
-  id = @order(2, size).int_at("id")
-  measured = json.object().object("measured_mm", json.object().put("chest", chest))
-  _ = @tess.put("/orders/{id}/measurements", measured.finish())
-  expect @cy.post("/orders/{id}/approve", "").text_at("status") == "approved"
-}
-
-// The shirt's orders as its buyer sees them, as in "M=approved (XL)=lapsed", where XL is unlinked.
-pub fn People.shirt_orders(self) -> Text {
-  listed = json.parse(@bo.get("/orders").body)
+// The orders that someone is shown, as in "M=approved (XL)=lapsed", where XL is unlinked.
+pub fn orders_seen(viewer: TestClient) -> Text {
+  listed = json.parse(viewer.get("/orders").body)
   listed.at("items")
     .items()
     .map(order => {
@@ -99,16 +137,3 @@ pub fn People.shirt_orders(self) -> Text {
     })
     .join(" ")
 }
-
-pub fn People.revise_shirt(self, base_size: Str, chest: Int, tolerance: Int) -> Reply {
-  point = json.object().put("base_mm", chest).put("tolerance_mm", tolerance)
-  points = json.object().object("chest", point)
-  revision = json.object().put("base_size", base_size).object("points", points)
-  @tess.patch("/styles/1/points", revision.finish())
-}
-
-// A second table. Its 42 is 10 mm further from 40 than the tops' L is from M.
-pub const numbered: Str =
-  `{"name":"Numbered","sizes":["38","40","42"],"steps_mm":{"chest":[40,60],"sleeve":[5,0]}}`
-
-pub const to_numbered: Str = `{"table_id":2,"size_map":{"S":"38","M":"40","L":"42","XL":null}}`
