@@ -2,8 +2,7 @@
 import json
 import tasks
 import server/scenarios { Reply }
-import ./room { People, chests, orders_seen, refusal }
-import ./vest
+import ./room { People, chests, orders_seen, refusal, with_room }
 
 with scenarios
 
@@ -219,13 +218,24 @@ test "a repeated rename gets its first reply, even once another size has the old
 
 test "a size can't take a name that a dropped size's order still has" {
   status = each("approved", "canceled")
-  vest.with_orders(is_first_canceled: status == "canceled", people => {
+  with_room(people => {
+    people.add_table(room.roomy)
+    if status == "approved" {
+      people.add_approved(1, "S", 480)
+    } else {
+      _ = people.tess.post("/orders/{people.add_measured(1, "S", 480)}/cancel", "")
+    }
+
+    expect people.order(1, "L").status() == 201
+    people.add_approved(1, "XL", 630)
+    _ = people.add_measured(1, "M", 522)
+
     expect people.tess.delete("/tables/1/sizes/S").status() == 200
-    before = vest.everything(people)
+    before = people.everything()
     expect refusal(rename(people, "M", "S")) == "409 name_in_use S"
     expect refusal(rename(people, "M", "L")) == "409 duplicate_size L"
     expect rename(people, "M", "M").status() == 200
-    expect vest.everything(people) == before
+    expect people.everything() == before
     expect orders(people) == "(S)={status} L=ordered XL=approved M=measured"
 
     expect people.tess.delete("/tables/2/sizes/S").status() == 200
@@ -234,9 +244,10 @@ test "a size can't take a name that a dropped size's order still has" {
 }
 
 test "a name is freed by adding its size, renaming that and dropping it" {
-  vest.with_orders(people => {
+  with_room(people => {
+    people.order_each_size()
     expect people.tess.delete("/tables/1/sizes/S").status() == 200
-    small = `{"name":"S","side":"below","neighbor":"M","steps_mm":{"chest":-40}}`
+    small = `{"name":"S","side":"below","neighbor":"M","steps_mm":{"chest":-40,"sleeve":-7}}`
     expect people.tess.post("/tables/1/sizes", small).status() == 201
     expect rename(people, "S", "old S").status() == 200
     expect people.tess.delete("/tables/1/sizes/old%20S").status() == 200
@@ -247,7 +258,9 @@ test "a name is freed by adding its size, renaming that and dropping it" {
 }
 
 test "an order that a style left behind holds its name in that table, and in no other" {
-  vest.with_orders(people => {
+  with_room(people => {
+    people.order_each_size()
+    people.add_table(room.roomy)
     leaving_s = `{"table_id":2,"size_map":{"S":null,"M":"M","L":"L","XL":"XL"}}`
     expect people.tess.post("/styles/1/move", leaving_s).status() == 200
     for id in [1, 2] {
@@ -262,7 +275,9 @@ test "an order that a style left behind holds its name in that table, and in no 
 }
 
 test "an order that came with its style holds a name that the new table lacks" {
-  vest.with_orders(people => {
+  with_room(people => {
+    people.order_each_size()
+    people.add_table(room.roomy)
     expect people.tess.delete("/tables/2/sizes/S").status() == 200
     expect people.tess.post("/styles/1/move", `{"table_id":2}`).status() == 200
     expect refusal(people.tess.patch("/tables/2/sizes/M", `{"name":"S"}`)) == "409 name_in_use S"

@@ -1,8 +1,7 @@
 // Revising one figure of a point, and the orders that a revision or a move lists.
 import tasks
 import server/scenarios { Reply }
-import ./room { People, chests, orders_seen, refusal }
-import ./vest
+import ./room { People, chests, orders_seen, refusal, with_room }
 
 with scenarios
 
@@ -19,13 +18,14 @@ fn order_lists(reply: Reply) -> Text {
 }
 
 test "a tolerance is widened without undoing a revision of the base measurement" {
-  vest.with_orders(people => {
+  with_room(people => {
+    people.order_each_size()
     larger = revise_chest(people, `{"base_mm":540}`)
     expect larger.status() == 200
     expect larger.json_at("points.chest") == `{"base_mm":540,"tolerance_mm":10}`
     expect order_lists(larger) == "[1,3] [2,4]"
 
-    _ = vest.measure(people, 4, 540)
+    _ = people.measure(4, 540)
     expect people.bo.post("/orders/4/approve", "").status() == 200
     wider = revise_chest(people, `{"tolerance_mm":12}`)
     expect wider.json_at("points.chest") == `{"base_mm":540,"tolerance_mm":12}`
@@ -35,8 +35,9 @@ test "a tolerance is widened without undoing a revision of the base measurement"
 }
 
 test "a revision needs a real figure for each point that it names, and the present base" {
-  vest.with_orders(people => {
-    before = vest.everything(people)
+  with_room(people => {
+    people.order_each_size()
+    before = people.everything()
     for chest in [
       `{}`,
       `{"base_mm":null}`,
@@ -55,20 +56,22 @@ test "a revision needs a real figure for each point that it names, and the prese
     expect refusal(revise_chest(people, `{"base_mm":40}`)) == "422 impossible_measurement S.chest"
     hem = `{"base_size":"M","points":{"hem":{"tolerance_mm":12}}}`
     expect refusal(people.tess.patch("/styles/1/points", hem)) == "422 unknown_point hem"
-    expect vest.everything(people) == before
+    expect people.everything() == before
   })
 }
 
 test "a new style still needs both figures" {
-  vest.with_orders(people => {
+  with_room(people => {
     for figure in [`"base_mm":520,`, `,"tolerance_mm":10`] {
-      expect people.tess.post("/styles", vest.style.replace(figure, "")).status() == 400
+      expect people.tess.post("/styles", room.shirt.replace(figure, "")).status() == 400
     }
   })
 }
 
 test "a move and its preview list the open orders whose size measures differently" {
-  vest.with_orders(people => {
+  with_room(people => {
+    people.order_each_size()
+    people.add_table(room.roomy)
     for body in [`{"table_id":2,"preview":true}`, `{"table_id":2}`] {
       reply = people.tess.post("/styles/1/move", body)
       expect chests(reply) == "S=480 M=520 L=610 XL=670" and order_lists(reply) == "[3] [2]"
@@ -76,9 +79,14 @@ test "a move and its preview list the open orders whose size measures differentl
   })
 }
 
+// The tops, with other names.
+const relabeled: Text = room.tops.replace(`"S","M","L","XL"`, `"36","38","40","42"`)
+
 test "a move compares each size with its counterpart, so a new name alone isn't a change" {
-  vest.with_orders(people => {
-    away = `{"table_id":3,"size_map":{"S":"36","M":"38","L":"40","XL":"42"}}`
+  with_room(people => {
+    people.order_each_size()
+    people.add_table(relabeled)
+    away = `{"table_id":2,"size_map":{"S":"36","M":"38","L":"40","XL":"42"}}`
     expect order_lists(people.tess.post("/styles/1/move", away)) == "[] []"
 
     back = `{"table_id":1,"size_map":{"36":"S","38":"M","40":"XL","42":"L"}}`
@@ -89,8 +97,8 @@ test "a move compares each size with its counterpart, so a new name alone isn't 
 }
 
 test "a revision lists no other style's orders, and none if it repeats the present figures" {
-  vest.with_orders(people => {
-    expect people.tess.post("/styles", vest.style).status() == 201
+  with_room(people => {
+    people.order_each_size()
     expect people.order(2, "L").status() == 201
     expect order_lists(revise_chest(people, `{"base_mm":520,"tolerance_mm":9}`)) == "[] []"
     expect order_lists(revise_chest(people, `{"base_mm":521}`)) == "[] [2,4]"
@@ -98,8 +106,10 @@ test "a revision lists no other style's orders, and none if it repeats the prese
 }
 
 test "an order that races a move is listed, or else refused" {
-  vest.with_orders(people => {
-    crossed = `{"table_id":3,"size_map":{"S":"36","M":"38","L":"42","XL":"40"}}`
+  with_room(people => {
+    people.order_each_size()
+    people.add_table(relabeled)
+    crossed = `{"table_id":2,"size_map":{"S":"36","M":"38","L":"42","XL":"40"}}`
     (order, move) = simulate(only: [], () => {
       tasks.all(() => people.order(1, "L"), () => people.tess.post("/styles/1/move", crossed))
     })

@@ -62,6 +62,9 @@ pub fn with_room(scene: fn(People)) { with_server(() => scene(furnish())) }
 // The tops with other chest steps, such as "[40,90,60]".
 pub fn tops_with(chest_steps: Str) -> Text { tops.replace("[40,50,60]", chest_steps) }
 
+// Its L and XL are 40 mm further from M than those of the tops.
+pub const roomy: Text = tops_with("[40,90,60]")
+
 // Its 42 is 10 mm further from 40 than the tops' L is from M.
 pub const numbered: Str =
   `{"name":"Numbered","sizes":["38","40","42"],"steps_mm":{"chest":[40,60],"sleeve":[5,0]}}`
@@ -102,6 +105,15 @@ pub fn People.add_approved(self, style_id: Int, size: Str, chest: Int) {
   expect buyer.post("/orders/{id}/approve", "").text_at("status") == "approved"
 }
 
+// Adds an order in each of the shirt's sizes. Order 1 is an approved S, 2 is an L that's only
+// ordered, 3 is an approved XL, and 4 is a measured M.
+pub fn People.order_each_size(self) {
+  @add_approved(1, "S", 480)
+  expect @order(1, "L").status() == 201
+  @add_approved(1, "XL", 630)
+  _ = @add_measured(1, "M", 522)
+}
+
 pub fn People.revise_chest(self, style_id: Int, base_size: Str, mm: Int, tolerance: Int) -> Reply {
   point = json.object().put("base_mm", mm).put("tolerance_mm", tolerance)
   points = json.object().object("chest", point)
@@ -136,4 +148,16 @@ pub fn orders_seen(viewer: TestClient) -> Text {
       "{shown}={order.at("status").text()}"
     })
     .join(" ")
+}
+
+// All that can be read of the room, to compare before and after a request.
+pub fn People.everything(self) -> List<Text> {
+  var bodies = [@bo.get("/orders").body] + ["/buyers", "/orders"].map(path => @tess.get(path).body)
+  for path in ["/tables", "/styles"] {
+    listed = @tess.get(path)
+    bodies.push(listed.body)
+    for id in 1..=listed.int_at("items.size") { bodies.push(@tess.get("{path}/{id}").body) }
+  }
+
+  bodies
 }

@@ -1,22 +1,22 @@
 // A write refuses whatever it wouldn't read, since that may be a request for a preview.
 import server/scenarios { anonymous, served_routes }
 import server/test_db
-import ./vest
-import ./room
+import ./room { with_room }
 
 with scenarios
 
 const preview: Str = `{"preview":true}`
 
 test "a write that takes no body refuses a preview, and still accepts no body or an empty object" {
-  vest.with_orders(people => {
-    before = vest.everything(people)
+  with_room(people => {
+    people.order_each_size()
+    before = people.everything()
     expect people.tess.call("DELETE", "/tables/1/sizes/S", preview).status() == 400
     expect people.tess.post("/orders/2/cancel", preview).status() == 400
     expect people.bo.post("/orders/4/approve", preview).status() == 400
     expect people.bo.post("/orders/4/reject", preview).status() == 400
     expect room.admin().post("/accounts/3/token", preview).status() == 400
-    expect vest.everything(people) == before
+    expect people.everything() == before
 
     expect people.tess.post("/orders/2/cancel", `{}`).status() == 200
     expect people.tess.delete("/tables/1/sizes/S").status() == 200
@@ -27,18 +27,21 @@ const drop_s: Str = `{"changes":[{"drop":{"size":"S"}}]}`
 const revision: Str = `{"base_size":"M","points":{"chest":{"base_mm":540,"tolerance_mm":10}}}`
 
 test "a write refuses a preview that's asked for in the query" {
-  vest.with_orders(people => {
-    before = vest.everything(people)
+  with_room(people => {
+    people.order_each_size()
+    people.add_table(room.roomy)
+    before = people.everything()
     expect people.tess.delete("/tables/1/sizes/S?preview=true").status() == 400
     expect people.tess.post("/tables/1/rework?preview=true", drop_s).status() == 400
     expect people.tess.post("/styles/1/move?preview=true", `{"table_id":2}`).status() == 400
     expect people.tess.patch("/styles/1/points?preview=true", revision).status() == 400
-    expect vest.everything(people) == before
+    expect people.everything() == before
   })
 }
 
 test "a read still ignores a query parameter that it doesn't know" {
-  vest.with_orders(people => {
+  with_room(people => {
+    people.order_each_size()
     for path in ["/tables/1", "/styles", "/orders", "/healthz"] {
       reply = people.tess.get("{path}?preview=true")
       expect reply.status() == 200 and reply.body == people.tess.get(path).body
@@ -47,7 +50,8 @@ test "a read still ignores a query parameter that it doesn't know" {
 }
 
 test "a write's route, token and rank are still checked before its query and its body" {
-  vest.with_orders(people => {
+  with_room(people => {
+    people.order_each_size()
     expect anonymous().delete("/tables/1/sizes/S?preview=true").status() == 401
     expect people.tess.post("/nowhere?preview=true", "").status() == 404
     expect people.tess.delete("/tables/1?preview=true").status() == 405
@@ -60,12 +64,12 @@ test "a write's route, token and rank are still checked before its query and its
 
 // Each route that writes, with a path and a body that work if they are sent in this order.
 const requests: List<(Text, Text, Text)> = [
-  ("POST /accounts", "/accounts", `{"name":"Cy","role":"buyer"}`),
-  ("POST /accounts/:id/token", "/accounts/4/token", ""),
+  ("POST /accounts", "/accounts", `{"name":"Di","role":"buyer"}`),
+  ("POST /accounts/:id/token", "/accounts/5/token", ""),
   ("POST /tables", "/tables", `{"name":"One","sizes":["M"],"steps_mm":{"chest":[]}}`),
-  ("POST /styles", "/styles", vest.style),
+  ("POST /styles", "/styles", room.shirt),
   ("POST /orders", "/orders", `{"style_id":1,"size":"M"}`),
-  ("PUT /orders/:id/measurements", "/orders/5/measurements", `{"measured_mm":{"chest":520}}`),
+  ("PUT /orders/:id/measurements", "/orders/5/measurements", measurements),
   ("POST /orders/:id/cancel", "/orders/2/cancel", ""),
   ("POST /orders/:id/approve", "/orders/4/approve", ""),
   ("POST /orders/:id/reject", "/orders/5/reject", ""),
@@ -78,7 +82,10 @@ const requests: List<(Text, Text, Text)> = [
   ("POST /styles/:id/move", "/styles/1/move", `{"table_id":2}`),
 ]
 
-const add_xs: Str = `{"name":"XS","side":"below","neighbor":"M","steps_mm":{"chest":-80}}`
+const measurements: Str = `{"measured_mm":{"chest":520,"sleeve":600}}`
+
+const add_xs: Str =
+  `{"name":"XS","side":"below","neighbor":"M","steps_mm":{"chest":-80,"sleeve":0}}`
 
 const has_preview: List<Text> = [
   "POST /tables/:id/rework",
@@ -104,7 +111,9 @@ fn all_rows() -> List<List<Text?>> {
 // A route that's added later fails this until it has a line in `requests`.
 test "however a preview is asked for, and of whichever write, nothing changes" {
   empty_body: Text = each("", `{}`)
-  vest.with_orders(people => {
+  with_room(people => {
+    people.order_each_size()
+    people.add_table(room.roomy)
     writes = served_routes().filter(route => route.0 != "GET").map(route => "{route.0} {route.1}")
     expect writes.sorted() == requests.map(request => copy request.0).sorted()
 
