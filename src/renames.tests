@@ -1,4 +1,4 @@
-// Renaming a size. Most scenes start from the same two tables, three styles and five orders.
+// Renaming a size.
 import json
 import tasks
 import server/scenarios { Reply }
@@ -6,45 +6,16 @@ import ./room { People, chests, orders_seen, refusal, with_room }
 
 with scenarios
 
-const tops: Str = `{"name":"Tops","sizes":["S","M","L","XL"],"steps_mm":{"chest":[40,50,60]}}`
-
-fn add_style(people: People, table_id: Int, base_size: Str, chest: Int) {
-  point = json.object().put("base_mm", chest).put("tolerance_mm", 10)
-  style = json.object()
-    .put("name", "Vest")
-    .put("buyer_id", 3)
-    .put("table_id", table_id)
-    .put("base_size", base_size)
-    .object("points", json.object().object("chest", point))
-  expect people.tess.post("/styles", style.finish()).status() == 201
-}
-
-fn measure(people: People, order_id: Int, chest: Int) {
-  measured = json.object().object("measured_mm", json.object().put("chest", chest))
-  expect people.tess.put("/orders/{order_id}/measurements", measured.finish()).status() == 200
-}
-
-fn approve(people: People, style_id: Int, size: Str, chest: Int) {
-  id = people.order(style_id, size).int_at("id")
-  measure(people, id, chest)
-  expect people.bo.post("/orders/{id}/approve", "").text_at("status") == "approved"
-}
-
-// Styles 1 and 2 share table 1, and style 3 is on table 2. Bo buys them all.
-fn with_orders(scene: fn(People)) {
-  room.with_server(() => {
-    tess = room.add_account("tess", "technician").1
-    bo = room.add_account("bo", "buyer").1
-    people = People { tess, bo, cy: bo }
-    for _ in 0..2 { expect people.tess.post("/tables", tops).status() == 201 }
-    add_style(people, 1, "M", 520)
-    add_style(people, 1, "XL", 700)
-    add_style(people, 2, "M", 520)
-
-    approve(people, 1, "M", 528)
+// M has an approved shirt, and an open and a canceled vest, which are orders 1 to 3. Order 4 is an
+// approved shirt in L. Order 5 is an open M of style 3, a shirt on a second table like the first.
+fn with_m_in_use(scene: fn(People)) {
+  with_room(people => {
+    people.add_table(room.tops)
+    people.add_style(room.shirt.replace(`"table_id":1`, `"table_id":2`))
+    people.add_approved(1, "M", 528)
     for _ in 0..2 { expect people.order(2, "M").status() == 201 }
     expect people.tess.post("/orders/3/cancel", "").status() == 200
-    approve(people, 1, "L", 570)
+    people.add_approved(1, "L", 570)
     expect people.order(3, "M").status() == 201
     scene(people)
   })
@@ -60,17 +31,10 @@ fn read(people: People, paths: [Str]) -> List<Text> {
   bodies
 }
 
-fn everything(people: People) -> List<Text> {
-  read(people, ["/tables/1", "/tables/2", "/styles/1", "/styles/2", "/styles/3", "/orders"])
-}
-
-// Bo's orders, as in "38=approved (L)=lapsed", where L is unlinked.
-fn orders(people: People) -> Text { orders_seen(people.bo) }
-
 const m_renamed: Str = "38=approved 38=ordered 38=canceled L=approved M=ordered"
 
 test "a renamed size keeps its place and its steps, and its styles and orders follow it" {
-  with_orders(people => {
+  with_m_in_use(people => {
     (same, following) = (
       ["/orders/4", "/orders/5", "/styles/3", "/tables/2"],
       ["/orders/1", "/orders/2", "/orders/3", "/styles/1", "/styles/2"],
@@ -80,31 +44,32 @@ test "a renamed size keeps its place and its steps, and its styles and orders fo
     reply = rename(people, "M", "38")
     expect reply.status() == 200
     expect reply.body
-      == `{"id":1,"name":"Tops","sizes":["S","38","L","XL"],"steps_mm":{"chest":[40,50,60]}}`
+      == `{"id":1,"name":"Tops","sizes":["S","38","L","XL"],`
+        + `"steps_mm":{"chest":[40,50,60],"sleeve":[7,0,-3]}}`
     expect people.tess.get("/tables/1").body == reply.body
 
-    (first, second) = (people.bo.get("/styles/1"), people.bo.get("/styles/2"))
+    (first, second) = (people.bo.get("/styles/1"), people.cy.get("/styles/2"))
     expect chests(first) == "S=480 38=520 L=570 XL=630" and first.text_at("base_size") == "38"
     expect first.text_at("sizes.0.neighbor") == "38" and first.text_at("sizes.2.neighbor") == "38"
-    expect chests(second) == "S=550 38=590 L=640 XL=700" and second.text_at("base_size") == "XL"
-    expect orders(people) == m_renamed
+    expect chests(second) == "S=560 38=600 L=650 XL=710" and second.text_at("base_size") == "L"
+    expect orders_seen(people.tess) == m_renamed
     expect read(people, following) == following_before.map(body => body.replace(`"M"`, `"38"`))
     expect read(people, same) == same_before
   })
 }
 
 test "an open order stays open, and holds its size under the new name" {
-  with_orders(people => {
+  with_m_in_use(people => {
     _ = rename(people, "M", "38")
     expect refusal(people.tess.delete("/tables/1/sizes/38")) == "409 open_order 38"
     expect refusal(people.order(1, "M")) == "422 unknown_size M"
-    measure(people, 2, 595)
-    expect people.bo.post("/orders/2/approve", "").text_at("status") == "approved"
+    expect people.measure(2, 595, sleeve: none).status() == 200
+    expect people.cy.post("/orders/2/approve", "").text_at("status") == "approved"
   })
 }
 
 test "two sizes can swap names by way of a third" {
-  with_orders(people => {
+  with_m_in_use(people => {
     for (size, name) in [("M", "X"), ("L", "M"), ("X", "L")] {
       expect rename(people, size, name).status() == 200
     }
@@ -114,7 +79,7 @@ test "two sizes can swap names by way of a third" {
     expect table.json_at("steps_mm.chest") == "[40,50,60]"
     style = people.bo.get("/styles/1")
     expect style.text_at("base_size") == "L" and chests(style) == "S=480 L=520 M=570 XL=630"
-    expect orders(people) == "L=approved L=ordered L=canceled M=approved M=ordered"
+    expect orders_seen(people.tess) == "L=approved L=ordered L=canceled M=approved M=ordered"
     for id in [1, 4] {
       expect people.bo.get("/orders/{id}").json_at("deviations") == "[]"
     }
@@ -122,14 +87,14 @@ test "two sizes can swap names by way of a third" {
 }
 
 test "a size that takes the old name gets none of the renamed orders" {
-  with_orders(people => {
+  with_m_in_use(people => {
     _ = rename(people, "M", "38")
-    new_m = `{"name":"M","side":"above","neighbor":"38","steps_mm":{"chest":25}}`
+    new_m = `{"name":"M","side":"above","neighbor":"38","steps_mm":{"chest":25,"sleeve":0}}`
     added = people.tess.post("/tables/1/sizes", new_m)
     expect added.json_at("sizes") == `["S","38","M","L","XL"]`
     expect added.json_at("steps_mm.chest") == "[40,25,25,60]"
     expect added.json_at("lapsed_order_ids") == "[]"
-    expect orders(people) == m_renamed
+    expect orders_seen(people.tess) == m_renamed
     expect people.tess.delete("/tables/1/sizes/M").status() == 200
   })
 }
@@ -137,54 +102,55 @@ test "a size that takes the old name gets none of the renamed orders" {
 const leaving_l: Str = `{"table_id":2,"size_map":{"S":"S","M":"M","L":null,"XL":"XL"}}`
 
 test "an order that its style has left with the table is renamed too" {
-  with_orders(people => {
+  with_m_in_use(people => {
     expect people.tess.post("/styles/1/move", leaving_l).status() == 200
     expect rename(people, "L", "40").status() == 200
-    expect orders(people) == "M=approved M=ordered M=canceled (40)=approved M=ordered"
+    expect orders_seen(people.tess) == "M=approved M=ordered M=canceled (40)=approved M=ordered"
     expect people.tess.post("/styles/1/move", `{"table_id":1}`).status() == 200
-    expect orders(people) == "M=approved M=ordered M=canceled 40=approved M=ordered"
+    expect orders_seen(people.tess) == "M=approved M=ordered M=canceled 40=approved M=ordered"
   })
 }
 
 test "an order that a style has left with another table keeps its name" {
-  with_orders(people => {
+  with_m_in_use(people => {
     expect people.tess.post("/styles/1/move", leaving_l).status() == 200
     expect people.tess.patch("/tables/2/sizes/L", `{"name":"40"}`).status() == 200
-    expect orders(people) == "M=approved M=ordered M=canceled (L)=approved M=ordered"
+    expect orders_seen(people.tess) == "M=approved M=ordered M=canceled (L)=approved M=ordered"
   })
 }
 
 test "measured, rejected and lapsed orders follow too, and stay as they were" {
-  with_orders(people => {
-    measure(people, 2, 700)
-    measure(people, people.order(1, "M").int_at("id"), 520)
+  with_m_in_use(people => {
+    expect people.measure(2, 700, sleeve: none).status() == 200
+    _ = people.add_measured(1, "M", 520)
     _ = people.bo.post("/orders/6/reject", "")
     for tolerance in [5, 10] { _ = people.revise_chest(1, "M", 520, tolerance) }
     paths = ["/orders/1", "/orders/2", "/orders/6"]
     before = read(people, paths)
 
     _ = rename(people, "M", "38")
-    expect orders(people) == "38=lapsed 38=measured 38=canceled L=approved M=ordered 38=rejected"
+    expect orders_seen(people.tess)
+      == "38=lapsed 38=measured 38=canceled L=approved M=ordered 38=rejected"
     expect read(people, paths) == before.map(body => body.replace(`"M"`, `"38"`))
   })
 }
 
 test "renaming a size back, or to its own name, leaves everything as it was" {
-  with_orders(people => {
-    before = everything(people)
+  with_m_in_use(people => {
+    before = people.everything()
     expect rename(people, "M", "S/M").text_at("sizes.1") == "S/M"
     expect rename(people, "S%2FM", "M").status() == 200
-    expect everything(people) == before
+    expect people.everything() == before
 
     reply = rename(people, "M", "M")
-    expect reply.status() == 200 and reply.body == before[0]
-    expect everything(people) == before
+    expect reply.status() == 200 and reply.body == people.tess.get("/tables/1").body
+    expect people.everything() == before
   })
 }
 
 test "a rename that's refused changes nothing" {
-  with_orders(people => {
-    before = everything(people)
+  with_m_in_use(people => {
+    before = people.everything()
     expect refusal(rename(people, "M", "L")) == "409 duplicate_size L"
     for name in ["38", "m", "L"] { expect rename(people, "m", name).status() == 404 }
     expect people.tess.patch("/tables/99/sizes/M", `{"name":"38"}`).status() == 404
@@ -197,20 +163,20 @@ test "a rename that's refused changes nothing" {
 
     rework = `{"changes":[{"rename":{"size":"M","name":"38"}}]}`
     expect people.tess.post("/tables/1/rework", rework).status() == 400
-    expect everything(people) == before
+    expect people.everything() == before
   })
 }
 
 test "a repeated rename gets its first reply, even once another size has the old name" {
-  with_orders(people => {
+  with_m_in_use(people => {
     keyed = People { ..people, tess: people.tess.with_header("idempotency-key", "rename") }
     first = rename(keyed, "M", "38")
     expect rename(people, "L", "M").status() == 200
 
-    before = everything(people)
+    before = people.everything()
     expect rename(keyed, "M", "38").body == first.body
     expect rename(keyed, "M", "40").text_at("code") == "key_reused"
-    expect everything(people) == before
+    expect people.everything() == before
   })
 }
 
@@ -236,7 +202,7 @@ test "a size can't take a name that a dropped size's order still has" {
     expect refusal(rename(people, "M", "L")) == "409 duplicate_size L"
     expect rename(people, "M", "M").status() == 200
     expect people.everything() == before
-    expect orders(people) == "(S)={status} L=ordered XL=approved M=measured"
+    expect orders_seen(people.tess) == "(S)={status} L=ordered XL=approved M=measured"
 
     expect people.tess.delete("/tables/2/sizes/S").status() == 200
     expect people.tess.patch("/tables/2/sizes/M", `{"name":"S"}`).status() == 200
@@ -253,7 +219,7 @@ test "a name is freed by adding its size, renaming that and dropping it" {
     expect people.tess.delete("/tables/1/sizes/old%20S").status() == 200
 
     expect rename(people, "M", "S").status() == 200
-    expect orders(people) == "(old S)=approved L=ordered XL=approved S=measured"
+    expect orders_seen(people.tess) == "(old S)=approved L=ordered XL=approved S=measured"
   })
 }
 
@@ -270,7 +236,7 @@ test "an order that a style left behind holds its name in that table, and in no 
     expect refusal(rename(people, "M", "S")) == "409 name_in_use S"
     expect rename(people, "M", "38").status() == 200
     expect people.tess.patch("/tables/2/sizes/M", `{"name":"S"}`).status() == 200
-    expect orders(people) == "(S)=approved L=ordered XL=lapsed S=measured"
+    expect orders_seen(people.tess) == "(S)=approved L=ordered XL=lapsed S=measured"
   })
 }
 
@@ -285,30 +251,27 @@ test "an order that came with its style holds a name that the new table lacks" {
 }
 
 test "any style's order holds a name, whatever became of it" {
-  with_orders(people => {
-    measure(people, people.order(2, "S").int_at("id"), 560)
+  with_m_in_use(people => {
+    _ = people.add_measured(2, "S", 570)
     status = each("approved", "lapsed", "rejected")
-    _ = people.bo.post("/orders/6/{if status == "rejected" { "reject" } else { "approve" }}", "")
-    if status == "lapsed" {
-      tighter = `{"base_size":"XL","points":{"chest":{"base_mm":700,"tolerance_mm":5}}}`
-      _ = people.tess.patch("/styles/2/points", tighter)
-    }
+    _ = people.cy.post("/orders/6/{if status == "rejected" { "reject" } else { "approve" }}", "")
+    if status == "lapsed" { _ = people.revise_chest(2, "L", 650, 5) }
 
     expect people.tess.delete("/tables/1/sizes/S").status() == 200
     expect refusal(rename(people, "M", "S")) == "409 name_in_use S"
-    expect orders(people).ends_with(" (S)={status}")
+    expect orders_seen(people.tess).ends_with(" (S)={status}")
   })
 }
 
 test "a dropped size's approval that was left behind is only judged when its style returns" {
-  with_orders(people => {
+  with_m_in_use(people => {
     expect people.tess.post("/styles/1/move", leaving_l).status() == 200
     expect people.tess.delete("/tables/1/sizes/L").status() == 200
     expect rename(people, "L", "40").status() == 404
     expect refusal(rename(people, "XL", "L")) == "409 name_in_use L"
-    larger_l = `{"name":"L","side":"above","neighbor":"XL","steps_mm":{"chest":0}}`
+    larger_l = `{"name":"L","side":"above","neighbor":"XL","steps_mm":{"chest":0,"sleeve":0}}`
     expect people.tess.post("/tables/1/sizes", larger_l).json_at("lapsed_order_ids") == "[]"
-    expect orders(people) == "M=approved M=ordered M=canceled (L)=approved M=ordered"
+    expect orders_seen(people.tess) == "M=approved M=ordered M=canceled (L)=approved M=ordered"
 
     back = people.tess.post("/styles/1/move", `{"table_id":1}`)
     expect back.json_at("lapsed_order_ids") == "[4]"
@@ -316,14 +279,14 @@ test "a dropped size's approval that was left behind is only judged when its sty
 }
 
 test "a size with its whole quota of approvals can be renamed, but can't take on any more" {
-  with_orders(people => {
-    for _ in 0..49 { approve(people, 1, "L", 570) }
-    approve(people, 1, "XL", 630)
+  with_m_in_use(people => {
+    for _ in 0..49 { people.add_approved(1, "L", 570) }
+    people.add_approved(1, "XL", 630)
     expect people.tess.delete("/tables/1/sizes/XL").status() == 200
 
-    before = everything(people)
+    before = people.everything()
     expect refusal(rename(people, "L", "XL")) == "409 name_in_use XL"
-    expect everything(people) == before
+    expect people.everything() == before
     expect rename(people, "L", "40").status() == 200
   })
 }
@@ -331,39 +294,39 @@ test "a size with its whole quota of approvals can be renamed, but can't take on
 // ## Races and failures
 
 test "an order that races a rename follows it, or is refused" {
-  with_orders(people => {
+  with_m_in_use(people => {
     (order, reply) = simulate(only: [], () => {
       tasks.all(() => people.order(1, "M"), () => rename(people, "M", "38"))
     })
 
     expect reply.status() == 200
     if order.status() == 201 {
-      expect orders(people) == "{m_renamed} 38=ordered"
+      expect orders_seen(people.tess) == "{m_renamed} 38=ordered"
     } else {
-      expect refusal(order) == "422 unknown_size M" and orders(people) == m_renamed
+      expect refusal(order) == "422 unknown_size M" and orders_seen(people.tess) == m_renamed
     }
   })
 }
 
 // An approval saves the whole order, and the database has no key on a closed one's size.
 test "an approval that races a rename doesn't bring the old name back" {
-  with_orders(people => {
-    measure(people, 2, 595)
+  with_m_in_use(people => {
+    expect people.measure(2, 595, sleeve: none).status() == 200
     statuses = simulate(only: [], () => {
       tasks.all(
-        () => people.bo.post("/orders/2/approve", "").status(),
+        () => people.cy.post("/orders/2/approve", "").status(),
         () => rename(people, "M", "38").status(),
       )
     })
 
     expect statuses == (200, 200)
-    expect orders(people) == "38=approved 38=approved 38=canceled L=approved M=ordered"
+    expect orders_seen(people.tess) == "38=approved 38=approved 38=canceled L=approved M=ordered"
   })
 }
 
 test "a style that moves in during a rename has its approval renamed, or else unlinked" {
-  with_orders(people => {
-    approve(people, 3, "L", 570)
+  with_m_in_use(people => {
+    people.add_approved(3, "L", 570)
     (move, reply) = simulate(only: [], () => {
       tasks.all(
         () => people.tess.post("/styles/3/move", `{"table_id":1}`),
@@ -373,13 +336,14 @@ test "a style that moves in during a rename has its approval renamed, or else un
 
     expect move.status() == 200 and reply.status() == 200
     last = if move.text_at("sizes.2.size") == "L" { "40" } else { "(L)" }
-    expect orders(people) == "M=approved M=ordered M=canceled 40=approved M=ordered {last}=approved"
+    expect orders_seen(people.tess)
+      == "M=approved M=ordered M=canceled 40=approved M=ordered {last}=approved"
   })
 }
 
 test "a rename that races a move which brings its name is refused, or else comes first" {
-  with_orders(people => {
-    approve(people, 3, "S", 480)
+  with_m_in_use(people => {
+    people.add_approved(3, "S", 480)
     expect people.tess.delete("/tables/1/sizes/S").status() == 200
     (move, reply) = simulate(only: [], () => {
       tasks.all(
@@ -390,39 +354,41 @@ test "a rename that races a move which brings its name is refused, or else comes
 
     if reply.status() == 200 {
       expect move.json_at("lapsed_order_ids") == "[6]"
-      expect orders(people) == "M=approved M=ordered M=canceled S=approved M=ordered S=lapsed"
+      expect orders_seen(people.tess)
+        == "M=approved M=ordered M=canceled S=approved M=ordered S=lapsed"
     } else {
       expect refusal(reply) == "409 name_in_use S" and move.json_at("lapsed_order_ids") == "[]"
-      expect orders(people) == "M=approved M=ordered M=canceled L=approved M=ordered (S)=approved"
+      expect orders_seen(people.tess)
+        == "M=approved M=ordered M=canceled L=approved M=ordered (S)=approved"
     }
   })
 }
 
 test "when two sizes are given one name at once, exactly one gets it" {
-  with_orders(people => {
+  with_m_in_use(people => {
     statuses = simulate(only: [], () => {
       tasks.all(() => rename(people, "M", "38").status(), () => rename(people, "L", "38").status())
     })
 
     if statuses == (200, 409) {
-      expect orders(people) == m_renamed
+      expect orders_seen(people.tess) == m_renamed
     } else {
       expect statuses == (409, 200)
-      expect orders(people) == "M=approved M=ordered M=canceled 38=approved M=ordered"
+      expect orders_seen(people.tess) == "M=approved M=ordered M=canceled 38=approved M=ordered"
     }
   })
 }
 
 test "whatever fails, a rename is done whole or not at all, and can be retried" {
   set_time_limit(5m)
-  with_orders(people => {
-    before = everything(people)
+  with_m_in_use(people => {
+    before = people.everything()
     keyed = People { ..people, tess: people.tess.with_header("idempotency-key", "rename") }
     _ = simulate(() => rename(keyed, "M", "38"))
-    seen = everything(people)
+    seen = people.everything()
 
     expect rename(keyed, "M", "38").status() == 200
-    expect orders(people) == m_renamed
-    expect seen == before or seen == everything(people)
+    expect orders_seen(people.tess) == m_renamed
+    expect seen == before or seen == people.everything()
   })
 }
