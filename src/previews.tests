@@ -1,57 +1,21 @@
-// Reworks of several changes, and previews. Most scenes start from the same two styles and three
-// orders.
+// Reworks of several changes, and previews.
 import json
 import tasks
 import server/scenarios { Reply }
-import ./room { People, chests, refusal }
+import ./room { People, chests, orders_seen, refusal, with_room }
 
 with scenarios
 
-const tops: Str =
-  `{"name":"Tops","sizes":["S","M","L","XL"],"steps_mm":{"chest":[40,50,60],"sleeve":[10,10,10]}}`
-
-// Its chest measures 480, 520, 570 and 630.
-const vest: Str = `{"name":"Vest","buyer_id":3,"table_id":1,"base_size":"M","points":`
-  + `{"chest":{"base_mm":520,"tolerance_mm":10}}}`
-
-// Its chest measures 550, 590, 640 and 700, and its sleeve 600, 610, 620 and 630.
-const coat: Str = `{"name":"Coat","buyer_id":3,"table_id":1,"base_size":"XL","points":`
-  + `{"chest":{"base_mm":700,"tolerance_mm":10},"sleeve":{"base_mm":630,"tolerance_mm":5}}}`
-
-fn measure(people: People, style_id: Int, size: Str, measured: Str) -> Int {
-  id = people.order(style_id, size).int_at("id")
-  _ = people.tess.put("/orders/{id}/measurements", `{"measured_mm":` + measured + "}")
-  id
-}
-
-fn approve(people: People, style_id: Int, size: Str, measured: Str) {
-  id = measure(people, style_id, size, measured)
-  expect people.bo.post("/orders/{id}/approve", "").text_at("status") == "approved"
-}
-
-// Bo buys both styles, and has approved orders 1 and 2. Order 3 is open.
-fn with_orders(scene: fn(People)) {
-  room.with_server(() => {
-    tess = room.add_account("tess", "technician").1
-    bo = room.add_account("bo", "buyer").1
-    people = People { tess, bo, cy: bo }
-    expect people.tess.post("/tables", tops).status() == 201
-    for style in [vest, coat] { expect people.tess.post("/styles", style).status() == 201 }
-    approve(people, 1, "XL", `{"chest":638}`)
-    approve(people, 2, "M", `{"chest":590,"sleeve":610}`)
+// The vest is based on XL, so that a regrade shifts other sizes for it than for the shirt. Order 1
+// is an approved shirt in XL, 2 is an approved vest in M, and 3 is an open vest in L.
+fn with_two_approvals(scene: fn(People)) {
+  with_room(people => {
+    expect people.tess.put("/styles/2/base", `{"size":"XL"}`).status() == 200
+    people.add_approved(1, "XL", 638)
+    people.add_approved(2, "M", 595)
     expect people.order(2, "L").status() == 201
     scene(people)
   })
-}
-
-// All that can be read of the table, its styles and their orders.
-fn everything(people: People) -> List<Text> {
-  var bodies = List<Text>()
-  for path in ["/tables/1", "/styles/1", "/styles/2", "/orders"] {
-    bodies.push(people.tess.get(path).body)
-  }
-
-  bodies
 }
 
 fn as_preview(body: Str) -> Text { `{"preview":true,` + body[1..] }
@@ -61,31 +25,31 @@ fn as_preview(body: Str) -> Text { `{"preview":true,` + body[1..] }
 const tighter: Str = `{"base_size":"M","points":{"chest":{"base_mm":520,"tolerance_mm":5}}}`
 
 test "a revision's preview shows what it would lapse, and changes nothing" {
-  with_orders(people => {
-    before = everything(people)
+  with_two_approvals(people => {
+    before = people.everything()
     shown = people.tess.patch("/styles/1/points", as_preview(tighter))
     expect shown.int_at("points.chest.tolerance_mm") == 5
     expect shown.json_at("lapsed_order_ids") == "[1]"
-    expect everything(people) == before
+    expect people.everything() == before
     expect people.tess.patch("/styles/1/points", tighter).body == shown.body
   })
 }
 
 test "a move's preview shows what it would lapse, and changes nothing" {
-  with_orders(people => {
-    _ = people.tess.post("/tables", tops.replace("[40,50,60]", "[40,50,40]"))
-    before = everything(people)
+  with_two_approvals(people => {
+    people.add_table(room.tops_with("[40,50,40]"))
+    before = people.everything()
     shown = people.tess.post("/styles/1/move", `{"table_id":2,"preview":true}`)
     expect shown.int_at("table_id") == 2 and chests(shown) == "S=480 M=520 L=570 XL=610"
     expect shown.json_at("lapsed_order_ids") == "[1]"
-    expect everything(people) == before
+    expect people.everything() == before
     expect people.tess.post("/styles/1/move", `{"table_id":2,"preview":false}`).body == shown.body
     expect people.bo.get("/orders/1").text_at("status") == "lapsed"
   })
 }
 
 test "the preview of a revision or a move is refused as the real one is, and takes no may_lapse" {
-  with_orders(people => {
+  with_two_approvals(people => {
     revision = people.tess.patch("/styles/2/points", as_preview(tighter))
     expect refusal(revision) == "409 not_the_base M"
     move = people.tess.post("/styles/1/move", `{"table_id":1,"preview":true}`)
@@ -97,10 +61,10 @@ test "the preview of a revision or a move is refused as the real one is, and tak
 }
 
 test "a preview leaves its idempotency key unused" {
-  with_orders(people => {
+  with_two_approvals(people => {
     tess = people.tess.with_header("idempotency-key", "tighter")
     expect tess.patch("/styles/1/points", as_preview(tighter)).json_at("lapsed_order_ids") == "[1]"
-    approve(people, 1, "S", `{"chest":488}`)
+    people.add_approved(1, "S", 488)
     for body in [as_preview(tighter), tighter, tighter] {
       expect tess.patch("/styles/1/points", body).json_at("lapsed_order_ids") == "[1,4]"
     }
@@ -156,12 +120,7 @@ fn changed_styles(reply: Reply) -> List<Text> {
   })
 }
 
-fn statuses(people: People) -> Text {
-  listed = json.parse(people.bo.get("/orders").body)
-  listed.at("items").items().map(order => "{order.at("status").text()}").join(" ")
-}
-
-const smaller_xl_reply: Str = `{"id":1,"name":"Tops","sizes":["S","M","L","XL"],"steps_mm":{"chest":[40,50,50],"sleeve":[10,10,10]},`
+const smaller_xl_reply: Str = `{"id":1,"name":"Tops","sizes":["S","M","L","XL"],"steps_mm":{"chest":[40,50,50],"sleeve":[7,0,-3]},`
   + `"changed_styles":[{"id":1,"base_size":"M","changed_sizes":["XL"]},`
   + `{"id":2,"base_size":"XL","changed_sizes":["S","M","L"]}],`
   + `"lapsed_order_ids":[1],"unlinked_order_ids":[],"changed_open_order_ids":[3]}`
@@ -169,69 +128,69 @@ const smaller_xl_reply: Str = `{"id":1,"name":"Tops","sizes":["S","M","L","XL"],
 fn smaller_xl() -> List<Text> { [regrade("L", "XL", "chest", 50)] }
 
 test "a rework's preview shows its outcome, and changes nothing" {
-  with_orders(people => {
-    before = everything(people)
+  with_two_approvals(people => {
+    before = people.everything()
     expect rework(people, smaller_xl(), preview).body == smaller_xl_reply
-    expect everything(people) == before
+    expect people.everything() == before
   })
 }
 
 test "a rework may only lapse the approvals that it lists" {
-  with_orders(people => {
-    before = everything(people)
+  with_two_approvals(people => {
+    before = people.everything()
     expect refusal(rework(people, smaller_xl())) == "409 would_lapse 1"
-    expect everything(people) == before
+    expect people.everything() == before
 
     expect rework(people, smaller_xl(), `,"may_lapse":[1,2,999]`).body == smaller_xl_reply
     expect chests(people.bo.get("/styles/1")) == "S=480 M=520 L=570 XL=620"
-    expect chests(people.bo.get("/styles/2")) == "S=560 M=600 L=650 XL=700"
-    expect statuses(people) == "lapsed approved ordered"
+    expect chests(people.cy.get("/styles/2")) == "S=570 M=610 L=660 XL=710"
+    expect orders_seen(people.tess) == "XL=lapsed M=approved L=ordered"
   })
 }
 
 test "being outside tolerance midway lapses nothing" {
-  with_orders(people => {
+  with_two_approvals(people => {
     reply = rework(people, [regrade("L", "XL", "chest", 100), regrade("L", "XL", "chest", 62)])
     expect changed_styles(reply) == ["1 M [XL]", "2 XL [S,M,L]"]
     expect order_lists(reply) == "[] [] [3]"
-    expect statuses(people) == "approved approved ordered"
+    expect orders_seen(people.tess) == "XL=approved M=approved L=ordered"
   })
 }
 
 test "each change starts from the sizes and the bases that the earlier ones left" {
-  with_orders(people => {
+  with_two_approvals(people => {
     reply =
       rework(people, [drop("M"), regrade("S", "L", "chest", 80), add("XXL", "above", "XL", 60, 10)])
     expect reply.json_at("sizes") == `["S","L","XL","XXL"]`
-    expect reply.json_at("steps_mm") == `{"chest":[80,60,60],"sleeve":[20,10,10]}`
+    expect reply.json_at("steps_mm") == `{"chest":[80,60,60],"sleeve":[7,-3,10]}`
     expect changed_styles(reply) == ["1 L [S]", "2 XL [S]"]
     expect order_lists(reply) == "[] [2] []"
-    expect statuses(people) == "approved approved ordered"
+    expect orders_seen(people.tess) == "XL=approved (M)=approved L=ordered"
     expect chests(people.bo.get("/styles/1")) == "S=490 L=570 XL=630 XXL=690"
-    expect chests(people.bo.get("/styles/2")) == "S=560 L=640 XL=700 XXL=760"
+    expect chests(people.cy.get("/styles/2")) == "S=570 L=650 XL=710 XXL=770"
   })
 }
 
 test "a size that's dropped and added again is judged by its new measurements" {
-  with_orders(people => {
+  with_two_approvals(people => {
     reply = rework(people, [drop("M"), add("M", "above", "S", 55, 10)], `,"may_lapse":[2]`)
     expect reply.json_at("steps_mm.chest") == "[55,35,60]"
     expect changed_styles(reply) == ["1 L [M]", "2 XL [M]"]
     expect order_lists(reply) == "[2] [] []"
-    expect people.bo.get("/orders/2").int_at("deviations.0.specified_mm") == 605
+    expect people.cy.get("/orders/2").int_at("deviations.0.specified_mm") == 615
   })
 }
 
 test "a regrade leaves alone a style that lacks its point" {
-  with_orders(people => {
+  with_two_approvals(people => {
     reply = rework(people, [regrade("M", "L", "sleeve", 20)], preview)
-    expect changed_styles(reply) == ["2 XL [S,M]"] and order_lists(reply) == "[2] [] []"
+    expect changed_styles(reply) == ["1 M [L,XL]"] and order_lists(reply) == "[1] [] []"
   })
 }
 
 test "the first change that's refused refuses them all, with or without a preview" {
-  with_orders(people => {
-    before = everything(people)
+  with_two_approvals(people => {
+    before = people.everything()
     more = each("", preview)
     for (changes, expected) in [
       (
@@ -256,7 +215,7 @@ test "the first change that's refused refuses them all, with or without a previe
 
     expect people.bo.post("/tables/1/rework", request(smaller_xl(), more)).status() == 403
     expect people.tess.post("/tables/2/rework", request(smaller_xl(), more)).status() == 404
-    expect everything(people) == before
+    expect people.everything() == before
 
     _ = people.tess.post("/orders/3/cancel", "")
     expect refusal(rework(people, [drop("S"), drop("M"), drop("L"), drop("XL")], more))
@@ -265,8 +224,8 @@ test "the first change that's refused refuses them all, with or without a previe
 }
 
 test "a rework has 1 to 20 changes, each of exactly one kind" {
-  with_orders(people => {
-    before = everything(people)
+  with_two_approvals(people => {
+    before = people.everything()
     more = each("", preview)
     same = regrade("S", "M", "chest", 40)
     for changes in [
@@ -282,13 +241,13 @@ test "a rework has 1 to 20 changes, each of exactly one kind" {
     }
 
     expect changed_styles(rework(people, List.filled(20, same), more)) == []
-    expect everything(people) == before
+    expect people.everything() == before
   })
 }
 
 test "lapsed orders go by id across styles, and would_lapse names the lowest that isn't listed" {
-  with_orders(people => {
-    approve(people, 1, "XL", `{"chest":630}`)
+  with_two_approvals(people => {
+    people.add_approved(1, "XL", 630)
     changes = [regrade("L", "XL", "chest", 40)]
     expect order_lists(rework(people, changes, preview)) == "[1,2,4] [] [3]"
     expect refusal(rework(people, changes, `,"may_lapse":[1]`)) == "409 would_lapse 2"
@@ -297,7 +256,7 @@ test "lapsed orders go by id across styles, and would_lapse names the lowest tha
 }
 
 test "an unlinked approval is judged when a rework ends with its size, and not for one midway" {
-  with_orders(people => {
+  with_two_approvals(people => {
     expect order_lists(rework(people, [drop("M")])) == "[] [2] []"
     back = add("M", "above", "S", 55, 10)
     expect order_lists(rework(people, [back, drop("M")])) == "[] [] []"
@@ -309,8 +268,8 @@ test "an unlinked approval is judged when a rework ends with its size, and not f
 }
 
 test "a rework neither judges nor lists an approval that another table has kept" {
-  with_orders(people => {
-    _ = people.tess.post("/tables", tops)
+  with_two_approvals(people => {
+    people.add_table(room.tops)
     away = `{"table_id":2,"size_map":{"S":"S","M":"M","L":"L","XL":null}}`
     expect people.tess.post("/styles/1/move", away).status() == 200
 
@@ -327,8 +286,8 @@ test "a rework neither judges nor lists an approval that another table has kept"
 // ## Races and failures
 
 test "an approval that races a rework is refused, or else stops the rework" {
-  with_orders(people => {
-    _ = measure(people, 1, "XL", `{"chest":635}`)
+  with_two_approvals(people => {
+    _ = people.add_measured(1, "XL", 635)
     (approval, reply) = simulate(only: [], () => {
       tasks.all(
         () => people.bo.post("/orders/4/approve", ""),
@@ -338,18 +297,18 @@ test "an approval that races a rework is refused, or else stops the rework" {
 
     if approval.status() == 200 {
       expect refusal(reply) == "409 would_lapse 4"
-      expect statuses(people) == "approved approved ordered approved"
+      expect orders_seen(people.tess) == "XL=approved M=approved L=ordered XL=approved"
     } else {
       expect refusal(approval) == "409 outside_tolerance chest"
       expect order_lists(reply) == "[1] [] [3,4]"
-      expect statuses(people) == "lapsed approved ordered measured"
+      expect orders_seen(people.tess) == "XL=lapsed M=approved L=ordered XL=measured"
     }
   })
 }
 
 // The drop and the add leave the size in the table, so the database's keys wouldn't notice.
 test "an order that races a size's replacement stops it, or comes after it" {
-  with_orders(people => {
+  with_two_approvals(people => {
     (order, reply) = simulate(only: [], () => {
       tasks.all(
         () => people.order(1, "S"),
@@ -367,8 +326,8 @@ test "an order that races a size's replacement stops it, or comes after it" {
 }
 
 test "a preview that races an approval never gets in its way" {
-  with_orders(people => {
-    _ = measure(people, 1, "XL", `{"chest":635}`)
+  with_two_approvals(people => {
+    _ = people.add_measured(1, "XL", 635)
     (approval, reply) = simulate(only: [], () => {
       tasks.all(
         () => people.bo.post("/orders/4/approve", ""),
@@ -378,33 +337,33 @@ test "a preview that races an approval never gets in its way" {
 
     expect approval.status() == 200
     expect order_lists(reply) is "[1] [] [3,4]" | "[1,4] [] [3]"
-    expect statuses(people) == "approved approved ordered approved"
+    expect orders_seen(people.tess) == "XL=approved M=approved L=ordered XL=approved"
   })
 }
 
 test "whatever fails, a rework is done whole or not at all, and can be retried" {
   set_time_limit(5m)
-  with_orders(people => {
-    before = everything(people)
+  with_two_approvals(people => {
+    before = people.everything()
     tess = people.tess.with_header("idempotency-key", "rework")
     body = request([drop("M"), regrade("L", "XL", "chest", 50)], `,"may_lapse":[1]`)
     _ = simulate(() => tess.post("/tables/1/rework", body))
-    seen = everything(people)
+    seen = people.everything()
 
     expect order_lists(tess.post("/tables/1/rework", body)) == "[1] [2] [3]"
     expect chests(people.bo.get("/styles/1")) == "S=480 L=570 XL=620"
-    expect seen == before or seen == everything(people)
+    expect seen == before or seen == people.everything()
   })
 }
 
 test "whatever fails, a preview changes nothing" {
   set_time_limit(5m)
-  with_orders(people => {
-    before = everything(people)
+  with_two_approvals(people => {
+    before = people.everything()
     tess = people.tess.with_header("idempotency-key", "rework")
     _ = simulate(() => tess.post("/tables/1/rework", request(smaller_xl(), preview)))
 
-    expect everything(people) == before
+    expect people.everything() == before
     expect tess.post("/tables/1/rework", request(smaller_xl(), `,"may_lapse":[1]`)).body
       == smaller_xl_reply
   })
