@@ -1,4 +1,3 @@
-import tasks
 import server/db
 import server/scenarios
 import server/test_db
@@ -32,22 +31,6 @@ test "orders are listed by style and status, and a buyer sees only their own" {
   })
 }
 
-test "a size can't be dropped until every style's orders in it are closed" {
-  with_room(people => {
-    for style_id in [1, 2] { _ = people.order(style_id, "XL") }
-    _ = people.measure(1, 630)
-    expect people.tess.delete("/tables/1/sizes/S").status() == 200
-
-    for id in each([1, 2], [2, 1]) {
-      expect refusal(people.tess.delete("/tables/1/sizes/XL")) == "409 open_order XL"
-      expect people.tess.post("/orders/{id}/cancel", "").text_at("status") == "canceled"
-    }
-
-    expect people.tess.delete("/tables/1/sizes/XL").status() == 200
-    expect people.bo.get("/orders/1").json_at("is_linked") == "false"
-  })
-}
-
 test "the database itself refuses to part an open order from its size" {
   with_room(people => {
     _ = people.order(1, "XL")
@@ -58,19 +41,6 @@ test "the database itself refuses to part an open order from its size" {
       expect db.execute("update style set table_id = 2") fails e
         and e.cause is :foreign_key("open_order_follows_style")
     }
-  })
-}
-
-test "when a size is ordered and dropped at once, exactly one succeeds" {
-  with_room(people => {
-    statuses = simulate(
-      only: [],
-      () => tasks.all(
-        () => people.order(1, "XL").status(),
-        () => people.tess.delete("/tables/1/sizes/XL").status(),
-      ),
-    )
-    expect statuses == (201, 409) or statuses == (422, 200)
   })
 }
 

@@ -137,6 +137,14 @@ pub fn chests(style: Reply) -> Text {
     .join(" ")
 }
 
+// The orders that a reply lists as lapsed, as unlinked if it's a rework's, and as changed but open.
+pub fn order_lists(reply: Reply) -> Text {
+  ["lapsed_order_ids", "unlinked_order_ids", "changed_open_order_ids"]
+    .filter(list => reply.contains(list))
+    .map(list => reply.json_at(list))
+    .join(" ")
+}
+
 // The orders that someone is shown, as in "M=approved (XL)=lapsed", where XL is unlinked.
 pub fn orders_seen(viewer: TestClient) -> Text {
   listed = json.parse(viewer.get("/orders").body)

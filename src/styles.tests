@@ -40,3 +40,25 @@ test "a buyer sees only their own styles" {
     expect people.bo.get("/styles/2").status() == 404
   })
 }
+
+test "a new style needs both figures" {
+  with_room(people => {
+    for figure in [`"base_mm":520,`, `,"tolerance_mm":10`] {
+      expect people.tess.post("/styles", room.shirt.replace(figure, "")).status() == 400
+    }
+  })
+}
+
+test "a new base turns the steps around, and changes no measurement" {
+  with_room(people => {
+    vest = people.tess.get("/styles/2").body
+    shirt = people.tess.put("/styles/1/base", `{"size":"XL"}`)
+    expect shirt.body == people.bo.get("/styles/1").body
+    expect room.chests(shirt) == "S=480 M=520 L=570 XL=630"
+    expect shirt.json_at("points.chest") == `{"base_mm":630,"tolerance_mm":10}`
+    expect shirt.text_at("sizes.2.neighbor") == "XL"
+    expect shirt.json_at("sizes.2.steps_mm") == `{"chest":-60,"sleeve":3}`
+    expect people.tess.get("/styles/2").body == vest
+    expect refusal(people.tess.put("/styles/1/base", `{"size":"XS"}`)) == "422 unknown_size XS"
+  })
+}
