@@ -1,7 +1,7 @@
 // Moving a style to another table.
 import tasks
 import server/scenarios
-import ./room { chests, order_lists, orders_seen, refusal, with_room }
+import ./room { chests, order_lists, orders_seen, refusal, saved_rows, with_room }
 
 with scenarios
 
@@ -67,11 +67,11 @@ test "a move's preview shows what it would lapse, and changes nothing" {
   with_room(people => {
     people.add_approved(1, "XL", 638)
     people.add_table(room.tops_with("[40,50,40]"))
-    before = people.everything()
+    before = saved_rows()
     shown = people.tess.post("/styles/1/move", `{"table_id":2,"preview":true}`)
     expect shown.int_at("table_id") == 2 and chests(shown) == "S=480 M=520 L=570 XL=610"
     expect shown.json_at("lapsed_order_ids") == "[1]"
-    expect people.everything() == before
+    expect saved_rows() == before
     expect people.tess.post("/styles/1/move", `{"table_id":2,"preview":false}`).body == shown.body
     expect people.bo.get("/orders/1").text_at("status") == "lapsed"
   })

@@ -2,7 +2,7 @@
 import json
 import tasks
 import server/scenarios { Reply }
-import ./room { People, chests, orders_seen, refusal, with_room }
+import ./room { People, chests, orders_seen, refusal, saved_rows, with_room }
 
 with scenarios
 
@@ -137,20 +137,20 @@ test "measured, rejected and lapsed orders follow too, and stay as they were" {
 
 test "renaming a size back, or to its own name, leaves everything as it was" {
   with_m_in_use(people => {
-    before = people.everything()
+    before = saved_rows()
     expect rename(people, "M", "S/M").text_at("sizes.1") == "S/M"
     expect rename(people, "S%2FM", "M").status() == 200
-    expect people.everything() == before
+    expect saved_rows() == before
 
     reply = rename(people, "M", "M")
     expect reply.status() == 200 and reply.body == people.tess.get("/tables/1").body
-    expect people.everything() == before
+    expect saved_rows() == before
   })
 }
 
 test "a rename that's refused changes nothing" {
   with_m_in_use(people => {
-    before = people.everything()
+    before = saved_rows()
     expect refusal(rename(people, "M", "L")) == "409 duplicate_size L"
     for name in ["38", "m", "L"] { expect rename(people, "m", name).status() == 404 }
     expect people.tess.patch("/tables/99/sizes/M", `{"name":"38"}`).status() == 404
@@ -163,7 +163,7 @@ test "a rename that's refused changes nothing" {
 
     rework = `{"changes":[{"rename":{"size":"M","name":"38"}}]}`
     expect people.tess.post("/tables/1/rework", rework).status() == 400
-    expect people.everything() == before
+    expect saved_rows() == before
   })
 }
 
@@ -173,10 +173,10 @@ test "a repeated rename gets its first reply, even once another size has the old
     first = rename(keyed, "M", "38")
     expect rename(people, "L", "M").status() == 200
 
-    before = people.everything()
+    before = saved_rows()
     expect rename(keyed, "M", "38").body == first.body
     expect rename(keyed, "M", "40").text_at("code") == "key_reused"
-    expect people.everything() == before
+    expect saved_rows() == before
   })
 }
 
@@ -197,11 +197,11 @@ test "a size can't take a name that a dropped size's order still has" {
     _ = people.add_measured(1, "M", 522)
 
     expect people.tess.delete("/tables/1/sizes/S").status() == 200
-    before = people.everything()
+    before = saved_rows()
     expect refusal(rename(people, "M", "S")) == "409 name_in_use S"
     expect refusal(rename(people, "M", "L")) == "409 duplicate_size L"
     expect rename(people, "M", "M").status() == 200
-    expect people.everything() == before
+    expect saved_rows() == before
     expect orders_seen(people.tess) == "(S)={status} L=ordered XL=approved M=measured"
 
     expect people.tess.delete("/tables/2/sizes/S").status() == 200
@@ -284,9 +284,9 @@ test "a size with its whole quota of approvals can be renamed, but can't take on
     people.add_approved(1, "XL", 630)
     expect people.tess.delete("/tables/1/sizes/XL").status() == 200
 
-    before = people.everything()
+    before = saved_rows()
     expect refusal(rename(people, "L", "XL")) == "409 name_in_use XL"
-    expect people.everything() == before
+    expect saved_rows() == before
     expect rename(people, "L", "40").status() == 200
   })
 }
@@ -382,13 +382,13 @@ test "when two sizes are given one name at once, exactly one gets it" {
 test "whatever fails, a rename is done whole or not at all, and can be retried" {
   set_time_limit(5m)
   with_m_in_use(people => {
-    before = people.everything()
+    before = saved_rows()
     keyed = People { ..people, tess: people.tess.with_header("idempotency-key", "rename") }
     _ = simulate(() => rename(keyed, "M", "38"))
-    seen = people.everything()
+    seen = saved_rows()
 
     expect rename(keyed, "M", "38").status() == 200
     expect orders_seen(people.tess) == m_renamed
-    expect seen == before or seen == people.everything()
+    expect seen == before or seen == saved_rows()
   })
 }

@@ -1,7 +1,7 @@
 // Revising a style's base measurements and tolerances.
 import tasks
 import server/scenarios { Reply }
-import ./room { People, chests, order_lists, orders_seen, refusal, with_room }
+import ./room { People, chests, order_lists, orders_seen, refusal, saved_rows, with_room }
 
 with scenarios
 
@@ -66,7 +66,7 @@ test "a tolerance is widened without undoing a revision of the base measurement"
 test "a revision needs a real figure for each point that it names, and the present base" {
   with_room(people => {
     people.order_each_size()
-    before = people.everything()
+    before = saved_rows()
     for chest in [
       `{}`,
       `{"base_mm":null}`,
@@ -85,7 +85,7 @@ test "a revision needs a real figure for each point that it names, and the prese
     expect refusal(send_figures(people, `{"base_mm":40}`)) == "422 impossible_measurement S.chest"
     hem = `{"base_size":"M","points":{"hem":{"tolerance_mm":12}}}`
     expect refusal(people.tess.patch("/styles/1/points", hem)) == "422 unknown_point hem"
-    expect people.everything() == before
+    expect saved_rows() == before
   })
 }
 
@@ -107,11 +107,11 @@ const tighter: Str = `{"base_size":"M","points":{"chest":{"base_mm":520,"toleran
 test "a revision's preview shows what it would lapse, and changes nothing" {
   with_room(people => {
     people.add_approved(1, "XL", 638)
-    before = people.everything()
+    before = saved_rows()
     shown = people.tess.patch("/styles/1/points", as_preview(tighter))
     expect shown.int_at("points.chest.tolerance_mm") == 5
     expect shown.json_at("lapsed_order_ids") == "[1]"
-    expect people.everything() == before
+    expect saved_rows() == before
     expect people.tess.patch("/styles/1/points", tighter).body == shown.body
   })
 }

@@ -2,7 +2,7 @@
 import json
 import tasks
 import server/scenarios { Reply }
-import ./room { People, chests, order_lists, orders_seen, refusal, with_room }
+import ./room { People, chests, order_lists, orders_seen, refusal, saved_rows, with_room }
 
 with scenarios
 
@@ -67,17 +67,17 @@ fn smaller_xl() -> List<Text> { [regrade("L", "XL", "chest", 50)] }
 
 test "a rework's preview shows its outcome, and changes nothing" {
   with_two_approvals(people => {
-    before = people.everything()
+    before = saved_rows()
     expect people.rework(smaller_xl(), preview).body == smaller_xl_reply
-    expect people.everything() == before
+    expect saved_rows() == before
   })
 }
 
 test "a rework may only lapse the approvals that it lists" {
   with_two_approvals(people => {
-    before = people.everything()
+    before = saved_rows()
     expect refusal(people.rework(smaller_xl())) == "409 would_lapse 1"
-    expect people.everything() == before
+    expect saved_rows() == before
 
     expect people.rework(smaller_xl(), `,"may_lapse":[1,2,999]`).body == smaller_xl_reply
     expect chests(people.bo.get("/styles/1")) == "S=480 M=520 L=570 XL=620"
@@ -128,7 +128,7 @@ test "a regrade leaves alone a style that lacks its point" {
 
 test "the first change that's refused refuses them all, with or without a preview" {
   with_two_approvals(people => {
-    before = people.everything()
+    before = saved_rows()
     more = each("", preview)
     for (changes, expected) in [
       (
@@ -153,7 +153,7 @@ test "the first change that's refused refuses them all, with or without a previe
 
     expect people.bo.post("/tables/1/rework", request(smaller_xl(), more)).status() == 403
     expect people.tess.post("/tables/2/rework", request(smaller_xl(), more)).status() == 404
-    expect people.everything() == before
+    expect saved_rows() == before
 
     _ = people.tess.post("/orders/3/cancel", "")
     expect refusal(people.rework([drop("S"), drop("M"), drop("L"), drop("XL")], more))
@@ -163,7 +163,7 @@ test "the first change that's refused refuses them all, with or without a previe
 
 test "a rework has 1 to 20 changes, each of exactly one kind" {
   with_two_approvals(people => {
-    before = people.everything()
+    before = saved_rows()
     more = each("", preview)
     same = regrade("S", "M", "chest", 40)
     for changes in [
@@ -179,7 +179,7 @@ test "a rework has 1 to 20 changes, each of exactly one kind" {
     }
 
     expect changed_styles(people.rework(List.filled(20, same), more)) == []
-    expect people.everything() == before
+    expect saved_rows() == before
   })
 }
 
@@ -282,26 +282,26 @@ test "a preview that races an approval never gets in its way" {
 test "whatever fails, a rework is done whole or not at all, and can be retried" {
   set_time_limit(5m)
   with_two_approvals(people => {
-    before = people.everything()
+    before = saved_rows()
     tess = people.tess.with_header("idempotency-key", "rework")
     body = request([drop("M"), regrade("L", "XL", "chest", 50)], `,"may_lapse":[1]`)
     _ = simulate(() => tess.post("/tables/1/rework", body))
-    seen = people.everything()
+    seen = saved_rows()
 
     expect order_lists(tess.post("/tables/1/rework", body)) == "[1] [2] [3]"
     expect chests(people.bo.get("/styles/1")) == "S=480 L=570 XL=620"
-    expect seen == before or seen == people.everything()
+    expect seen == before or seen == saved_rows()
   })
 }
 
 test "whatever fails, a preview changes nothing" {
   set_time_limit(5m)
   with_two_approvals(people => {
-    before = people.everything()
+    before = saved_rows()
     tess = people.tess.with_header("idempotency-key", "rework")
     _ = simulate(() => tess.post("/tables/1/rework", request(smaller_xl(), preview)))
 
-    expect people.everything() == before
+    expect saved_rows() == before
     expect tess.post("/tables/1/rework", request(smaller_xl(), `,"may_lapse":[1]`)).body
       == smaller_xl_reply
   })

@@ -121,7 +121,7 @@ pub fn People.revise_chest(self, style_id: Int, base_size: Str, mm: Int, toleran
   @tess.patch("/styles/{style_id}/points", revision.finish())
 }
 
-// ## What people see
+// ## What came of it
 
 // A refusal's status and code, and the size or the point that it names.
 pub fn refusal(reply: Reply) -> Text {
@@ -158,14 +158,14 @@ pub fn orders_seen(viewer: TestClient) -> Text {
     .join(" ")
 }
 
-// All that can be read of the room, to compare before and after a request.
-pub fn People.everything(self) -> List<Text> {
-  var bodies = [@bo.get("/orders").body] + ["/buyers", "/orders"].map(path => @tess.get(path).body)
-  for path in ["/tables", "/styles"] {
-    listed = @tess.get(path)
-    bodies.push(listed.body)
-    for id in 1..=listed.int_at("items.size") { bodies.push(@tess.get("{path}/{id}").body) }
-  }
-
-  bodies
+// All that's saved of the room, to compare before and after a request.
+pub fn saved_rows() -> List<List<Text?>> {
+  test_db.rows("""
+    select account::text from account
+    union all select grade_table::text from grade_table
+    union all select table_size::text from table_size
+    union all select style::text from style
+    union all select sample_order::text from sample_order
+    order by 1
+    """)
 }

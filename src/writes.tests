@@ -1,7 +1,6 @@
 // A write refuses whatever it wouldn't read, since that may be a request for a preview.
 import server/scenarios { anonymous, served_routes }
-import server/test_db
-import ./room { with_room }
+import ./room { saved_rows, with_room }
 
 with scenarios
 
@@ -10,13 +9,13 @@ const preview: Str = `{"preview":true}`
 test "a write that takes no body refuses a preview, and still accepts no body or an empty object" {
   with_room(people => {
     people.order_each_size()
-    before = people.everything()
+    before = saved_rows()
     expect people.tess.call("DELETE", "/tables/1/sizes/S", preview).status() == 400
     expect people.tess.post("/orders/2/cancel", preview).status() == 400
     expect people.bo.post("/orders/4/approve", preview).status() == 400
     expect people.bo.post("/orders/4/reject", preview).status() == 400
     expect room.admin().post("/accounts/3/token", preview).status() == 400
-    expect people.everything() == before
+    expect saved_rows() == before
 
     expect people.tess.post("/orders/2/cancel", `{}`).status() == 200
     expect people.tess.delete("/tables/1/sizes/S").status() == 200
@@ -30,12 +29,12 @@ test "a write refuses a preview that's asked for in the query" {
   with_room(people => {
     people.order_each_size()
     people.add_table(room.roomy)
-    before = people.everything()
+    before = saved_rows()
     expect people.tess.delete("/tables/1/sizes/S?preview=true").status() == 400
     expect people.tess.post("/tables/1/rework?preview=true", drop_s).status() == 400
     expect people.tess.post("/styles/1/move?preview=true", `{"table_id":2}`).status() == 400
     expect people.tess.patch("/styles/1/points?preview=true", revision).status() == 400
-    expect people.everything() == before
+    expect saved_rows() == before
   })
 }
 
@@ -97,17 +96,6 @@ fn with_field(body: Str, field: Str) -> Text {
   if body.is_empty() { "\{{field}\}" } else { "\{{field},{body[1..]}" }
 }
 
-fn all_rows() -> List<List<Text?>> {
-  test_db.rows("""
-    select account::text from account
-    union all select grade_table::text from grade_table
-    union all select table_size::text from table_size
-    union all select style::text from style
-    union all select sample_order::text from sample_order
-    order by 1
-    """)
-}
-
 // A route that's added later fails this until it has a line in `requests`.
 test "however a preview is asked for, and of whichever write, nothing changes" {
   empty_body: Text = each("", `{}`)
@@ -121,7 +109,7 @@ test "however a preview is asked for, and of whichever write, nothing changes" {
       method = route.cut(' ').0
       is_decision = path.ends_with("/approve") or path.ends_with("/reject")
       client = if is_decision { people.bo } else { room.admin() }
-      before = all_rows()
+      before = saved_rows()
 
       var refused = List<(Text, Text)>()
       for query in [
@@ -145,11 +133,11 @@ test "however a preview is asked for, and of whichever write, nothing changes" {
 
       preview_reply = client.call(method, path, with_field(body, `"preview":true`))
       expect preview_reply.status() == if has_preview.has(route) { 200 } else { 400 }
-      expect all_rows() == before
+      expect saved_rows() == before
 
       plain = if body.is_empty() { empty_body } else { body }
       expect client.call(method, path, plain).status() is 200 | 201
-      expect all_rows() != before
+      expect saved_rows() != before
     }
   })
 }
