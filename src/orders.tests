@@ -31,6 +31,29 @@ test "orders are listed by style and status, and a buyer sees only their own" {
   })
 }
 
+test "the factory is told of an open order only if its own style changes in its own size" {
+  with_room(room.even_sleeves, people => {
+    for (style_id, size) in [(1, "S"), (2, "S"), (1, "L"), (2, "L")] {
+      expect people.order(style_id, size).status() == 201
+    }
+
+    regrade =
+      `{"preview":true,"changes":[{"regrade":{"from":"M","to":"L","steps_mm":{"sleeve":11}}}]}`
+    revision = `{"preview":true,"base_size":"M","points":{"sleeve":{"base_mm":601}}}`
+    people.add_table(
+      `{"name":"Longer","sizes":["S","M","L","XL"],"steps_mm":{"sleeve":[10,11,10],"chest":[40,50,60]}}`
+    )
+    replies = [
+      people.tess.post("/tables/1/rework", regrade),
+      people.tess.patch("/styles/1/points", revision),
+      people.tess.post("/styles/1/move", `{"table_id":2}`),
+      people.tess.post("/styles/2/move", `{"table_id":2}`),
+    ]
+    expect replies.map(reply => reply.json_at("changed_open_order_ids"))
+      == ["[3]", "[1,3]", "[3]", "[]"]
+  })
+}
+
 test "the database itself refuses to part an open order from its size" {
   with_room(people => {
     _ = people.order(1, "XL")

@@ -46,16 +46,31 @@ const vest_id = 2
 // style that a scene adds is another of Bo's shirts.
 pub data People { tess: TestClient, bo: TestClient, cy: TestClient }
 
-// Adds the people, and the shirt and the vest, which share table 1, the tops.
-pub fn furnish() -> People {
+// The JSON for table 1, and for the two styles that share it.
+pub data Figures { table: Text = tops, shirt: Text = shirt, vest: Text = vest }
+
+// For a scene in which the sleeve has to differ in every size. It grows by 10 mm a size, and is
+// allowed 10 either way. The vest is based on XL, so its chest measures 550, 590, 640 and 700.
+pub const even_sleeves = Figures {
+  table: tops.replace("[7,0,-3]", "[10,10,10]"),
+  shirt: shirt.replace(`"tolerance_mm":5`, `"tolerance_mm":10`),
+  vest: `{"name":"Vest","buyer_id":4,"table_id":1,"base_size":"XL","points":`
+    + `{"chest":{"base_mm":700,"tolerance_mm":10}}}`,
+}
+
+// Adds the people, the tops, the shirt and the vest.
+pub fn furnish(figures: Figures = Figures {}) -> People {
   tess = add_account("tess", "technician").1
   people = People { tess, bo: add_account("bo", "buyer").1, cy: add_account("cy", "buyer").1 }
-  people.add_table(tops)
-  for style in [shirt, vest] { people.add_style(style) }
+  people.add_table(figures.table)
+  people.add_style(figures.shirt)
+  people.add_style(figures.vest)
   people
 }
 
-pub fn with_room(scene: fn(People)) { with_server(() => scene(furnish())) }
+pub fn with_room(figures: Figures = Figures {}, scene: fn(People)) {
+  with_server(() => scene(furnish(figures)))
+}
 
 // ## More tables
 
@@ -123,9 +138,10 @@ pub fn People.revise_chest(self, style_id: Int, base_size: Str, mm: Int, toleran
 
 // ## What came of it
 
-// A refusal's status and code, and the size or the point that it names.
+// A refusal's status and code, and the size or the point that it names, if any.
 pub fn refusal(reply: Reply) -> Text {
-  "{reply.status()} {reply.text_at("code")} {reply.text_at("field")}"
+  field = json.parse(reply.body).at("field").opt_text().map(name => " {name}") else ""
+  "{reply.status()} {reply.text_at("code")}{field}"
 }
 
 // The chest of each size in a reply that shows a style, as in "S=480 M=520".

@@ -1,4 +1,5 @@
 // Adding a size to a table, and dropping one.
+import json
 import tasks
 import server/scenarios
 import ./room { chests, orders_seen, refusal, with_room }
@@ -114,6 +115,77 @@ test "a size can't be dropped until every style's orders in it are closed" {
 
     expect people.tess.delete("/tables/1/sizes/XL").status() == 200
     expect people.bo.get("/orders/1").json_at("is_linked") == "false"
+  })
+}
+
+test "a size or a table that the path names, and that isn't there, gets a plain 404" {
+  with_room(room.even_sleeves, people => {
+    for (reply, missing) in [
+      (people.tess.delete("/tables/1/sizes/XS"), "size"),
+      (people.tess.patch("/tables/1/sizes/XS", `{"name":"XS"}`), "size"),
+      (people.tess.patch("/tables/1/sizes/XS", `{"name":"M"}`), "size"),
+      (people.tess.delete("/tables/999/sizes/XS"), "table"),
+    ] {
+      expect reply.status() == 404
+      expect reply.body == json.object().put("error", "there's no such {missing}").finish()
+    }
+  })
+}
+
+// ## Beside a rework of the same change
+
+// The body of a rework with just this change, whose JSON is `given`.
+fn as_rework(kind: Str, given: Str) -> Text { "\{\"changes\":[\{\"{kind}\":{given}\}]\}" }
+
+test "adding a size lists the lapsed orders style by style, and a rework lists them by id" {
+  with_room(room.even_sleeves, people => {
+    people.add_approved(2, "S", 550)
+    _ = people.measure(people.order(1, "S").int_at("id"), 480, 590)
+    expect people.bo.post("/orders/2/approve", "").status() == 200
+    expect people.tess.delete("/tables/1/sizes/S").status() == 200
+
+    smaller_s = `{"name":"S","side":"below","neighbor":"M","steps_mm":{"chest":-60,"sleeve":-10}}`
+    rework = as_rework("add", smaller_s)
+    preview = people.tess.post("/tables/1/rework", `{"preview":true,` + rework[1..])
+    expect preview.json_at("lapsed_order_ids") == "[1,2]"
+    expect refusal(people.tess.post("/tables/1/rework", rework)) == "409 would_lapse 1"
+
+    added = people.tess.post("/tables/1/sizes", smaller_s)
+    expect added.status() == 201 and added.json_at("lapsed_order_ids") == "[2,1]"
+  })
+}
+
+test "a table's last size is refused for its open order first" {
+  with_room(room.even_sleeves, people => {
+    people.add_table(`{"name":"One","sizes":["M"],"steps_mm":{"chest":[],"sleeve":[]}}`)
+    people.add_style(room.shirt.replace(`"table_id":1`, `"table_id":2`))
+    expect people.order(3, "M").status() == 201
+
+    rework = as_rework("drop", `{"size":"M"}`)
+    expect refusal(people.tess.delete("/tables/2/sizes/M")) == "409 open_order M"
+    expect refusal(people.tess.post("/tables/2/rework", rework)) == "409 open_order changes[0].M"
+
+    expect people.tess.post("/orders/1/cancel", "").status() == 200
+    expect refusal(people.tess.delete("/tables/2/sizes/M")) == "409 no_sizes"
+    expect refusal(people.tess.post("/tables/2/rework", rework)) == "409 no_sizes changes[0]"
+  })
+}
+
+test "a new size is refused for the quota first, then for its neighbor, and then for its name" {
+  with_room(room.even_sleeves, people => {
+    full = json.object()
+      .put("name", "Full")
+      .put("sizes", List.filled_by(100, at => "{at + 1}"))
+      .object("steps_mm", json.object().put("chest", List.filled(99, 1)))
+    people.add_table(full.finish())
+
+    size = `{"name":"1","side":"above","neighbor":"none","steps_mm":{"chest":1}}`
+    expect refusal(people.tess.post("/tables/2/sizes", size)) == "409 limit_reached"
+    expect refusal(people.tess.post("/tables/2/rework", as_rework("add", size)))
+      == "409 limit_reached changes[0]"
+
+    expect people.tess.delete("/tables/2/sizes/100").status() == 200
+    expect refusal(people.tess.post("/tables/2/sizes", size)) == "422 unknown_size none"
   })
 }
 

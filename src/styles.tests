@@ -31,6 +31,25 @@ test "a style has to fit its table, and have a buyer" {
   })
 }
 
+// Each request leaves XL's chest impossible, and the sleeve of a smaller size too.
+test "a new style and a revision name the smallest impossible size, and a regrade the first point" {
+  with_room(room.even_sleeves, people => {
+    revision = `{"base_size":"M","points":{"chest":{"base_mm":9900},"sleeve":{"base_mm":10}}}`
+    style = room.even_sleeves.shirt.replace("520", "9900").replace("600", "10")
+    for reply in [
+      people.tess.patch("/styles/1/points", revision),
+      people.tess.post("/styles", style),
+    ] {
+      expect refusal(reply) == "422 impossible_measurement S.sleeve"
+    }
+
+    regrade =
+      `{"changes":[{"regrade":{"from":"M","to":"L","steps_mm":{"chest":9450,"sleeve":-600}}}]}`
+    expect refusal(people.tess.post("/tables/1/rework", regrade))
+      == "422 impossible_measurement changes[0].XL.chest"
+  })
+}
+
 test "a buyer sees only their own styles" {
   with_room(people => {
     expect people.tess.get("/styles?table_id=1").int_at("items.size") == 2

@@ -33,6 +33,15 @@ test "a style may leave out some of its table's points, but can't have others" {
   expect style.check(tops()) fails :unknown_point("hem")
 }
 
+test "a point that the table lacks counts as a fault in the smallest size" {
+  var style = shirt()
+  style.points["hem"] = Point { base_mm: 500, tolerance_mm: 5 }
+  style.points["chest"].base_mm = 40
+  expect style.check(tops()) fails :impossible_measurement("S", "chest")
+  style.points["chest"].base_mm = 9900
+  expect style.check(tops()) fails :unknown_point("hem")
+}
+
 fn revise(point: Str, base_mm: Length, base_size: Str = "M") -> Spec {
   changes = Map<Text, PointChange>.of_pairs([(point, PointChange { base_mm, tolerance_mm: 3 })])
   shirt().revised(tops(), base_size, changes)
