@@ -37,7 +37,7 @@ pub Migrations is db.Schema {
     ),
     db.step(
       "create_style",
-      // The base's key waits for the commit, since a rework rewrites a table's sizes.
+      // The base's key waits for the commit, since saving a table rewrites its sizes.
       """
         create table style (
           id bigserial primary key,

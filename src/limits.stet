@@ -1,4 +1,4 @@
-// Quotas that keep any one rework small enough for one transaction. Each is far more than a real
+// Quotas that keep any one change small enough for one transaction. Each is far more than a real
 // size range needs.
 import error
 

@@ -16,6 +16,8 @@ import ./orders
 import ./reworks
 import ./rules/samples
 import ./saving
+import ./sizes
+import ./style_edits
 import ./styles
 import ./writes
 
@@ -66,7 +68,15 @@ fn add_routes(edit router: http.Router<Text>) {
   grade_tables.add_routes(edit router)
   styles.add_routes(edit router)
   orders.add_routes(edit router)
-  reworks.add_routes(edit router)
+
+  // At the quotas, one of these checks thousands of samples, which can take over the usual 250 ms.
+  // In a busy room it's also tried several times before it gets to run alone.
+  router.with(http.Options { cpu: 20s, time_limit: 2m }, group => {
+    sizes.add_routes(edit group)
+    reworks.add_routes(edit group)
+    style_edits.add_routes(edit group)
+  })
+
   router.health("/healthz", () => true)
 }
 
@@ -90,7 +100,7 @@ fn main() {
   var opened = db.open_from_settings(db.all_serializable())
 
   // A transaction that keeps conflicting is run alone while other writes wait, but only if it takes
-  // less than this. A rework that took longer would lose to them on every try.
+  // less than this. One that took longer would lose to them on every try.
   opened.max_write_pause = 15s
   opened.migrate<database.Migrations>()
 

@@ -1,8 +1,16 @@
-// A write refuses whatever it wouldn't read, since that may be a request for a preview. The library
+// How a request for a preview is kept from changing anything. A write that offers one undoes its
+// work, and every write refuses whatever it wouldn't read, since that may ask for one. The library
 // only does so for the fields of a body that a handler takes.
 import error
 import json { Json }
+import server/db { Tx }
 import server/http
+
+// A preview runs the real request's code, but its transaction ends in a rollback. That undoes what
+// it has written, and leaves its idempotency key unused.
+pub fn undo_if_preview(edit tx: Tx, is_preview: Bool) {
+  if is_preview { tx.rollback() }
+}
 
 // The usual order of refusals, with one more. No write has any use for a query.
 pub data RefusingQueries {}

@@ -92,7 +92,7 @@ with server() as admin:
     for size, name in [(SIZES[99], "y" * 80), ("y" * 80, SIZES[99])]:
         assert len(rename(size, name, "approved")) == MAX_STYLES * MAX_APPROVALS
 
-    # Each rework has to get through while other samples are measured, on its table and on another.
+    # Each change has to get through while other samples are measured, on its table and on another.
     elsewhere = tess.call("POST", "/styles", dict(style, table_id=other_id))["id"]
     being_measured = [measured_order(each, SIZES[50]) for each in (style_ids[1], elsewhere)]
     with while_measuring(tess, being_measured):

@@ -1,5 +1,5 @@
 #!/usr/bin/env python3
-"""Technicians rework one table at the same time, through two copies of the server."""
+"""Technicians change one table and its styles at the same time, through two copies of the server."""
 import sys
 from concurrent.futures import ThreadPoolExecutor
 

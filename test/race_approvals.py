@@ -1,7 +1,7 @@
 #!/usr/bin/env python3
-"""A buyer approves samples on one copy of the server, while a rework on another changes their size.
+"""A buyer approves samples on one copy of the server, while a technician on another changes their size.
 
-Each race has samples that fit only before the rework, and samples that fit throughout. Whichever
+Each race has samples that fit only before the change, and samples that fit throughout. Whichever
 request wins, the first kind mustn't end up approved, and the second kind must.
 """
 import contextlib
@@ -17,7 +17,7 @@ from support.service import server
 
 ROUNDS = 25
 
-# L starts at 570 mm, give or take 10, and each race's rework takes it to 580.
+# L starts at 570 mm, give or take 10, and each race's change takes it to 580.
 FITS_ONLY_BEFORE, FITS_THROUGHOUT = 569, 570
 SAMPLES = [FITS_ONLY_BEFORE, FITS_THROUGHOUT] * 2
 
@@ -132,12 +132,12 @@ class Room:
         expected.update({order_id: "lapsed" for order_id in misfits})
         assert self.statuses() == expected, (self.statuses(), expected)
 
-    def race_approvals(self, rework, undecided, may_refuse=()):
+    def race_approvals(self, change, undecided, may_refuse=()):
         def approval(order_id):
             misfit = ["outside_tolerance"] if self.chests[order_id] == FITS_ONLY_BEFORE else []
             return lambda: self.approve(order_id, [*misfit, *may_refuse])
 
-        lapsed, *answers = at_once(rework, *map(approval, self.chests))
+        lapsed, *answers = at_once(change, *map(approval, self.chests))
         approved = [order_id for order_id, is_approved in zip(self.chests, answers) if is_approved]
         self.expect_outcome(approved, lapsed, undecided)
 

@@ -4,7 +4,7 @@ import ./grading { GradeTable, NewSize, Regrade, name_after }
 import ./samples { Sample }
 import ./specs { Spec, max_mm }
 
-// Apart from size `changed`, a style measures the same after a rework as before it.
+// Apart from size `changed`, a style has the same tolerances and measurements after as before.
 spec fn is_undisturbed(
   before: Spec,
   old_grades: GradeTable,
@@ -22,8 +22,8 @@ spec fn is_undisturbed(
     }
 }
 
-// A style has the same tolerances as before a rework, and measures the same in each size that
-// stays.
+// A style has the same tolerances as before, and measures the same in each size that stays. That
+// holds of a new base, a new size and a dropped one, but not of a regrade.
 pub spec fn measures_alike(
   before: Spec,
   old_grades: GradeTable,
@@ -40,7 +40,7 @@ pub spec fn measures_alike(
     }
 }
 
-// So such a rework puts no sample outside tolerance, unless it's in a size that's new to the table.
+// So such a change puts no sample outside tolerance, unless it's in a size that's new to the table.
 pub proof fn needs_no_recheck(
   sample: Sample,
   before: Spec,
