@@ -15,17 +15,18 @@ import ./grade_tables
 import ./orders
 import ./reworks
 import ./rules/samples
-import ./saving
 import ./sizes
 import ./style_edits
+import ./style_saving
 import ./styles
+import ./table_saving
 import ./writes
 
 // These hold every route, including any that's added later, to rule 3 of NOTES.md. The first lists
 // the functions that have a statement which writes. The rest say that a table, a style or an order
 // is only changed by a function that's proved to keep that rule. So don't list a new route here,
-// but have it pass its rule to `saving.change_table`, `saving.change_spec` or `orders.update`, or
-// its changes to `saving.rework_table`.
+// but have it pass its rule to `table_saving.change_table`, `style_saving.change_spec` or
+// `orders.update`, or its changes to `table_saving.rework_table`.
 claim never uses Db.write except [
   accounts.add_account,
   accounts.replace_token,
@@ -39,24 +40,29 @@ claim never uses Db.write except [
   orders.rename_size,
 ]
 
-claim never uses grade_tables.save except [saving.change_table, saving.save_with_styles]
+claim never uses grade_tables.save except [table_saving.change_table, table_saving.save_with_styles]
 claim never uses grade_tables.insert_sizes except [grade_tables.add_table, grade_tables.save]
 
 claim never uses styles.save except [
-  saving.follow_table,
-  saving.save_with_styles,
-  saving.change_spec,
-  saving.change_base,
-  saving.move_style,
+  table_saving.follow_table,
+  table_saving.save_with_styles,
+  style_saving.change_spec,
+  style_saving.change_base,
+  style_saving.move_style,
 ]
 
-claim never uses saving.follow_table except [saving.change_table]
-claim never uses saving.save_with_styles except [saving.rework_table, saving.rename_size]
-claim never uses orders.save except [orders.update, saving.follow_move]
-claim never uses saving.follow_move except [saving.move_style]
-claim never uses orders.rename_size except [saving.rename_size]
-claim never uses orders.mark_lapsed except [orders.recheck, saving.rework_table]
-claim never uses orders.recheck except [saving.follow_table, saving.change_spec]
+claim never uses table_saving.follow_table except [table_saving.change_table]
+
+claim never uses table_saving.save_with_styles except [
+  table_saving.rework_table,
+  table_saving.rename_size,
+]
+
+claim never uses orders.save except [orders.update, style_saving.follow_move]
+claim never uses style_saving.follow_move except [style_saving.move_style]
+claim never uses orders.rename_size except [table_saving.rename_size]
+claim never uses orders.mark_lapsed except [orders.recheck, table_saving.rework_table]
+claim never uses orders.recheck except [table_saving.follow_table, style_saving.change_spec]
 
 // For rule 4, only these two handlers, which take a Buyer, may use the rules that decide on a
 // sample. A rule that set the status by itself would only be caught by the tests.

@@ -2,13 +2,13 @@
 import server/row_ids { Id }
 import ./access { Styles }
 import ./rules/changes
-import ./saving { Rework }
+import ./table_saving { Rework }
 
-pub data ChangedStyle { id: Id<Styles>, base_size: Text, changed_sizes: List<Text> }
+pub data ReworkedStyle { id: Id<Styles>, base_size: Text, changed_sizes: List<Text> }
 
 // Each list goes by rising id.
 pub data Outcome {
-  changed_styles: List<ChangedStyle>,
+  changed_styles: List<ReworkedStyle>,
   lapsed_order_ids: List<Int>,
   unlinked_order_ids: List<Int>,
   changed_open_order_ids: List<Int>,
@@ -18,12 +18,12 @@ pub fn of(rework: Rework) -> Outcome {
   claim result.lapsed_order_ids == rework.lapsed
 
   (before, after) = (rework.old_grades, rework.table.grades)
-  var changed = Map<Int, ChangedStyle>()
+  var changed = Map<Int, ReworkedStyle>()
   for at, style in rework.old_styles {
     spec = rework.specs[at]
     changed_sizes = changes.changed_sizes(style.spec, before, spec, after)
     if spec.base_size != style.spec.base_size or not changed_sizes.is_empty() {
-      changed[style.id] = ChangedStyle {
+      changed[style.id] = ReworkedStyle {
         id: Id(style.id),
         base_size: spec.base_size,
         changed_sizes,

@@ -11,7 +11,7 @@ import ./names { ByPoint, Name }
 import ./outcomes { Outcome }
 import ./rules/changes { Change }
 import ./rules/grading { Regrade }
-import ./saving
+import ./table_saving
 import ./sizes { SizeToAdd, steps_of }
 import ./writes { undo_if_preview }
 
@@ -38,13 +38,19 @@ data ReworkView is Json { table: Flat<TableView>, outcome: Flat<Outcome> }
 
 fn rework(technician: Technician, edit tx: Tx, id: Int, given: GivenRework) -> ReworkView {
   claim if given.preview { Tx.rollback called }
-  claim before saving.rework_table(_, _, _, _, may_lapse, is_preview) {
+  claim before table_saving.rework_table(_, _, _, _, may_lapse, is_preview) {
     is_preview == given.preview and every order_id in may_lapse { given.may_lapse.has(order_id) }
   }
 
   undo_if_preview(edit tx, given.preview)
   wanted = given.changes.map(each => each.change())
-  done =
-    saving.rework_table(edit tx, technician, id, wanted, Set.of(given.may_lapse), given.preview)
+  done = table_saving.rework_table(
+    edit tx,
+    technician,
+    id,
+    wanted,
+    Set.of(given.may_lapse),
+    given.preview,
+  )
   ReworkView { table: Flat(done.table.view()), outcome: Flat(outcomes.of(done)) }
 }

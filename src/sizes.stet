@@ -13,7 +13,7 @@ import ./names { ByPoint, Name }
 import ./orders
 import ./rules/grading { NewSize, Side }
 import ./rules/ranges
-import ./saving
+import ./table_saving
 import ./writes { NoBody }
 
 pub fn add_routes(edit router: http.Router<Text>) {
@@ -36,11 +36,16 @@ data WiderTable is Json { table: Flat<TableView>, lapsed_order_ids: List<Int> }
 
 fn add_size(technician: Technician, edit tx: Tx, id: Int, given: SizeToAdd) -> Created<WiderTable> {
   new = given.new_size()
-  (stored, lapsed_order_ids) = saving.change_table(edit tx, technician, id, (grades, specs) => {
-    limits.check_room(grades.sizes.size, limits.max_sizes)
-    wider = ranges.add_size(grades, specs, new) catch e { fail errors.of(e) }
-    (wider, copy specs)
-  })
+  (stored, lapsed_order_ids) = table_saving.change_table(
+    edit tx,
+    technician,
+    id,
+    (grades, specs) => {
+      limits.check_room(grades.sizes.size, limits.max_sizes)
+      wider = ranges.add_size(grades, specs, new) catch e { fail errors.of(e) }
+      (wider, copy specs)
+    },
+  )
 
   Created(WiderTable { table: Flat(stored.view()), lapsed_order_ids })
 }
@@ -56,7 +61,7 @@ fn drop_size(
   if not sizes.has(size.text) { fail error.not_found("there's no such size") }
   if orders.has_open(edit tx, technician, id, size.text) { fail errors.of(:open_order(size.text)) }
 
-  (stored, _) = saving.change_table(edit tx, technician, id, (grades, specs) => {
+  (stored, _) = table_saving.change_table(edit tx, technician, id, (grades, specs) => {
     ranges.drop_size(grades, specs, size.text) catch e { fail errors.of(e) }
   })
 
@@ -76,5 +81,5 @@ fn rename_size(
   if not stored.grades.sizes.has(size.text) { fail error.not_found("there's no such size") }
   if new.name == size.text { return stored.view() }
 
-  saving.rename_size(edit tx, technician, id, size.text, new.name).view()
+  table_saving.rename_size(edit tx, technician, id, size.text, new.name).view()
 }

@@ -8,7 +8,7 @@ import ./access { Technician }
 import ./names { ByPoint, Name }
 import ./rules/moves { Move }
 import ./rules/specs { PointChange }
-import ./saving
+import ./style_saving { SavedStyle }
 import ./styles { StyleView }
 import ./writes { undo_if_preview }
 
@@ -21,8 +21,8 @@ pub fn add_routes(edit router: http.Router<Text>) {
 data NewBase is Json { size: Name }
 
 fn change_base(technician: Technician, edit tx: Tx, id: Int, new: NewBase) -> StyleView {
-  changed = saving.change_base(edit tx, technician, id, new.size)
-  changed.style.view(changed.grades)
+  saved = style_saving.change_base(edit tx, technician, id, new.size)
+  saved.style.view(saved.grades)
 }
 
 data Revision is Json { base_size: Name, points: ByPoint<PointChange>, preview: Bool = false }
@@ -32,7 +32,7 @@ fn revise_points(
   edit tx: Tx,
   id: Int,
   revision: Revision,
-) -> ChangedStyleView {
+) -> SavedStyleView {
   claim if revision.preview { Tx.rollback called }
   claim before styles.save(_, _, _, saved) {
     last styles.load(id: id) returned (was, _)
@@ -40,32 +40,32 @@ fn revise_points(
   }
 
   undo_if_preview(edit tx, revision.preview)
-  reply_to(saving.change_spec(edit tx, technician, id, (spec, grades) => {
+  reply_to(style_saving.change_spec(edit tx, technician, id, (spec, grades) => {
     spec.revised(grades, revision.base_size, revision.points)
   }))
 }
 
 data GivenMove is Json { table_id: Int, size_map: Map<Text, Text?>? = none, preview: Bool = false }
 
-fn move_style(technician: Technician, edit tx: Tx, id: Int, given: GivenMove) -> ChangedStyleView {
+fn move_style(technician: Technician, edit tx: Tx, id: Int, given: GivenMove) -> SavedStyleView {
   claim if given.preview { Tx.rollback called }
 
   undo_if_preview(edit tx, given.preview)
   move = Move { table_id: given.table_id, size_map: given.size_map }
-  reply_to(saving.move_style(edit tx, technician, id, move))
+  reply_to(style_saving.move_style(edit tx, technician, id, move))
 }
 
 // The reply to a revision or a move.
-data ChangedStyleView is Json {
+data SavedStyleView is Json {
   style: Flat<StyleView>,
   lapsed_order_ids: List<Int>,
   changed_open_order_ids: List<Int>,
 }
 
-fn reply_to(changed: saving.Changed) -> ChangedStyleView {
-  ChangedStyleView {
-    style: Flat(changed.style.view(changed.grades)),
-    lapsed_order_ids: changed.lapsed,
-    changed_open_order_ids: changed.changed_open,
+fn reply_to(saved: SavedStyle) -> SavedStyleView {
+  SavedStyleView {
+    style: Flat(saved.style.view(saved.grades)),
+    lapsed_order_ids: saved.lapsed,
+    changed_open_order_ids: saved.changed_open,
   }
 }
