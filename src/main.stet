@@ -25,8 +25,7 @@ import ./writes
 // These hold every route, including any that's added later, to rule 3 of NOTES.md. The first lists
 // the functions that have a statement which writes. The rest say that a table, a style or an order
 // is only changed by a function that's proved to keep that rule. So don't list a new route here,
-// but have it pass its rule to `table_saving.change_table`, `style_saving.change_spec` or
-// `orders.update`, or its changes to `table_saving.rework_table`.
+// but have it call `orders.update`, or a public function of table_saving or style_saving.
 claim never uses Db.write except [
   accounts.add_account,
   accounts.replace_token,
@@ -40,29 +39,28 @@ claim never uses Db.write except [
   orders.rename_size,
 ]
 
-claim never uses grade_tables.save except [table_saving.change_table, table_saving.save_with_styles]
+claim never uses grade_tables.save except [table_saving.save]
 claim never uses grade_tables.insert_sizes except [grade_tables.add_table, grade_tables.save]
 
+claim never uses table_saving.save except [
+  table_saving.add_size,
+  table_saving.drop_size,
+  table_saving.rename_size,
+  table_saving.rework,
+]
+
 claim never uses styles.save except [
-  table_saving.follow_table,
-  table_saving.save_with_styles,
+  table_saving.save,
   style_saving.change_spec,
   style_saving.change_base,
   style_saving.move_style,
 ]
 
-claim never uses table_saving.follow_table except [table_saving.change_table]
-
-claim never uses table_saving.save_with_styles except [
-  table_saving.rework_table,
-  table_saving.rename_size,
-]
-
 claim never uses orders.save except [orders.update, style_saving.follow_move]
 claim never uses style_saving.follow_move except [style_saving.move_style]
 claim never uses orders.rename_size except [table_saving.rename_size]
-claim never uses orders.mark_lapsed except [orders.recheck, table_saving.rework_table]
-claim never uses orders.recheck except [table_saving.follow_table, style_saving.change_spec]
+claim never uses orders.mark_lapsed except [orders.recheck, table_saving.rework]
+claim never uses orders.recheck except [table_saving.add_size, style_saving.change_spec]
 
 // For rule 4, only these two handlers, which take a Buyer, may use the rules that decide on a
 // sample. A rule that set the status by itself would only be caught by the tests.

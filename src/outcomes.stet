@@ -17,10 +17,11 @@ pub data Outcome {
 pub fn of(rework: Rework) -> Outcome {
   claim result.lapsed_order_ids == rework.lapsed
 
-  (before, after) = (rework.old_grades, rework.table.grades)
+  draft = rework.draft
+  (before, after) = (draft.old_grades, draft.table.grades)
   var changed = Map<Int, ReworkedStyle>()
-  for at, style in rework.old_styles {
-    spec = rework.specs[at]
+  for at, style in draft.old_styles {
+    spec = draft.specs[at]
     changed_sizes = changes.changed_sizes(style.spec, before, spec, after)
     if spec.base_size != style.spec.base_size or not changed_sizes.is_empty() {
       changed[style.id] = ReworkedStyle {
@@ -32,7 +33,7 @@ pub fn of(rework: Rework) -> Outcome {
   }
 
   // An approval that a style has left with another table was never linked to this one.
-  here = rework.active.filter(order => order.table_id == rework.table.id)
+  here = rework.active.filter(order => order.table_id == draft.table.id)
   unlinked = here.filter(order => {
     not order.is_open and before.sizes.has(order.size) and not after.sizes.has(order.size)
   })

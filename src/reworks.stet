@@ -38,19 +38,13 @@ data ReworkView is Json { table: Flat<TableView>, outcome: Flat<Outcome> }
 
 fn rework(technician: Technician, edit tx: Tx, id: Int, given: GivenRework) -> ReworkView {
   claim if given.preview { Tx.rollback called }
-  claim before table_saving.rework_table(_, _, _, _, may_lapse, is_preview) {
+  claim before table_saving.rework(_, _, _, _, may_lapse, is_preview) {
     is_preview == given.preview and every order_id in may_lapse { given.may_lapse.has(order_id) }
   }
 
   undo_if_preview(edit tx, given.preview)
   wanted = given.changes.map(each => each.change())
-  done = table_saving.rework_table(
-    edit tx,
-    technician,
-    id,
-    wanted,
-    Set.of(given.may_lapse),
-    given.preview,
-  )
-  ReworkView { table: Flat(done.table.view()), outcome: Flat(outcomes.of(done)) }
+  done =
+    table_saving.rework(edit tx, technician, id, wanted, Set.of(given.may_lapse), given.preview)
+  ReworkView { table: Flat(done.draft.table.view()), outcome: Flat(outcomes.of(done)) }
 }

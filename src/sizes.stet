@@ -1,18 +1,13 @@
 // The routes that add, drop or rename one of a table's sizes.
-import error
 import format { Flat }
 import json { Json }
 import server/db { Tx }
 import server/http { Created }
 import server/verbs { Verbs }
-import ./access { Technician, Viewer }
-import ./errors
+import ./access { Technician }
 import ./grade_tables { Step, TableView }
-import ./limits
 import ./names { ByPoint, Name }
-import ./orders
 import ./rules/grading { NewSize, Side }
-import ./rules/ranges
 import ./table_saving
 import ./writes { NoBody }
 
@@ -35,18 +30,7 @@ pub fn steps_of(given: ByPoint<Step>) -> Map<Text, Int> {
 data WiderTable is Json { table: Flat<TableView>, lapsed_order_ids: List<Int> }
 
 fn add_size(technician: Technician, edit tx: Tx, id: Int, given: SizeToAdd) -> Created<WiderTable> {
-  new = given.new_size()
-  (stored, lapsed_order_ids) = table_saving.change_table(
-    edit tx,
-    technician,
-    id,
-    (grades, specs) => {
-      limits.check_room(grades.sizes.size, limits.max_sizes)
-      wider = ranges.add_size(grades, specs, new) catch e { fail errors.of(e) }
-      (wider, copy specs)
-    },
-  )
-
+  (stored, lapsed_order_ids) = table_saving.add_size(edit tx, technician, id, given.new_size())
   Created(WiderTable { table: Flat(stored.view()), lapsed_order_ids })
 }
 
@@ -57,15 +41,7 @@ fn drop_size(
   size: http.WithSlashes,
   _: NoBody,
 ) -> TableView {
-  sizes = grade_tables.load(edit tx, Viewer(technician), id).grades.sizes
-  if not sizes.has(size.text) { fail error.not_found("there's no such size") }
-  if orders.has_open(edit tx, technician, id, size.text) { fail errors.of(:open_order(size.text)) }
-
-  (stored, _) = table_saving.change_table(edit tx, technician, id, (grades, specs) => {
-    ranges.drop_size(grades, specs, size.text) catch e { fail errors.of(e) }
-  })
-
-  stored.view()
+  table_saving.drop_size(edit tx, technician, id, size.text).view()
 }
 
 data NewName is Json { name: Name }
@@ -77,9 +53,5 @@ fn rename_size(
   size: http.WithSlashes,
   new: NewName,
 ) -> TableView {
-  stored = grade_tables.load(edit tx, Viewer(technician), id)
-  if not stored.grades.sizes.has(size.text) { fail error.not_found("there's no such size") }
-  if new.name == size.text { return stored.view() }
-
   table_saving.rename_size(edit tx, technician, id, size.text, new.name).view()
 }

@@ -1,5 +1,5 @@
-// The ways to change a saved table, with its styles. Each loads them, applies a rule, saves the
-// result and rechecks the approvals that it could affect, so a route has nothing to remember.
+// The four ways to change a saved table. Each starts a `Draft` of it and its styles, applies a rule
+// to that, passes it to `save`, and then brings the orders up to date.
 import error
 import server/db { Tx }
 import ./access { Technician, Viewer }
@@ -7,99 +7,76 @@ import ./errors
 import ./grade_tables { StoredTable }
 import ./orders { ActiveOrder }
 import ./rules/changes { Change }
-import ./rules/grading { GradeTable }
-import ./rules/ranges { measures_alike }
+import ./rules/grading { GradeTable, NewSize }
+import ./rules/ranges
 import ./rules/specs { Spec }
 import ./styles { Style }
 
-// ## Tables
-
-// Changes a table and the styles that share it, by a rule that disturbs no measurement. Returns the
-// table, and the orders that have lapsed.
-pub fn change_table(
+// Returns the table, and the orders that have lapsed, style by style. Only the new size needs a
+// recheck: if the table once had it, its old orders are linked to it again.
+pub fn add_size(
   edit tx: Tx,
   technician: Technician,
   id: Int,
-  rule: pure fn(GradeTable, [Spec]) -> (GradeTable, List<Spec>) fails error.Error,
+  new: NewSize,
 ) -> (StoredTable, List<Int>) {
-  // The table is saved once, and each of its styles is brought up to date with it.
-  claim grade_tables.save.calls.size <= 1
-  claim if succeeds {
-    last grade_tables.load(id: id) returned was
-      and last grade_tables.save(stored: saved) returned _
-      and saved.id == id
-      and last styles.sharing_table(table_id: id) returned sharing
-      and every style in sharing { has_followed(style, was.grades, saved.grades) }
-  }
-
-  was = grade_tables.load(edit tx, Viewer(technician), id)
-  sharing = styles.sharing_table(edit tx, technician, id)
-  (grades, specs) = keep_measurements(was.grades, sharing.map(style => style.spec), rule)
-  stored = StoredTable { id, name: copy was.name, grades }
-  grade_tables.save(edit tx, technician, stored)
-
-  var lapsed = List<Int>()
-  for at, style in sharing {
-    invariant every done in sharing[..at] { has_followed(done, was.grades, stored.grades) }
-
-    lapsed += follow_table(edit tx, technician, style, specs[at], was.grades, stored.grades)
-  }
-
-  (stored, lapsed)
-}
-
-spec fn has_followed(style: Style, before: GradeTable, after: GradeTable) -> Bool {
-  any follow_table(_, _, followed, _, from, to) returned _ {
-    identical(followed, style) and identical(from, before) and identical(to, after)
-  }
-}
-
-// This is proved for each rule that a route passes, so one that disturbs a size can't be released.
-fn keep_measurements(
-  grades: GradeTable,
-  specs: [Spec],
-  rule: pure fn(GradeTable, [Spec]) -> (GradeTable, List<Spec>) fails error.Error,
-) -> (GradeTable, List<Spec>) {
-  claim if succeeds {
-    result.1.size == specs.size
-      and every at in 0..specs.size { measures_alike(specs[at], grades, result.1[at], result.0) }
-  }
-
-  rule(grades, specs)
-}
-
-// Only a new size needs a recheck. If the table once had it, its old orders are linked to it again.
-fn follow_table(
-  edit tx: Tx,
-  technician: Technician,
-  style: Style,
-  spec: Spec,
-  before: GradeTable,
-  after: GradeTable,
-) -> List<Int> {
-  proved require measures_alike(style.spec, before, spec, after)
-  claim before styles.save(_, _, id, saved) { id == style.id and identical(saved, spec) }
-  claim if succeeds { spec == style.spec or styles.save returned _ }
-  claim before orders.recheck(_, _, id, checked, grades, _) {
-    id == style.id and identical(checked, spec) and identical(grades, after)
-  }
-
-  claim if succeeds {
-    every size in after.sizes {
-      before.sizes.has(size) or orders.recheck(only_size: size) returned _
+  claim save.calls.size <= 1
+  claim before save(_, _, saved) {
+    is_draft_of(saved, id) and saved.disturbs_nothing() and every size in saved.table.grades.sizes {
+      saved.old_grades.sizes.has(size) or size == new.name
     }
   }
 
-  if spec != style.spec { styles.save(edit tx, technician, style.id, spec) }
+  // Each style's approvals in the new size are rechecked, against just what was saved.
+  claim before orders.recheck(_, _, style_id, spec, grades, _) {
+    last save(_, _, saved) returned _
+      and identical(grades, saved.table.grades)
+      and saved.gives(style_id, spec)
+  }
 
-  var lapsed = List<Int>()
-  for size in after.sizes {
-    if not before.sizes.has(size) {
-      lapsed += orders.recheck(edit tx, technician, style.id, spec, after, size)
+  claim if succeeds {
+    last save(_, _, saved) returned _ and every style in saved.old_styles {
+      orders.recheck(style_id: style.id, only_size: new.name) returned _
     }
   }
 
-  lapsed
+  table = grade_tables.load(edit tx, Viewer(technician), id)
+  draft = draft_change(edit tx, technician, table, :add(new), Set())
+  save(edit tx, technician, draft)
+
+  var lapsed = List<Int>()
+  for at, style in draft.old_styles {
+    lapsed += orders.recheck(
+      edit tx,
+      technician,
+      style.id,
+      draft.specs[at],
+      draft.table.grades,
+      new.name,
+    )
+  }
+
+  (draft.table, lapsed)
+}
+
+// No size is new and no other is disturbed, so no approval needs a recheck.
+pub fn drop_size(edit tx: Tx, technician: Technician, id: Int, size: Text) -> StoredTable {
+  claim save.calls.size <= 1
+  claim before save(_, _, saved) {
+    is_draft_of(saved, id)
+      and saved.disturbs_nothing()
+      and every kept in saved.table.grades.sizes { saved.old_grades.sizes.has(kept) }
+      and orders.has_open(table_id: id, size: size) returned false
+  }
+
+  claim if succeeds { save returned _ }
+
+  table = load_with_size(edit tx, technician, id, size)
+  var open_sizes = Set<Text>()
+  if orders.has_open(edit tx, technician, id, size) { open_sizes.add(size) }
+  draft = draft_change(edit tx, technician, table, :drop(size), open_sizes)
+  save(edit tx, technician, draft)
+  draft.table
 }
 
 // Renames a size in a table, its styles and its orders. No order may have the new name already, so
@@ -121,55 +98,53 @@ pub fn rename_size(
       and old_name == from
       and new_name == to
       and orders.has_any(table_id: id, size: to) returned false
-      and save_with_styles returned _
+      and save returned _
   }
 
-  claim if succeeds { orders.rename_size returned _ }
+  claim if succeeds and to != from { orders.rename_size returned _ }
 
   // The table and all of its styles are saved as the rule left them.
-  claim save_with_styles.calls.size <= 1
-  claim before save_with_styles(_, _, saved, old_styles, specs) {
-    last grade_tables.load(id: id) returned was
-      and last styles.sharing_table(table_id: id) returned sharing
-      and saved.id == id
-      and identical(saved.grades, was.grades.renamed(from, to))
-      and identical(old_styles, sharing[..])
-      and specs.size == sharing.size
-      and every at, style in sharing {
-        ranges.is_only_renamed(style.spec, was.grades, specs[at], saved.grades, from, to)
+  claim save.calls.size <= 1
+  claim before save(_, _, saved) {
+    is_draft_of(saved, id)
+      and identical(saved.table.grades, saved.old_grades.renamed(from, to))
+      and every at, style in saved.old_styles {
+        ranges.is_only_renamed(
+          style.spec,
+          saved.old_grades,
+          saved.specs[at],
+          saved.table.grades,
+          from,
+          to,
+        )
       }
   }
 
-  was = grade_tables.load(edit tx, Viewer(technician), id)
-  sharing = styles.sharing_table(edit tx, technician, id)
-  old_specs = sharing.map(style => style.spec)
-  (grades, specs) = ranges.rename_size(was.grades, old_specs, from, to) catch e {
+  table = load_with_size(edit tx, technician, id, from)
+  if to == from { return table }
+
+  var draft = start_draft(edit tx, technician, table)
+  (draft.table.grades, draft.specs) = ranges.rename_size(
+    draft.old_grades, draft.specs, from, to,
+  ) catch e {
     fail errors.of(e)
   }
 
   if orders.has_any(edit tx, technician, id, to) { fail errors.name_in_use(to) }
-
-  stored = StoredTable { id, name: copy was.name, grades }
-  save_with_styles(edit tx, technician, stored, sharing, specs)
+  save(edit tx, technician, draft)
   orders.rename_size(edit tx, technician, id, from, to)
-  stored
+  draft.table
 }
 
-// ## Reworks
-
-// A table before and after a rework. `specs` has what each of `old_styles` becomes.
 pub data Rework {
-  old_grades: GradeTable,
-  old_styles: List<Style>,
+  draft: Draft,
   active: List<ActiveOrder>,  // As they were before it.
-  table: StoredTable,
-  specs: List<Spec>,
-  lapsed: List<Int>,  // By rising id.
+  lapsed: List<Int>,          // By rising id.
 }
 
 // Makes several changes to a table, and then judges all of its styles' approvals, once. A preview
 // only reads, since at the quotas its writes would hold up the room for seconds.
-pub fn rework_table(
+pub fn rework(
   edit tx: Tx,
   technician: Technician,
   id: Int,
@@ -177,10 +152,7 @@ pub fn rework_table(
   may_lapse: Set<Int>,
   is_preview: Bool,
 ) -> Rework {
-  claim if is_preview {
-    save_with_styles never called and orders.mark_lapsed never called
-  }
-
+  claim if is_preview { save never called and orders.mark_lapsed never called }
   claim before orders.mark_lapsed(_, _, ids) {
     every lapsed in ids { may_lapse.has(lapsed) }
   }
@@ -196,52 +168,51 @@ pub fn rework_table(
   claim if succeeds {
     last changes.apply_all(changes: applied) returned (grades, new_specs)
       and identical(applied, wanted)
-      and identical(grades, result.table.grades)
-      and identical(new_specs, result.specs)
+      and identical(grades, result.draft.table.grades)
+      and identical(new_specs, result.draft.specs)
   }
 
   claim if succeeds {
-    last grade_tables.load(id: id) returned was
-      and last styles.sharing_table(table_id: id) returned sharing
-      and result.table.id == id
-      and result.specs.size == sharing.size
-      and every at, style in sharing {
-        changes.moves_only_by(wanted, style.spec, was.grades, result.specs[at], result.table.grades)
+    made = result.draft
+    is_draft_of(made, id)
+      and every at, style in made.old_styles {
+        changes.moves_only_by(
+          wanted,
+          style.spec,
+          made.old_grades,
+          made.specs[at],
+          made.table.grades,
+        )
       }
-      and last all_misfits(_, _, judged, new_specs, grades) returned ids
-      and identical(judged, sharing[..])
-      and identical(new_specs, result.specs[..])
-      and identical(grades, result.table.grades)
+      and last all_misfits(_, _, judged) returned ids
+      and identical(judged, made)
       and ids == result.lapsed
   }
 
   // The real one saves just what it returns.
-  claim save_with_styles.calls.size <= 1
+  claim save.calls.size <= 1
   claim before orders.mark_lapsed(_, _, ids) { last all_misfits returned found and ids == found }
   claim if succeeds and not is_preview {
-    last styles.sharing_table(table_id: id) returned sharing
-      and last save_with_styles(_, _, table, old_styles, new_specs) returned _
-      and identical(table, result.table)
-      and identical(old_styles, sharing[..])
-      and identical(new_specs, result.specs[..])
+    last save(_, _, saved) returned _
+      and identical(saved, result.draft)
       and last orders.mark_lapsed(_, _, ids) returned _
       and ids == result.lapsed
   }
 
-  was = grade_tables.load(edit tx, Viewer(technician), id)
+  table = grade_tables.load(edit tx, Viewer(technician), id)
   active = orders.active(edit tx, technician, id)
   open_sizes = Set.of(active.filter(order => order.is_open).map(order => copy order.size))
-  sharing = styles.sharing_table(edit tx, technician, id)
-  old_specs = sharing.map(style => style.spec)
-  (grades, specs) = changes.apply_all(wanted, was.grades, old_specs, open_sizes) catch e {
+  var draft = start_draft(edit tx, technician, table)
+  (draft.table.grades, draft.specs) = changes.apply_all(
+    wanted, draft.old_grades, draft.specs, open_sizes,
+  ) catch e {
     fail errors.of_change(e)
   }
 
   // Saving before the slow part finds a conflict early. A refusal rolls it back.
-  table = StoredTable { id, name: copy was.name, grades }
-  if not is_preview { save_with_styles(edit tx, technician, table, sharing, specs) }
+  if not is_preview { save(edit tx, technician, draft) }
 
-  lapsed = all_misfits(edit tx, technician, sharing, specs, table.grades)
+  lapsed = all_misfits(edit tx, technician, draft)
   if not is_preview {
     for order_id in lapsed {
       if not may_lapse.has(order_id) { fail errors.would_lapse(order_id) }
@@ -250,52 +221,18 @@ pub fn rework_table(
     orders.mark_lapsed(edit tx, technician, lapsed)
   }
 
-  Rework { old_grades: was.grades, old_styles: sharing, active, table, specs, lapsed }
-}
-
-// `specs` has what each of `old_styles` becomes. No approval is rechecked.
-fn save_with_styles(
-  edit tx: Tx,
-  technician: Technician,
-  table: StoredTable,
-  old_styles: [Style],
-  specs: [Spec],
-) {
-  proved require specs.size == old_styles.size
-  claim before grade_tables.save(_, _, saved) { identical(saved, table) }
-  claim before styles.save(_, _, id, saved) {
-    any at, style in old_styles { style.id == id and identical(saved, specs[at]) }
-  }
-
-  claim if succeeds {
-    grade_tables.save returned _ and every at, style in old_styles {
-      specs[at] == style.spec or styles.save(id: style.id) returned _
-    }
-  }
-
-  grade_tables.save(edit tx, technician, table)
-  for at, style in old_styles {
-    if specs[at] != style.spec { styles.save(edit tx, technician, style.id, specs[at]) }
-  }
+  Rework { draft, active, lapsed }
 }
 
 // The approvals that are outside their styles' new specifications, by rising id.
-fn all_misfits(
-  edit tx: Tx,
-  technician: Technician,
-  old_styles: [Style],
-  specs: [Spec],
-  grades: GradeTable,
-) -> List<Int> {
-  proved require specs.size == old_styles.size
-  claim before orders.misfits(_, _, id, spec, by, only_size) {
-    identical(by, grades)
-      and only_size is none
-      and any at, style in old_styles { style.id == id and identical(spec, specs[at]) }
+fn all_misfits(edit tx: Tx, technician: Technician, draft: Draft) -> List<Int> {
+  proved require draft.specs.size == draft.old_styles.size
+  claim before orders.misfits(_, _, id, spec, grades, only_size) {
+    identical(grades, draft.table.grades) and only_size is none and draft.gives(id, spec)
   }
 
   claim if succeeds {
-    every style in old_styles { orders.misfits(style_id: style.id) returned _ }
+    every style in draft.old_styles { orders.misfits(style_id: style.id) returned _ }
   }
 
   claim every order_id: Int {
@@ -308,9 +245,91 @@ fn all_misfits(
 
   // One style's samples at a time, since all of them might not fit in memory.
   var found = List<Int>()
-  for at, style in old_styles {
-    found += orders.misfits(edit tx, technician, style.id, specs[at], grades)
+  for at, style in draft.old_styles {
+    found += orders.misfits(edit tx, technician, style.id, draft.specs[at], draft.table.grades)
   }
 
   found.sorted()
+}
+
+// ## Drafts
+
+// A table and the styles that share it, as they were loaded and as they're to be saved.
+pub data Draft {
+  old_grades: GradeTable,
+  old_styles: List<Style>,
+  table: StoredTable,
+  specs: List<Spec>,  // What each of `old_styles` becomes.
+}
+
+// The draft began from this table and all of its styles, as they were last loaded.
+spec fn is_draft_of(draft: Draft, id: Int) -> Bool {
+  last grade_tables.load(id: id) returned was
+    and last styles.sharing_table(table_id: id) returned sharing
+    and draft.table.id == id
+    and identical(draft.old_grades, was.grades)
+    and identical(draft.old_styles, sharing)
+    and draft.specs.size == sharing.size
+}
+
+// `spec` is what the style with this id becomes.
+spec fn Draft.gives(self, id: Int, spec: Spec) -> Bool {
+  @specs.size == @old_styles.size
+    and any at, style in @old_styles { style.id == id and identical(spec, @specs[at]) }
+}
+
+spec fn Draft.disturbs_nothing(self) -> Bool {
+  @specs.size == @old_styles.size and every at, style in @old_styles {
+    ranges.measures_alike(style.spec, @old_grades, @specs[at], @table.grades)
+  }
+}
+
+// For a size that's named in a request's path, and so gets 404 if it isn't there.
+fn load_with_size(edit tx: Tx, technician: Technician, id: Int, size: Str) -> StoredTable {
+  table = grade_tables.load(edit tx, Viewer(technician), id)
+  if not table.grades.sizes.has(size) { fail error.not_found("there's no such size") }
+  table
+}
+
+// A draft with nothing changed yet. The styles can take far longer to load than the table, so make
+// any check that doesn't need them first.
+fn start_draft(edit tx: Tx, technician: Technician, take table: StoredTable) -> Draft {
+  old_styles = styles.sharing_table(edit tx, technician, table.id)
+  specs = old_styles.map(style => style.spec)
+  Draft { old_grades: copy table.grades, old_styles, table, specs }
+}
+
+// A draft with one change, under the same rules as in a rework.
+fn draft_change(
+  edit tx: Tx,
+  technician: Technician,
+  take table: StoredTable,
+  change: Change,
+  open_sizes: Set<Text>,
+) -> Draft {
+  change.check(table.grades, open_sizes) catch e { fail errors.of(e) }
+  var draft = start_draft(edit tx, technician, table)
+  (draft.table.grades, draft.specs) = change.apply(draft.old_grades, draft.specs) catch e {
+    fail errors.of(e)
+  }
+
+  draft
+}
+
+// Saves the table, and each style that has changed. No approval is rechecked.
+fn save(edit tx: Tx, technician: Technician, draft: Draft) {
+  proved require draft.specs.size == draft.old_styles.size
+  claim grade_tables.save.calls.size <= 1
+  claim before grade_tables.save(_, _, saved) { identical(saved, draft.table) }
+  claim before styles.save(_, _, id, saved) { draft.gives(id, saved) }
+  claim if succeeds {
+    grade_tables.save returned _ and every at, style in draft.old_styles {
+      draft.specs[at] == style.spec or styles.save(id: style.id) returned _
+    }
+  }
+
+  grade_tables.save(edit tx, technician, draft.table)
+  for at, style in draft.old_styles {
+    if draft.specs[at] != style.spec { styles.save(edit tx, technician, style.id, draft.specs[at]) }
+  }
 }

@@ -1,4 +1,4 @@
-// A rework: several changes to one table, made in order, and what they come to for each style.
+// The changes that can be made to a table's sizes and steps, alone or several in a rework.
 import ../limits { max_sizes }
 import ./grading { GradeTable, NewSize, Regrade }
 import ./ranges
@@ -67,20 +67,27 @@ pub fn apply_all(
     invariant every size in grades.sizes { drops(changes[..at], size) or table.sizes.has(size) }
     invariant every size in open_sizes { not drops(changes[..at], size) }
 
-    (table, specs) = change.apply(table, specs, open_sizes) catch refusal {
-      fail Refused { at, refusal }
-    }
+    change.check(table, open_sizes) catch refusal { fail Refused { at, refusal } }
+    (table, specs) = change.apply(table, specs) catch refusal { fail Refused { at, refusal } }
   }
 
   (table, specs)
 }
 
-fn Change.apply(
-  self,
-  grades: GradeTable,
-  styles: [Spec],
-  open_sizes: Set<Text>,
-) -> (GradeTable, List<Spec>) {
+// Refuses to go over the quota of sizes, or to drop one that has an open order. It's apart from
+// `apply` so that a route can refuse without loading any style.
+pub fn Change.check(self, grades: GradeTable, open_sizes: Set<Text>) {
+  claim if succeeds and self is :drop(size) { not open_sizes.has(size) }
+
+  match self {
+    :add(_) => if grades.sizes.size >= max_sizes { fail Refusal.too_many_sizes }
+    :drop(size) => if open_sizes.has(size) { fail Refusal.open_order(size) }
+    :regrade(_) => {}
+  }
+}
+
+// Makes a change that has passed `check`.
+pub fn Change.apply(self, grades: GradeTable, styles: [Spec]) -> (GradeTable, List<Spec>) {
   claim if succeeds {
     result.1.size == styles.size and every at in 0..styles.size {
       moves_only_by([self], styles[at], grades, result.1[at], result.0)
@@ -91,17 +98,15 @@ fn Change.apply(
     every size in grades.sizes { drops([self], size) or result.0.sizes.has(size) }
   }
 
-  claim if succeeds and self is :drop(size) { not open_sizes.has(size) }
+  claim if succeeds {
+    every size in result.0.sizes {
+      grades.sizes.has(size) or (self is :add(new) and new.name == size)
+    }
+  }
 
   match self {
-    :add(new) => {
-      if grades.sizes.size >= max_sizes { fail Refusal.too_many_sizes }
-      (ranges.add_size(grades, styles, new), copy styles)
-    }
-    :drop(size) => {
-      if open_sizes.has(size) { fail Refusal.open_order(size) }
-      ranges.drop_size(grades, styles, size)
-    }
+    :add(new) => (ranges.add_size(grades, styles, new), copy styles)
+    :drop(size) => ranges.drop_size(grades, styles, size)
     :regrade(new) => (ranges.regrade(grades, styles, new), copy styles)
   }
 }
