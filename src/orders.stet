@@ -14,7 +14,7 @@ import ./limits
 import ./names { ByPoint, Name }
 import ./rules/grading { GradeTable }
 import ./rules/refusals { Refusal }
-import ./rules/samples { Deviation, Sample, Status }
+import ./rules/samples { Deviation, OrderSummary, Sample, Status }
 import ./rules/specs { Length, Spec }
 import ./styles { Style }
 import ./writes { NoBody }
@@ -229,6 +229,11 @@ type WritableOrders = sql.Writable<Orders, sql.Everyone>
 
 pub data Order { id: Int, style_id: Int, sample: Sample }
 
+pub fn Order.summary(self) -> OrderSummary {
+  Sample { table_id, size, status, .. } = @sample
+  OrderSummary { id: @id, style_id: @style_id, table_id, size, status }
+}
+
 data OrderRow is Row {
   id: Int,
   style_id: Int,
@@ -314,24 +319,20 @@ pub fn has_open(edit tx: Tx, technician: Technician, table_id: Int, size: Str) -
   found is not none
 }
 
-// The ids of a style's open orders in any of these sizes, in rising order.
-pub fn open_ids(edit tx: Tx, technician: Technician, style_id: Int, sizes: [Text]) -> List<Int> {
-  tx.all<Int>("""
-    select id from {access.orders(technician)}
-    where style_id = {style_id} and open_table_id is not null and size = any({sizes}) order by id
+// A style's open orders, by rising id.
+pub fn open_of_style(edit tx: Tx, technician: Technician, style_id: Int) -> List<OrderSummary> {
+  tx.all<OrderSummary>("""
+    select id, style_id, table_id, size, status from {access.orders(technician)}
+    where style_id = {style_id} and open_table_id is not null order by id
     """)
 }
 
-// An order that's open or approved, without its measurements, which can be large.
-pub data ActiveOrder { id: Int, style_id: Int, table_id: Int, size: Text, is_open: Bool }
-ActiveOrder is Row
-
-// Those of all the styles that share the table, by rising id. Fails with 409 if there are too many.
-pub fn active(edit tx: Tx, technician: Technician, table_id: Int) -> List<ActiveOrder> {
-  found = tx.all<ActiveOrder>("""
-    select id, style_id, table_id, size, status <> 'approved' as is_open
-    from {access.orders(technician)}
-    where status in ('ordered', 'measured', 'approved')
+// The open or approved orders of all the styles that share the table, by rising id. Fails with 409
+// if there are too many.
+pub fn active(edit tx: Tx, technician: Technician, table_id: Int) -> List<OrderSummary> {
+  found = tx.all<OrderSummary>("""
+    select id, style_id, table_id, size, status from {access.orders(technician)}
+    where (open_table_id is not null or status = 'approved')
       and style_id in (select style.id from {access.styles(technician)} where style.table_id = {table_id})
     order by id limit {limits.max_active_orders + 1}
     """)

@@ -6,7 +6,7 @@ import ./errors
 import ./grade_tables
 import ./limits
 import ./orders { Order }
-import ./rules/changes
+import ./rules/factory
 import ./rules/grading { GradeTable }
 import ./rules/moves { Move }
 import ./rules/ranges { measures_alike }
@@ -45,8 +45,9 @@ pub fn change_spec(
 
   var (style, grades) = styles.load(edit tx, Viewer(technician), id)
   spec = rule(style.spec, grades) catch e { fail errors.of(e) }
-  changed_sizes = changes.changed_sizes(style.spec, grades, spec, grades)
-  changed_open = orders.open_ids(edit tx, technician, id, changed_sizes)
+  changed = factory.changed_sizes(style.spec, grades, spec, grades)
+  open = if changed.is_empty() { [] } else { orders.open_of_style(edit tx, technician, id) }
+  changed_open = factory.changed_open_ids(open, Map.of_pairs([(id, changed)]))
   style.spec = spec
   styles.save(edit tx, technician, id, style.spec)
   lapsed = orders.recheck(edit tx, technician, id, style.spec, grades)
@@ -101,10 +102,8 @@ pub fn move_style(edit tx: Tx, technician: Technician, id: Int, move: Move) -> S
 
   styles.check_room_in_table(edit tx, technician, move.table_id)
   check_room_for_approvals(moved.samples, move.table_id)
-  changed_sizes = move.changed_sizes(style.spec, from, moved.spec, to)
-  changed_open = before
-    .filter(order => order.sample.is_open() and changed_sizes.has(order.sample.size))
-    .map(order => order.id)
+  changed = factory.changed_sizes(style.spec, from, moved.spec, to, move)
+  changed_open = factory.changed_open_ids(before.map(Order.summary), Map.of_pairs([(id, changed)]))
   style.spec = moved.spec
   styles.save(edit tx, technician, id, style.spec)
   lapsed = follow_move(edit tx, technician, before, moved.samples, style.spec, to)

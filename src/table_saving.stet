@@ -5,10 +5,11 @@ import server/db { Tx }
 import ./access { Technician, Viewer }
 import ./errors
 import ./grade_tables { StoredTable }
-import ./orders { ActiveOrder }
+import ./orders
 import ./rules/changes { Change }
 import ./rules/grading { GradeTable, NewSize }
 import ./rules/ranges
+import ./rules/samples { OrderSummary }
 import ./rules/specs { Spec }
 import ./styles { Style }
 
@@ -138,8 +139,8 @@ pub fn rename_size(
 
 pub data Rework {
   draft: Draft,
-  active: List<ActiveOrder>,  // As they were before it.
-  lapsed: List<Int>,          // By rising id.
+  active: List<OrderSummary>,  // As they were before it.
+  lapsed: List<Int>,           // By rising id.
 }
 
 // Makes several changes to a table, and then judges all of its styles' approvals, once. A preview
@@ -159,8 +160,9 @@ pub fn rework(
 
   // No size is dropped that has an open order.
   claim if succeeds {
-    last orders.active(table_id: id) returned found
-      and every order in found { not (order.is_open and changes.drops(wanted, order.size)) }
+    last orders.active(table_id: id) returned found and every order in found {
+      not (order.status.is_open() and changes.drops(wanted, order.size))
+    }
   }
 
   // The result is just what the rule returned, judged in the same way whether or not it's a
@@ -201,7 +203,7 @@ pub fn rework(
 
   table = grade_tables.load(edit tx, Viewer(technician), id)
   active = orders.active(edit tx, technician, id)
-  open_sizes = Set.of(active.filter(order => order.is_open).map(order => copy order.size))
+  open_sizes = Set.of(active.filter(order => order.status.is_open()).map(order => copy order.size))
   var draft = start_draft(edit tx, technician, table)
   (draft.table.grades, draft.specs) = changes.apply_all(
     wanted, draft.old_grades, draft.specs, open_sizes,

@@ -110,27 +110,3 @@ pub fn Change.apply(self, grades: GradeTable, styles: [Spec]) -> (GradeTable, Li
     :regrade(new) => (ranges.regrade(grades, styles, new), copy styles)
   }
 }
-
-// The sizes that a style has both before and after, and that measure differently, smallest first.
-pub fn changed_sizes(
-  before: Spec,
-  old_grades: GradeTable,
-  after: Spec,
-  new_grades: GradeTable,
-) -> List<Text> {
-  claim result == new_grades.sizes.filter(size => {
-    old_grades.sizes.has(size) and any point, _ in after.points {
-      after.exact_measurement(new_grades, size, point)
-        != before.exact_measurement(old_grades, size, point)
-    }
-  })
-
-  (was, now) = (before.in_each_size(old_grades), after.in_each_size(new_grades))
-  var changed = List<Text>()
-  for at, size in new_grades.sizes {
-    old_at = old_grades.sizes.find(size) else continue
-    if now.any((point, along) => along[at] != was[point][old_at]) { changed.push(size) }
-  }
-
-  changed
-}

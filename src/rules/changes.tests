@@ -1,9 +1,10 @@
+import ./factory { changed_sizes }
 import ./fixtures { chest_step, new_size, shirt, tops }
 
 // The shirt's base and changed sizes after a rework, while it has an open order in XL.
 fn outcome(changes: [Change]) -> (Text, List<Text>) {
   (grades, styles) = apply_all(changes, tops(), [shirt()], Set.of(["XL"]))
-  (copy styles[0].base_size, changed_sizes(shirt(), tops(), styles[0], grades))
+  (copy styles[0].base_size, changed_sizes(styles[0], grades, shirt(), tops()))
 }
 
 expect outcome([:regrade(chest_step("M", "L", 51))]) == ("M", ["L", "XL"])

@@ -8,7 +8,7 @@ import ./specs { Spec, max_mm }
 // tables mean the same size by the same name.
 pub data Move { table_id: Int, size_map: Map<Text, Text?>? = none }
 
-fn Move.counterpart(self, size: Str) -> Text? {
+pub fn Move.counterpart(self, size: Str) -> Text? {
   claim if @size_map is none { result == size }
   claim if @size_map is some(pairs) {
     result == if pairs.has(size) { pairs[size] } else { none }
@@ -180,33 +180,4 @@ pub fn Move.apply(self, style: Spec, orders: [Sample], from: GradeTable, to: Gra
   })
 
   Moved { spec: moved, samples: carried }
-}
-
-// The old table's sizes whose counterparts measure differently, once `before` has become `after`.
-pub fn Move.changed_sizes(
-  self,
-  before: Spec,
-  from: GradeTable,
-  after: Spec,
-  to: GradeTable,
-) -> List<Text> {
-  claim every size: Text {
-    result.has(size)
-      == (from.sizes.has(size)
-        and @counterpart(size) is some(name)
-        and to.sizes.has(name)
-        and any point, _ in after.points {
-          after.exact_measurement(to, name, point) != before.exact_measurement(from, size, point)
-        })
-  }
-
-  (was, now) = (before.in_each_size(from), after.in_each_size(to))
-  var changed = List<Text>()
-  for old_at, size in from.sizes {
-    name = @counterpart(size) else continue
-    at = to.sizes.find(name) else continue
-    if now.any((point, along) => along[at] != was[point][old_at]) { changed.push(size) }
-  }
-
-  changed
 }

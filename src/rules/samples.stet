@@ -9,10 +9,17 @@ pub type Status = ordered | measured | approved | lapsed | rejected | canceled
 pub Status is Json
 pub Status is Row
 
+// In SQL, an order is open if it has an `open_table_id`.
+pub fn Status.is_open(self) -> Bool { self is :ordered | :measured }
+
 // `size` is a name in the table `table_id`, since two tables may mean different sizes by one name.
 pub data Sample { table_id: Int, size: Text, status: Status, measured: Map<Text, Int> }
 
-pub fn Sample.is_open(self) -> Bool { @status is :ordered | :measured }
+// An order without its measurements, which can be large.
+pub data OrderSummary { id: Int, style_id: Int, table_id: Int, size: Text, status: Status }
+pub OrderSummary is Row
+
+pub fn Sample.is_open(self) -> Bool { @status.is_open() }
 
 // Whether the sample can never be approved again.
 pub fn Sample.is_discarded(self) -> Bool { @status is :rejected | :canceled }
