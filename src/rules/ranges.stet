@@ -220,6 +220,6 @@ pub fn regrade(grades: GradeTable, styles: [Spec], new: Regrade) -> GradeTable {
   }
 
   regraded = grades.regraded(new)
-  for style in styles { style.check_all_sizes(regraded) }
+  for style in styles { style.check(regraded, :by_point) }
   regraded
 }

@@ -43,14 +43,24 @@ pub fn Spec.is_graded_by(self, grades: GradeTable) -> Bool {
   grades.sizes.has(@base_size) and @points.all((point, _) => grades.steps.has(point))
 }
 
+// Which fault a refusal names, if there are several: the smallest size that has one, at its first
+// such point, or the first point that has one, in its smallest such size.
+pub type FaultOrder = by_size | by_point
+
 // Refuses a style that the table can't grade, or that would have an impossible measurement.
-pub fn Spec.check(self, grades: GradeTable) {
+pub fn Spec.check(self, grades: GradeTable, order: FaultOrder = :by_size) {
   claim if succeeds { @is_graded_by(grades) }
   claim succeeds
     == (grades.sizes.has(@base_size) and every size in grades.sizes { @can_be_made(grades, size) })
 
   if not grades.sizes.has(@base_size) { fail Refusal.unknown_size(@base_size) }
-  for size in grades.sizes { @check_size(grades, size) }
+  faults = @faults(grades)
+  named = match order {
+    :by_size => faults.min_by(fault => fault.size_at)
+    :by_point => faults.first()
+  }
+
+  if named is some(fault) { fail fault.refusal }
 }
 
 pub spec fn Spec.can_be_made(self, grades: GradeTable, size: Str) -> Bool {
@@ -59,32 +69,34 @@ pub spec fn Spec.can_be_made(self, grades: GradeTable, size: Str) -> Bool {
   }
 }
 
-fn Spec.check_size(self, grades: GradeTable, size: Str) {
-  claim succeeds == @can_be_made(grades, size)
+data Fault { size_at: Int, refusal: Refusal }
 
-  for point, _ in @points {
-    mm = @measurement(grades, size, point) else fail Refusal.unknown_point(point)
-    check_length(mm, size, point)
+// Each point's fault in the smallest size that has one. A point that the table lacks is at fault in
+// every size.
+fn Spec.faults(self, grades: GradeTable) -> List<Fault> {
+  claim result.is_empty() == every size in grades.sizes { @can_be_made(grades, size) }
+
+  base = grades.sizes.find(@base_size) else panic("the base is one of the table's sizes")
+  var found = List<Fault>()
+  for name, point in @points {
+    if grades.steps.get(name) is some(row) {
+      size_at = point.along(row, base).find_where(mm => Length.of(mm) is none) else continue
+      found.push(Fault { size_at, refusal: :impossible_measurement(grades.sizes[size_at], name) })
+    } else {
+      found.push(Fault { size_at: 0, refusal: :unknown_point(name) })
+    }
   }
+
+  found
 }
 
 pub fn check_length(mm: Int, size: Str, point: Str) {
   if Length.of(mm) is none { fail Refusal.impossible_measurement(size, point) }
 }
 
-// Like a `check_size` of each size, but far quicker, since it goes along each point's steps once.
-pub fn Spec.check_all_sizes(self, grades: GradeTable) {
-  require @is_graded_by(grades)
-  claim succeeds == every size in grades.sizes { @can_be_made(grades, size) }
-
-  by_point = @in_each_size(grades)
-  for point, along in by_point {
-    for at, mm in along { check_length(mm, grades.sizes[at], point) }
-  }
-
-  prove every _, along in by_point {
-    every mm in along { 1 <= mm <= max_mm }
-  }
+// What the point measures in each size, by the steps in `row`, if the base is size number `base`.
+fn Point.along(self, row: [Int], base: Size) -> List<Int> {
+  running_totals(row, @base_mm + difference(row, base, 0))
 }
 
 // Each point's measurements, from the smallest size to the largest.
@@ -99,7 +111,7 @@ pub fn Spec.in_each_size(self, grades: GradeTable) -> Map<Text, List<Int>> {
   var found = Map<Text, List<Int>>()
   for name, point in @points {
     row = grades.steps.get(name) else panic("the table grades every point")
-    found[name] = running_totals(row, point.base_mm + difference(row, base, 0))
+    found[name] = point.along(row, base)
   }
 
   found

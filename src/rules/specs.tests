@@ -33,6 +33,12 @@ test "a style may leave out some of its table's points, but can't have others" {
   expect style.check(tops()) fails :unknown_point("hem")
 }
 
+test "of two faults in one size, the first point's is named" {
+  var style = shirt()
+  for _, edit point in style.points { point.base_mm = 1 }
+  expect style.check(tops(), each(FaultOrder.all)) fails :impossible_measurement("S", "chest")
+}
+
 test "a point that the table lacks counts as a fault in the smallest size" {
   var style = shirt()
   style.points["hem"] = Point { base_mm: 500, tolerance_mm: 5 }
