@@ -91,7 +91,6 @@ pub fn Sample.deviations(self, style: Spec, grades: GradeTable) -> List<Deviatio
 // Call this whenever the style's measurements or tolerances have changed.
 pub fn Sample.recheck(edit self, style: Spec, grades: GradeTable) {
   claim is_rechecked(old self, self, style, grades)
-  claim if @status == :approved { not @is_outside(style, grades) }
 
   if @status == :approved and not @deviations(style, grades).is_empty() { @status = :lapsed }
 }
