@@ -51,20 +51,29 @@ fn add_order(technician: Technician, edit tx: Tx, new: NewOrder) -> Created<Orde
 data Measurements is Json { measured_mm: ByPoint<Length> }
 
 fn measure(technician: Technician, edit tx: Tx, id: Int, given: Measurements) -> OrderView {
-  update(edit tx, Viewer(technician), access.orders(technician), id, (sample, spec, _) => {
-    sample.measure(spec, names.map_values(given.measured_mm, mm => Int(mm)))
-  })
+  updated = update(
+    edit tx,
+    Viewer(technician),
+    access.orders(technician),
+    id,
+    (sample, spec, _) => {
+      sample.measure(spec, names.map_values(given.measured_mm, mm => Int(mm)))
+    },
+  )
+
+  updated.view()
 }
 
 fn cancel(technician: Technician, edit tx: Tx, id: Int, _: NoBody) -> OrderView {
-  update(edit tx, Viewer(technician), access.orders(technician), id, (sample, _, _) => {
+  updated = update(edit tx, Viewer(technician), access.orders(technician), id, (sample, _, _) => {
     sample.cancel()
   })
+
+  updated.view()
 }
 
 fn approve(buyer: Buyer, edit tx: Tx, id: Int, _: NoBody) -> http.Noted<db.NoNote, Int> {
-  _ = update(edit tx, buyer.viewer(), buyer.orders(), id, Sample.approve)
-  order = load(edit tx, buyer.viewer(), id)
+  order = update(edit tx, buyer.viewer(), buyer.orders(), id, Sample.approve).order
   alike = approved_rows(buyer.orders(), order.style_id, order.sample.table_id, order.sample.size)
   others = tx.one<Int>("select count(*) from {alike} where id <> {id}")
   limits.check_room(row.required(others), limits.max_approvals_per_size)
@@ -76,8 +85,13 @@ fn show_approval(buyer: Buyer, edit tx: Tx, id: Int) -> OrderView? {
 }
 
 fn reject(buyer: Buyer, edit tx: Tx, id: Int, _: NoBody) -> OrderView {
-  update(edit tx, buyer.viewer(), buyer.orders(), id, (sample, _, _) => sample.reject())
+  update(edit tx, buyer.viewer(), buyer.orders(), id, (sample, _, _) => sample.reject()).view()
 }
+
+// An order as it's now saved, with its style's specification and table.
+data SavedOrder { order: Order, spec: Spec, grades: GradeTable }
+
+fn SavedOrder.view(self) -> OrderView { @order.view(@spec, @grades) }
 
 // Applies a rule to one order's sample, under its style's present specification.
 fn update(
@@ -86,7 +100,7 @@ fn update(
   orders: WritableOrders,
   id: Int,
   rule: fn(edit Sample, Spec, GradeTable) fails Refusal,
-) -> OrderView {
+) -> SavedOrder {
   claim before save(_, _, saved_id, sample) {
     saved_id == id
       and last load(id: id) returned was
@@ -105,7 +119,7 @@ fn update(
   (style, grades) = styles.load(edit tx, viewer, order.style_id)
   rule(edit order.sample, style.spec, grades) catch e { fail errors.of(e) }
   save(edit tx, orders, id, order.sample)
-  order.view(style.spec, grades)
+  SavedOrder { order, spec: style.spec, grades }
 }
 
 fn show_order(viewer: Viewer, edit tx: Tx, id: Int) -> OrderView {
