@@ -333,7 +333,7 @@ fn Model.move(edit self, people: People, id: Int, edit rng: random.Rng) {
     return
   }
 
-  if base != style.base { @reached.add("a base is renamed") }
+  if base != style.base { @reached.add("a move maps a base to another name") }
   @styles[id] = Style {
     ..style,
     table_id,
@@ -346,7 +346,10 @@ fn Model.move(edit self, people: People, id: Int, edit rng: random.Rng) {
     if order.table_id == table_id {
       @reached.add("a style returns to an order that it left")
     } else if counterpart(size_map, order.size) is some(size) {
-      if order.is_open() and size != order.size { @reached.add("an open order is renamed") }
+      if order.is_open() and size != order.size {
+        @reached.add("a move maps an open order to another name")
+      }
+
       if size_map is not none and not style.chart.has(order.size) {
         @reached.add("a map relinks an unlinked order")
       }
@@ -718,8 +721,33 @@ fn Model.check(self, people: People) {
   }
 }
 
-// A run shows little unless it reaches these, so it goes on until it has.
-const goals: List<Text> = [
+// ## Runs
+
+// Plays rounds from one of four seeds, compares after each, and returns the model. A run shows
+// little unless it reaches its goals, so past `min_rounds` it goes on until it has.
+fn run(
+  min_rounds: Int,
+  max_rounds: Int,
+  goals: [Text],
+  play_round: fn(edit Model, People, edit random.Rng),
+) -> Model {
+  var model = Model.at_start()
+  with_room(people => {
+    var rng = random.new(each(1, 2, 3, 4))
+    people.add_table(second_table)
+    for round in 0..max_rounds {
+      if round >= min_rounds and goals.all(goal => model.reached.has(goal)) { break }
+      play_round(edit model, people, edit rng)
+      model.check(people)
+    }
+
+    expect goals.filter(goal => not model.reached.has(goal)) == []
+  })
+
+  model
+}
+
+const step_goals: List<Text> = [
   "a size lapses style 1",
   "a size lapses style 2",
   "a revision lapses style 1",
@@ -732,28 +760,21 @@ const goals: List<Text> = [
   "a revision changes an open order",
   "a move changes an open order",
   "a sleeve alone lapses",
-  "a base is renamed",
-  "an open order is renamed",
+  "a move maps a base to another name",
+  "a move maps an open order to another name",
   "a map relinks an unlinked order",
   "a style returns to an order that it left",
 ]
 
 test "the server agrees with a model that keeps whole size charts" {
   set_time_limit(5m)
-  with_room(people => {
-    var rng = random.new(each(1, 2, 3, 4)), model = Model.at_start()
-    expect people.tess.post("/tables", second_table).status() == 201
-    for step in 0..600 {
-      if step >= 200 and goals.all(goal => model.reached.has(goal)) { break }
-      model.take_step(people, edit rng)
-      model.check(people)
-    }
-
-    expect goals.filter(goal => not model.reached.has(goal)) == []
-    expect ["approved", "lapsed"].all(
-      status => model.orders.any((_, order) => order.status == status)
-    )
+  ended = run(min_rounds: 200, max_rounds: 600, step_goals, (model, people, rng) => {
+    model.take_step(people, edit rng)
   })
+
+  for status in ["approved", "lapsed"] {
+    expect ended.orders.any((_, order) => order.status == status)
+  }
 }
 
 const rework_goals: List<Text> = [
@@ -767,17 +788,9 @@ const rework_goals: List<Text> = [
 
 test "reworks and their previews agree with the model too" {
   set_time_limit(5m)
-  with_room(people => {
-    var rng = random.new(each(1, 2, 3, 4)), model = Model.at_start()
-    expect people.tess.post("/tables", second_table).status() == 201
-    for step in 0..300 {
-      if step >= 80 and rework_goals.all(goal => model.reached.has(goal)) { break }
-      for _ in 0..2 { model.take_step(people, edit rng) }
-      model.rework(people, edit rng)
-      model.check(people)
-    }
-
-    expect rework_goals.filter(goal => not model.reached.has(goal)) == []
+  _ = run(min_rounds: 80, max_rounds: 300, rework_goals, (model, people, rng) => {
+    for _ in 0..2 { model.take_step(people, edit rng) }
+    model.rework(people, edit rng)
   })
 }
 
@@ -789,29 +802,17 @@ const rename_goals: List<Text> = [
 
 test "renames agree with the model too, among all the other changes" {
   set_time_limit(5m)
-  with_room(people => {
-    var rng = random.new(each(1, 2, 3, 4)), model = Model.at_start()
-    expect people.tess.post("/tables", second_table).status() == 201
-    for step in 0..300 {
-      if step >= 60 and rename_goals.all(goal => model.reached.has(goal)) { break }
-      for _ in 0..3 { model.take_step(people, edit rng) }
-      if rng.below(4) == 0 { model.rework(people, edit rng) }
-      model.rename(people, edit rng)
-      model.check(people)
-    }
-
-    expect rename_goals.filter(goal => not model.reached.has(goal)) == []
+  _ = run(min_rounds: 60, max_rounds: 300, rename_goals, (model, people, rng) => {
+    for _ in 0..3 { model.take_step(people, edit rng) }
+    if rng.below(4) == 0 { model.rework(people, edit rng) }
+    model.rename(people, edit rng)
   })
 }
 
 test "a rename changes no order's status, and renaming straight back leaves all as it was" {
   set_time_limit(5m)
-  with_room(people => {
-    var rng = random.new(each(1, 2, 3, 4)), model = Model.at_start()
-    expect people.tess.post("/tables", second_table).status() == 201
-    for _ in 0..40 {
-      for _ in 0..4 { model.take_step(people, edit rng) }
-      model.rename_and_undo(people, edit rng)
-    }
+  _ = run(min_rounds: 40, max_rounds: 40, goals: [], (model, people, rng) => {
+    for _ in 0..4 { model.take_step(people, edit rng) }
+    model.rename_and_undo(people, edit rng)
   })
 }
