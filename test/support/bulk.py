@@ -13,6 +13,10 @@ def each_point(value):
     return {point: value for point in POINTS}
 
 
+def specified_mm(size):
+    return 5000 + 10 * SIZES.index(size)
+
+
 def timed(client, method, path, body=None):
     start = time.monotonic()
     answer = client.call(method, path, body)
@@ -41,3 +45,50 @@ def copy_orders(order_ids, style_ids, times):
         select copy_style_id, table_id, size, status, measured
         from sample_order, unnest(array{style_ids}) copy_style_id, generate_series(1, {times})
         where id = any(array{order_ids})""")
+
+
+class Room:
+    """A technician, a buyer, and a table with all the sizes and points that it can have.
+
+    Each style measures 5000 mm at every point of the smallest size, and 10 mm more in each next one.
+    """
+
+    def __init__(self, admin):
+        _, self.tess = admin.add_account("technician")
+        self.buyer_id, self.buyer = admin.add_account("buyer")
+        self.table_id = self.add_table()
+        self.sizes_path = f"/tables/{self.table_id}/sizes"
+
+    def add_table(self):
+        table = {"name": "Wide", "sizes": SIZES, "steps_mm": each_point([10] * 99)}
+        return timed(self.tess, "POST", "/tables", table)["id"]
+
+    def style(self, table_id, base_size=SIZES[99]):
+        return {
+            "name": "Coat", "buyer_id": self.buyer_id, "table_id": table_id, "base_size": base_size,
+            "points": each_point({"base_mm": specified_mm(base_size), "tolerance_mm": 5}),
+        }
+
+    def add_style(self, table_id, base_size=SIZES[99]):
+        return timed(self.tess, "POST", "/styles", self.style(table_id, base_size))["id"]
+
+    def fill_with_styles(self, base_size=SIZES[99]):
+        """Returns the ids of the table's whole quota. The first and the last go through the route."""
+        first = self.add_style(self.table_id, base_size)
+        return [first, *copy_style(first, MAX_STYLES - 2), self.add_style(self.table_id, base_size)]
+
+    def measured_order(self, style_id, size):
+        order_id = self.tess.call("POST", "/orders", {"style_id": style_id, "size": size})["id"]
+        measured = {"measured_mm": each_point(specified_mm(size))}
+        self.tess.call("PUT", f"/orders/{order_id}/measurements", measured)
+        return order_id
+
+    def approved_order(self, style_id, size):
+        return self.buyer.call("POST", f"/orders/{self.measured_order(style_id, size)}/approve")["id"]
+
+    def fill_with_approvals(self, style_ids, sizes):
+        """Gives each of these styles its whole quota of approvals in each of these sizes."""
+        firsts = [self.approved_order(style_ids[0], size) for size in sizes]
+        copy_orders(firsts, style_ids[:1], MAX_APPROVALS - 1)
+        if style_ids[1:]:
+            copy_orders(firsts, style_ids[1:], MAX_APPROVALS)
