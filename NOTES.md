@@ -25,29 +25,21 @@ None.
 
 ### Tables and styles
 
-- Every size of every style has to measure 1 to 10,000 mm at each point. A step may be zero or
-  negative, and a step or a tolerance that's sent is at most 10,000 mm long.
+- Every size of every style has to measure 1 to 10,000 mm at each point. A step may
+  be zero or negative, and a step or a tolerance that's sent is at most 10,000 mm long.
 - A size is added or dropped for its table, and so for every style that shares it. To change one style
   alone, move it to a table of its own first.
 - A style whose base is dropped takes the next size up, or the next size down if there's none above.
   A table's last size can't be dropped.
-- A regrade sets the step between two neighbors. Each style keeps its base measurements, so only the
-  sizes beyond that step, seen from its own base, shift.
 - A rework's changes are each checked against what the earlier ones left, so it can't pass through an
   impossible measurement or go over a quota.
-- A move keeps the base measurements and the tolerances. The other sizes follow the new table's
-  steps, so approvals can lapse. It's refused if the new table lacks the style's base size or one of
-  its points.
+- A move is refused if the new table lacks the style's base size or one of its points.
 - A table keeps the points of measure that it was added with, and a style keeps its points and its
   buyer. Tables, styles and orders are never deleted.
 
 ### Samples
 
-- A tolerance applies both ways, and a sample that's exactly on the limit is within it.
-- A lapsed approval doesn't return if the specification changes back. The order stays lapsed, with no
-  deviations, until the buyer approves or rejects it.
-- An approval doesn't lapse when its size is removed. The order is shown as unlinked, and is checked
-  again if the size comes back.
+- A lapsed sample that fits again shows no deviations.
 - A buyer can't withdraw an approval, and a closed order can't be measured again.
 - An approval doesn't name the measurements that the buyer saw. If a technician measures again in
   between, the new figures are approved, as long as they're within tolerance.
@@ -63,6 +55,9 @@ None.
 - Names have 1 to 80 printable bytes with no outer spaces, and can't be `.` or `..`, or have either
   between slashes or semicolons. Two names are the same only if their bytes match. So M isn't m, and
   an invisible character, or an accent that's encoded in another way, makes a second size.
+- If several measurements would be impossible, a refusal names the smallest size that has one. A
+  regrade's names the first point that has one.
+- Adding a size lists the lapsed orders style by style, and not by id.
 - A null figure in a revision gets 400.
 - A write with no token gets 401, and one from too low a role gets 403, even if it has a query
   parameter. A bare `?` isn't a parameter.

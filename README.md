@@ -1,49 +1,103 @@
 # Size ranges
 
-A garment specification service, as an HTTP API on Postgres. A style is measured in one base size,
-and its other sizes follow from a table of steps that several styles can share. Technicians add,
-drop and rename sizes, correct steps, choose a new base and move styles between tables. The service
-rewrites the steps and relinks the sample orders, and buyers see which of their approvals have lapsed.
+This service keeps the size specifications of a garment sampling room, and the samples that are
+ordered against them. Technicians can change a range of sizes without disturbing the sizes that they
+didn't mean to change, and buyers can see which of their approved samples no longer fit. It's an HTTP
+API that keeps its data in Postgres.
+
+## The words it uses
+
+All lengths are whole millimeters.
+
+- A **style** is one garment. It's measured at a few **points**, such as the chest and the sleeve.
+- A style's **base size** is the one size whose measurements are entered. The others are worked out.
+- A **step** is how much a point grows from one size to the next. If M's chest is 520 and the step
+  from M to L is 50, then L's chest is 570. A **table** holds a range of sizes and their steps, and
+  several styles can share one.
+- A point's **tolerance** is how far a sample may be from the specified measurement, either way. With
+  a tolerance of 10, that L may measure 560 to 580.
+- An **order** asks the factory for a sample of one style in one size. It's **open** until the style's
+  buyer approves or rejects the measured sample, or a technician cancels it.
+- An approval **lapses** when the specification changes so that the sample is outside tolerance. It
+  stays lapsed until the buyer decides again, even if the specification changes back.
+- A sample is **unlinked** while its size isn't one of its style's, as after that size is dropped.
+  Nothing judges it then, so its approval stands. It's checked again if the size comes back.
+- A **rework** makes several changes to a table in one request. Each adds a size, drops one, or
+  **regrades**, which is to correct a step.
+- A **revision** changes one style's base measurements or tolerances. A **move** puts a style on another
+  table, whose steps it then follows. Either can lapse an approval.
 
 ## Running it
 
-Postgres 14 or later has to be installed. This serves http://127.0.0.1:8080 on a development database:
-
-    export ADMIN_TOKEN=$(openssl rand -hex 16)
-    stet run
-
-`stet release` builds the program into out/. It reads `DATABASE_URL` and `ADMIN_TOKEN`, and
-optionally `HOST`, `PORT` and `HOSTS`. Several copies can share one database.
-
-With the same `ADMIN_TOKEN` in another shell, and an empty database:
+You need Stet, and Postgres 14 or later. This serves http://127.0.0.1:8080 on a development database:
 
 ```sh
-api() { curl -s "127.0.0.1:8080$2" -X "$1" -H "Authorization: Bearer ${TOKEN:-$ADMIN_TOKEN}" ${3:+--json} ${3:+"$3"}; echo; }
+export ADMIN_TOKEN=only-for-trying-it-out
+stet run
+```
+
+For real use, `stet release` builds the program into out/. It reads `DATABASE_URL` and `ADMIN_TOKEN`,
+which should be a secret of at least 16 bytes, and optionally `HOST`, `PORT` and `HOSTS`. Several
+copies can share one database.
+
+## An example
+
+Run these in a second shell, while the database is still empty. The first part adds a buyer, a table
+and a shirt whose chest measures 480, 520 and 570. It then orders two samples in L. The first comes in
+at 578, and the buyer approves it. The second is still at the factory.
+
+```sh
+TOKEN=only-for-trying-it-out
+api() { curl -s -w '\n' -X "$1" "127.0.0.1:8080$2" -H "Authorization: Bearer $TOKEN" \
+          -H 'Content-Type: application/json' -d "${3:-}"; }
 
 BUYER=$(api POST /accounts '{"name": "Bo", "role": "buyer"}' | sed 's/.*"token":"\([^"]*\)".*/\1/')
 api POST /tables '{"name": "Tops", "sizes": ["S", "M", "L"], "steps_mm": {"chest": [40, 50]}}'
 api POST /styles '{"name": "Shirt", "buyer_id": 2, "table_id": 1, "base_size": "M",
                    "points": {"chest": {"base_mm": 520, "tolerance_mm": 10}}}'
-
-# A sample in L, which should measure 570, is 8 mm over. Bo approves it.
+api POST /orders '{"style_id": 1, "size": "L"}'
 api POST /orders '{"style_id": 1, "size": "L"}'
 api PUT /orders/1/measurements '{"measured_mm": {"chest": 578}}'
 (TOKEN=$BUYER; api POST /orders/1/approve)
+```
 
-# Add XS and drop M. The base becomes L, S and L are still 480 and 570, and the approval holds.
-api POST /tables/1/sizes '{"name": "XS", "side": "below", "neighbor": "S", "steps_mm": {"chest": -30}}'
-api DELETE /tables/1/sizes/M
-api GET /styles/1
+The last reply has `"status":"approved"`. Now preview a rework that shortens the step from M to L to
+45, and adds an XL:
 
-# A tighter tolerance lapses it.
-api PATCH /styles/1/points '{"base_size": "L", "points": {"chest": {"tolerance_mm": 5}}}'
+```sh
+CHANGES='[{"regrade": {"from": "M", "to": "L", "steps_mm": {"chest": 45}}},
+          {"add": {"name": "XL", "side": "above", "neighbor": "L", "steps_mm": {"chest": 60}}}]'
+api POST /tables/1/rework '{"changes": '"$CHANGES"', "preview": true}'
+```
+
+You should see this, on one line:
+
+```json
+{"id":1,"name":"Tops","sizes":["S","M","L","XL"],"steps_mm":{"chest":[40,45,60]},
+ "changed_styles":[{"id":1,"base_size":"M","changed_sizes":["L"]}],
+ "lapsed_order_ids":[1],"unlinked_order_ids":[],"changed_open_order_ids":[2]}
+```
+
+Nothing has changed yet. The reply says that only L would measure differently. At 565, it would be 13
+from the approved sample, so order 1 would lapse, and the factory would have to be told about order 2.
+To make the rework, send the same changes and name the approval that may lapse:
+
+```sh
+api POST /tables/1/rework '{"changes": '"$CHANGES"', "may_lapse": [1]}'
 (TOKEN=$BUYER; api GET '/orders?status=lapsed')
+```
+
+The rework's reply is the same as the preview's. The buyer is then shown order 1, and why it lapsed:
+
+```json
+{"items":[{"id":1,"style_id":1,"size":"L","is_linked":true,"status":"lapsed","measured_mm":{"chest":578},
+ "deviations":[{"point":"chest","measured_mm":578,"specified_mm":565,"tolerance_mm":10}]}]}
 ```
 
 ## Routes
 
-All lengths are whole millimeters. An admin may do all that a technician may. Where a route is for
-everyone, a buyer sees only their own styles and orders.
+An admin may do all that a technician may. Where a route is for everyone, a buyer sees only their own
+styles and orders.
 
 | Route | Who | What it does |
 |-|-|-|
@@ -66,14 +120,14 @@ everyone, a buyer sees only their own styles and orders.
 | `PUT /orders/:id/measurements` | technician | Records a sample's measurement at each of its style's points |
 | `POST /orders/:id/cancel` | technician | Cancels an open order |
 | `POST /orders/:id/approve`, `/reject` | the style's buyer | Decides on a measured or a lapsed sample |
-| `GET /orders?style_id=&status=`, `/orders/:id` | everyone | Shows orders, with the `deviations` that put each outside tolerance |
+| `GET /orders?style_id=&status=`, `/orders/:id` | everyone | Shows orders, with whether each `is_linked`, and the `deviations` that put it outside tolerance |
 | `GET /healthz` | no token | Says whether the server is ready |
 
-An order is open while it's `ordered` or `measured`, and then is `approved`, `lapsed`, `rejected` or
-`canceled`. Adding a size, revising and moving each reply with `lapsed_order_ids`. Revising and moving
-also give `changed_open_order_ids`, of which the factory must be told. Those are the style's open
-orders whose size now measures differently at any point, by rising id. A move compares each size with
-its counterpart, and a new name or tolerance alone isn't a change.
+An open order's status is `ordered` or `measured`, and any other's is `approved`, `lapsed`, `rejected`
+or `canceled`. Adding a size, revising and moving each reply with `lapsed_order_ids`. Revising and
+moving also give `changed_open_order_ids`, of which the factory must be told. Those are the style's
+open orders whose size now measures differently at any point, by rising id. A move compares each size
+with its counterpart in the new table, and a new name or tolerance alone isn't a change.
 
 A list takes `limit`, and `after` with the last page's `next`. A write that's repeated with the same
 `Idempotency-Key` header within a day isn't done twice, and gets its first reply. There are four
@@ -98,14 +152,8 @@ name. Adding the size checks its approvals again, so give it the steps that it h
 
 ### Reworks and previews
 
-A rework has 1 to 20 changes, which apply in order:
-
-```json
-{"changes": [{"drop": {"size": "M"}},
-             {"regrade": {"from": "S", "to": "L", "steps_mm": {"chest": 80}}},
-             {"add": {"name": "XL", "side": "above", "neighbor": "L", "steps_mm": {"chest": 60}}}],
- "preview": false, "may_lapse": [1]}
-```
+A rework has 1 to 20 changes, which apply in order. Each is an `add` or a `regrade`, as in the example,
+or a drop, such as `{"drop": {"size": "M"}}`.
 
 The first change that's refused refuses them all, with a `field` such as `changes[1].L`. Approvals
 are judged once, by the end result. If one would lapse that isn't in `may_lapse`, the rework gets 409
@@ -123,102 +171,40 @@ With `"preview": true`, a rework, a revision or a move changes nothing, and give
 that it otherwise would. A rework's preview ignores `may_lapse`, so its `lapsed_order_ids` is the list
 to send there.
 
-## What's proved, and what's tested
+## What's proved, and what's only tested
 
-A sample is unlinked, and shown with `"is_linked": false`, while its size isn't one of its style's.
-In all that follows, such a sample counts as within tolerance, so it stays approved whatever happens
-to the specification.
-
-### Proved of the rules
-
-These hold in src/rules/, for every table, style and sample:
+`stet prove` checks the proofs, and `stet test --scripts` runs the tests. These are proved for every
+table, style and sample:
 
 - The base size measures what was entered, and each size differs from the next by the table's step.
-- A size chart has a row for each size, in order, with those measurements and the steps from its
-  neighbor. An order's deviations are the points that are outside tolerance, with their figures.
-- Any of a table's sizes can become a style's base, and no measurement or tolerance changes.
-- Dropping a size changes no tolerance and no remaining measurement, even in a style that was based
-  on it.
-- A new size lies the given steps from its neighbor, and changes no other measurement. It's accepted
-  if and only if its name is free, its neighbor exists, it has steps for just the table's points,
-  and every style would measure 1 to 10,000 mm in it.
-- A rename changes no step, tolerance or measurement. The size keeps its place, a style that's based
-  on it stays so, and its samples fit or don't fit as they did before. A new name is accepted if and
-  only if the size exists and none of the table's sizes has that name.
-- A regrade sets the given steps. For each style, the sizes beyond that step from its base shift by
-  the difference, and nothing else moves. It's accepted if and only if its sizes are neighbors, its
-  points are the table's, and every style would measure 1 to 10,000 mm in every size.
-- A style's `changed_sizes` are just those that it has before and after, and that measure
-  differently, in the table's final order.
-- A revision sets the base measurements and tolerances that it gives, and no other. It's accepted if
-  and only if it names the present base and the style's own points, and every size would measure 1 to
-  10,000 mm.
-- A move keeps the base measurements under the base's counterpart, and keeps the tolerances. It
-  rechecks every sample, and leaves each open order open, in its size's counterpart. It's accepted
-  if and only if the table is another one, any `size_map` is valid, the style can be made in all the
-  new sizes, and the base and every open order have a counterpart there.
-- The sizes that a move counts as changed are just those whose counterparts measure differently.
-- A move leaves an approved or lapsed sample with the old table only if its size is mapped to null.
-- When a sample is rechecked, its approval lapses if and only if it's outside tolerance.
-- A sample that awaits a decision, and whose size is still its style's, can be approved if and only
-  if it's within tolerance.
+  Size charts and deviations have those figures.
+- Choosing a base, or adding, dropping or renaming a size, changes no tolerance, and no measurement of
+  a size that stays. A new size lies the given steps from its neighbor.
+- A regrade shifts only the sizes beyond its step, seen from each style's base. A rework moves no other
+  measurement, except in a size that it drops, and lapses no approval that isn't in `may_lapse`.
+- A revision sets just the figures that it gives. A move keeps the base measurements and tolerances.
+- A new size, a regrade, a revision or a move is refused if it would give a style a measurement outside
+  1 to 10,000 mm. Any other that fits the table, the style and its orders is accepted, quotas aside.
+- No drop, rework or move takes away the size of an open order.
+- No linked sample is saved as approved while it's outside tolerance. Each approval that a change
+  could put outside is rechecked, and lapses if and only if it's outside. It can end in no other way.
+- The sizes that count as changed are just those that measure differently.
+- A preview always tells the database to undo its changes.
 
-"Accepted" there is by the rule. A route may still refuse for a quota, a name or the caller's role.
-Which statuses count as open, or as awaiting a decision, is only tested.
+The compiler also refuses any route that changes a saved table, style or order in some other way.
 
-### Proved of every route
+The proofs stop at the SQL. They assume that each statement finds and saves the right rows, and that
+Postgres runs requests as if one at a time, and whole or not at all. The database itself keeps each
+open order's size and each style's base in the style's table. It doesn't check tolerances, so another
+program that writes to it could break these rules.
 
-A saved table or style can be changed only through src/saving.stet, and an order only through that
-or `orders.update`. The compiler holds any new route to that too, by the lists in src/main.stet. This
-is proved of those changes:
+The rest is only tested:
 
-- Adding a size, dropping one or choosing a base changes no tolerance, and no measurement of a size
-  that stays, in any style.
-- A rename changes no step, tolerance or measurement. The size's own orders are renamed with it, and
-  no approval lapses. It's refused if an order is found under the new name.
-- A rework changes no tolerance, and moves no measurement but in a size that it drops or at a point
-  that it regrades. It never drops a size that has an open order, even midway, and it lapses no
-  approval that isn't in `may_lapse`.
-- A revision saves the figures that it gives, and every other as it was just loaded.
-- Each approval that a change could put outside tolerance is rechecked against the new
-  specification, and lapses if and only if it's outside. That's done for all of a table's styles after
-  a rework, and when a size is added under a dropped one's name. A rename rechecks none, and relies on
-  finding any order that has the new name, which is only tested.
-- No sample is saved as approved while it's outside tolerance. An approval can only end by lapsing,
-  and its measurements can't change.
-- Only a rename or a move changes a sample's size, and only a move changes its table. A move saves
-  the style and its samples just as the rules above say.
-- A preview of a rework, a revision or a move always tells the database to undo its changes. A
-  rework's preview makes none, and finds the approvals that would lapse as the real one does.
-
-These proofs stop at the SQL. So it's only tested that the right styles and orders are found and
-saved, and that adding a table, a style or an order changes nothing else. They also rely on Postgres
-to run changes as if one at a time, and whole or not at all. The database doesn't check tolerances
-itself, so another program that writes to it could break these rules.
-
-### Checked as it runs
-
-The database checks at each commit that every open order's size, and every style's base, is in the
-style's table. That's what finally stops the drop of a size that has an open order.
-
-### Only tested
-
-- **The SQL, and the way from a request to a rule and back to JSON.** Long random runs compare the
-  server with a plain model, on two styles, two points and every kind of change.
-- **The rest of a rework.** That's making each of its changes in order, naming the one that's refused,
-  and listing the changed styles and the unlinked and changed open orders. The same runs check those,
-  and that each preview gets the reply of the real request that follows it.
-- **Listing the open orders in the sizes that a revision or a move has changed.** The same runs check
-  that no step of any kind changes an open order's measurements without listing it, or lists another.
-- **That a rename takes along just its size's orders, with their status and measurements.** One SQL
-  statement does that. The same runs check it, that a name in use is refused, and that renaming a
-  size straight back, or to its own name, leaves everything as it was.
-- **That a write refuses a preview which it doesn't offer.** Every write that the server lists is asked
-  for one, in its query and in its body, and every saved row is compared.
-- **Races, crashes and retries.** They're simulated, and two real copies of the server race orders
-  against drops and renames, and approvals against revisions, moves, regrades, renames and sizes that
-  come back.
-- **Who may do what.** Every route is called as every kind of caller. Another test finds that
-  nothing a buyer is sent depends on a second buyer's revisions or decisions.
-- **The quotas,** with the largest reworks that they allow, while other samples are being measured.
-  slow/largest_rename.py renames a size with nearly a million orders, in a quiet room.
+- Long random runs compare the server with a plain model. They cover the SQL, the way from a request to
+  its rule and back, which statuses are open or await a decision, the order of a rework's changes, the
+  lists of styles and orders in replies, and that a preview gets the real request's reply. They also
+  cover finding a size's orders for a rename, which relies on that and rechecks no approval.
+- Every route is called as every kind of caller, and every write is asked for a preview in many ways.
+- Races, crashes and retries are simulated, and two real copies of the server race each other.
+- test/largest.py fills the quotas, and sends the largest requests that they allow.
+  slow/largest_rename.py, which is run by hand, renames a size with nearly a million orders.
