@@ -51,15 +51,10 @@ fn add_order(technician: Technician, edit tx: Tx, new: NewOrder) -> Created<Orde
 data Measurements is Json { measured_mm: ByPoint<Length> }
 
 fn measure(technician: Technician, edit tx: Tx, id: Int, given: Measurements) -> OrderView {
-  updated = update(
-    edit tx,
-    Viewer(technician),
-    access.orders(technician),
-    id,
-    (sample, spec, _) => {
-      sample.measure(spec, names.map_values(given.measured_mm, mm => Int(mm)))
-    },
-  )
+  viewer = Viewer(technician)
+  updated = update(edit tx, viewer, access.orders(technician), id, (sample, spec, _) => {
+    sample.measure(spec, names.map_values(given.measured_mm, mm => Int(mm)))
+  })
 
   updated.view()
 }

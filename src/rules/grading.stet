@@ -37,12 +37,6 @@ pub fn GradeTable.new(take sizes: List<Text>, take rows: Map<Text, List<Int>>) -
 
 // What to add to a point's measurement in one size to get it in another. It's none if the table
 // lacks the point or either size.
-pub fn GradeTable.difference(self, point: Str, from: Str, to: Str) -> Int? {
-  claim result == @exact_difference(point, from, to)
-
-  steps.difference(try @steps.get(point), try @sizes.find(from), try @sizes.find(to))
-}
-
 pub spec fn GradeTable.exact_difference(self, point: Str, from: Str, to: Str) -> Int? {
   row = try @steps.get(point)
   steps.growth(row, try @sizes.find(to)) - steps.growth(row, try @sizes.find(from))

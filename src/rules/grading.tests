@@ -4,10 +4,12 @@ expect GradeTable([], Map()) fails :no_sizes
 expect GradeTable(["S", "M", "S"], Map()) fails :duplicate_size("S")
 expect GradeTable(["S", "M"], Map.of_pairs([("hem", [1, 2])])) fails :wrong_step_count("hem")
 
-expect tops().difference("chest", "M", "XL") == 110
-expect tops().difference("sleeve", "XL", "S") == -4
-expect tops().difference("chest", "M", "XXL") is none
-expect tops().difference("hem", "M", "L") is none
+test "the difference between two sizes is the steps between them, in either direction" {
+  claim tops().exact_difference("chest", "M", "XL") == 110
+  claim tops().exact_difference("sleeve", "XL", "S") == -4
+  claim tops().exact_difference("chest", "M", "XXL") is none
+  claim tops().exact_difference("hem", "M", "L") is none
+}
 
 test "dropping a middle size joins the steps on either side of it" {
   dropped = tops().without("L")

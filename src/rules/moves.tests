@@ -34,7 +34,7 @@ test "a map renames the orders, and one that's left out isn't judged by its name
 
 test "the base measurements go to the base's counterpart, and not to its namesake" {
   moved = move_shirt([], one_size_down()).spec
-  expect roomy().sizes.map(size => moved.measurement(roomy(), size, "chest"))
+  expect roomy().sizes.map(size => moved.measurements(roomy(), size)["chest"])
     == [480, 520, 560, 620]
 }
 

@@ -15,12 +15,6 @@ pub data Point { base_mm: Int, tolerance_mm: Int }
 pub data Spec { table_id: Int, base_size: Text, points: Map<Text, Point> }
 
 // It's none unless the style has both the size and the point.
-pub fn Spec.measurement(self, grades: GradeTable, size: Str, point: Str) -> Int? {
-  claim result == @exact_measurement(grades, size, point)
-
-  (try @points.get(point)).base_mm + try grades.difference(point, @base_size, size)
-}
-
 pub spec fn Spec.exact_measurement(self, grades: GradeTable, size: Str, point: Str) -> Int? {
   (try @points.get(point)).base_mm + try grades.exact_difference(point, @base_size, size)
 }
@@ -263,7 +257,7 @@ pub fn Spec.chart(self, grades: GradeTable) -> List<ChartRow> {
   })
 }
 
-// Quicker than a `measurement` of each point, since it finds the two sizes only once.
+// Each point's measurement in one size.
 pub fn Spec.measurements(self, grades: GradeTable, size: Str) -> Map<Text, Int> {
   claim every point: Text { result.has(point) == @points.has(point) }
   claim every point: Text { result.get(point) == @exact_measurement(grades, size, point) }

@@ -1,11 +1,14 @@
 import ./fixtures { shirt, tops }
 
-fn chests(style: Spec) -> List<Int?> {
-  tops().sizes.map(size => style.measurement(tops(), size, "chest"))
+fn chests(style: Spec) -> List<Int> {
+  tops().sizes.map(size => style.measurements(tops(), size)["chest"])
 }
 
 expect chests(shirt()) == [480, 520, 570, 630]
-expect shirt().measurement(tops(), "XXL", "chest") is none
+
+test "a size that the table lacks has no measurement" {
+  claim shirt().exact_measurement(tops(), "XXL", "chest") is none
+}
 
 test "a new base has other base measurements, and the same chart" {
   rebased = shirt().rebased(tops(), "XL")
