@@ -166,6 +166,14 @@ pub fn Move.apply(self, style: Spec, orders: [Sample], from: GradeTable, to: Gra
 
   if @table_id == style.table_id { fail Refusal.same_table }
   @check_size_map(old_sizes(style, orders, from), to)
+
+  // So a map has a line for each sample that could still count. The prover is slow to see that.
+  prove every order in orders {
+    if order.table_id == style.table_id and not order.is_discarded() and @size_map is some(pairs) {
+      pairs.has(order.size)
+    }
+  }
+
   base_size = @counterpart(style.base_size) else fail Refusal.base_left_out(style.base_size)
   if not to.sizes.has(base_size) { fail Refusal.base_left_out(style.base_size) }
 
